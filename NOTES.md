@@ -1,0 +1,44 @@
+# Notes
+
+## Open questions about the spec
+- **Who places first?** The brief doesn't say. Here Shade, who wants the crystal dark, goes first, so that Glow has the last filter. If Shade had it, they could always put it beside their own filter that it crosses, and every round would end at 0.
+- **Which four filters?** Each player holds one each of 0°, 45°, 90° and 135°, and gets them back for the second round. 0° and 135° count as 45° apart, as they do in real polarizers.
+- **What if the finishes are equal?** The match is a draw.
+- **Who is the host?** It's a role that an admin gives, and admins have it too. A host may also play.
+
+## Rules that must always hold
+
+### Who may see and do what
+- A **visitor** may read the rules, try the lessons, practice against the computer and join. They see no person and no match.
+- A **player** may also ask for a match, play their own, watch anyone's, and see the standings.
+- A **host** may also pair players, call off a match, invite and disable players, and see email addresses.
+- An **admin** may also give roles.
+
+### The light
+- The beam starts at 256 units. Each pair of neighbors passes all of it when aligned, half when 45° apart, and none when crossed. A lone filter passes all of it.
+- Brightness is always a whole number, with nothing rounded away.
+
+### Secrets
+- Nobody sees the angle of a filter that isn't theirs until its round has ended. That goes for hosts, admins and people who are watching too.
+- Until then, they see only where each filter went, and how bright the crystal was after it. They don't see the light between the filters.
+- Nobody else ever sees my pencil marks.
+
+### A match
+- Only a host starts a match, between two different people. Its players and its pace never change.
+- Nobody is in two matches at once.
+- Only I can ask for a match for myself.
+- We take turns, one filter at a time, and nobody moves for me.
+- I use each of my four filters once in a round, and may put it anywhere in the stack.
+- A filter that has been placed is never moved, turned or taken back.
+- After the eighth filter we swap sides, and start from an empty stack.
+- Whoever finished brighter as Glow wins.
+- Nobody resigns for me, and I don't lose on time before my time is up.
+- A host can't call off a match that they're playing in.
+- A match that has ended never changes.
+
+## Other rules that a user would notice
+- A host may pair anyone who is free, whether or not they've asked, but not someone who is disabled or hasn't accepted their invitation. Being paired ends a request for a match.
+- The host chooses who is Shade first, and a pace of 5 minutes or 24 hours for each move.
+- When a move is overdue, the player who is waiting may end the match and win it. Until they do, the late move still counts. If the late player never placed a filter, the match ends with no result.
+- A win is worth 2 points and a draw 1. People with equal points share a rank. A match with no result counts for nobody.
+- Practice games are played in the browser. They aren't saved, and don't count.
