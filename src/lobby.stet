@@ -1,0 +1,18 @@
+// Asking the host for a match.
+import server/backend { Tx, User }
+import ./state { State }
+
+pub type Status = free | waiting(since: Moment)
+
+export query my_status(user: User, db: State) -> Status {
+  if db.waiting.get(user.id) is some(since) { :waiting(since) } else { :free }
+}
+
+// Asking again, as from a second device, keeps the player's place in line.
+export mutation set_waiting(user: User, edit db: State, edit tx: Tx, is_waiting: Bool) {
+  if not is_waiting {
+    db.waiting.remove(user.id)
+  } else if not db.waiting.has(user.id) {
+    db.waiting.insert(user.id, tx.now)
+  }
+}
