@@ -1,0 +1,46 @@
+// Makes moves from pairs of degrees and a gap.
+pub fn moves_of(pairs: [(Int, Int)]) -> List<Move> {
+  pairs.map(((degrees, gap)) => Move { angle: Angle.all[degrees / 45], gap })
+}
+
+// Glow rescues the light from 0. The stack ends as 135 0 0 45 45 90 90 135, which passes 16 units.
+pub const rescued: List<Move> =
+  moves_of([(0, 0), (0, 1), (90, 2), (45, 2), (45, 3), (90, 4), (135, 0), (135, 7)])
+
+// The stack ends as 0 0 45 45 90 90 135 135, which passes 32 units.
+pub const brightest: List<Move> =
+  moves_of([(0, 0), (0, 1), (45, 2), (45, 3), (90, 4), (90, 5), (135, 6), (135, 7)])
+
+// The first two filters are crossed, and nobody parts them.
+pub const blacked_out: List<Move> =
+  moves_of([(0, 0), (90, 1), (45, 2), (45, 3), (90, 4), (0, 5), (135, 6), (135, 7)])
+
+test "the light goes out and comes back as filters are slipped in" {
+  var round = Round {}
+  for move in rescued { round = round.after(move) }
+  readings = List.filled_by(9, count => Int(round.brightness_after(count)))
+  expect readings == [256, 256, 256, 0, 64, 64, 64, 32, 16]
+  expect round.finish() == 16
+}
+
+test "a round has a finish only after its eighth filter" {
+  expect Round { moves: brightest[..7] }.finish() is none
+  expect Round { moves: brightest }.finish() == 32
+  expect Round { moves: blacked_out }.finish() == 0
+}
+
+test "each side has its own filter of each angle, and only one" {
+  round = Round {}.after(Move { angle: :deg0, gap: 0 }).after(Move { angle: :deg0, gap: 0 })
+  expect round.after(Move { angle: :deg0, gap: 0 }) fails Refusal.filter_is_used
+}
+
+test "a filter has to go in the stack or at one of its ends" {
+  round = Round { moves: rescued[..2] }
+  expect round.after(Move { angle: :deg45, gap: each(0, 1, 2) }).moves.size == 3
+  expect round.after(Move { angle: :deg45, gap: each(-1, 3) }) fails Refusal.no_such_gap
+}
+
+test "there's no ninth turn" {
+  round = Round { moves: rescued }
+  expect round.after(Move { angle: :deg0, gap: 0 }) fails Refusal.round_is_over
+}
