@@ -3,6 +3,8 @@
 import server/members
 import server/saved_state
 import server/store
+import ./match_row { Match, MatchIndexes }
+import ./match_rules
 import ./roles { Role }
 
 // A form shows the message that follows each `where`.
@@ -15,9 +17,17 @@ pub type State {
 
   // When each player asked for a match, by user id.
   pub waiting: store.Table<Text, Moment> = store.Table(),
+
+  // By id, so the oldest comes first.
+  pub matches: store.Table<Text, Match, store.InMemory, MatchIndexes> = store.Table(),
 }
 
 pub State is store.Tables
+
+// The id of the match that this player is in now.
+pub fn State.current_match(self, user_id: Str) -> Text? {
+  @matches.find(it => it.playing_now, user_id)?.0
+}
 
 pub const database = saved_state.Database<State>.new()
 
@@ -40,7 +50,7 @@ pub State is saved_state.Stored {
   // This runs after every change, whichever mutation, job or sign-up made it. If a rule is broken,
   // nothing is saved. state.tests breaks each one on purpose.
   fn rules(before: State, after: State, edit tx: saved_state.Tx) {
-    State { names, waiting } = after
+    State { names, waiting, matches } = after
 
     only_own_name = names.all_changes(before.names, (member_id, _, _) => member_id == tx.user_id)
     tx.guard_rule(
@@ -54,5 +64,11 @@ pub State is saved_state.Stored {
 
     kept_asking = tx.keeps_rule("only I can ask for a match for myself", asks_for_self)
     proved require kept_asking
+
+    is_paired_by_host =
+      matches.all_changes(before.matches, (_, was, now) => match_rules.keeps_pairing(was, now, tx))
+    kept_pairing =
+      tx.keeps_rule("only a host starts a match, and its players and pace stay", is_paired_by_host)
+    proved require kept_pairing
   }
 }

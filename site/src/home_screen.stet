@@ -15,6 +15,7 @@ view Home() at "/" in Shell {
           "Ask for a match"
         </button>
       }
+      :playing(_) => <h1>"You've been paired"</h1>
       :waiting(since) => {
         <h1>"You're in line"</h1>
         <p class="muted">

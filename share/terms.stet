@@ -1,0 +1,35 @@
+// How fast a match is played, and how it can end.
+import ./game { Finishes, Seat }
+
+pub table Pace | time_to_move: Duration | label: Str {
+  quick        | 5m                     | "5 minutes a move"
+  daily        | 24h                    | "24 hours a move"
+}
+
+// A case's seat is the one that resigned, or was late.
+pub type Ending =
+  | played_out(Finishes)
+  | resigned(Seat)
+  | timed_out(Seat)
+  | never_came(Seat)
+  | called_off
+
+pub type Verdict = won | drew | lost
+
+// Returns none if the match counts for nobody.
+pub fn Ending.verdict_for(self, seat: Seat) -> Verdict? {
+  claim if self is :played_out(Finishes { one, two }) {
+    (mine, theirs) = if seat == :one { (one, two) } else { (two, one) }
+    (result == :won) == (mine > theirs)
+      and (result == :lost) == (mine < theirs)
+      and result is not none
+  }
+
+  winner: Seat? = match self {
+    :played_out(finishes) => finishes.winner()
+    :resigned(loser) | :timed_out(loser) => loser.rival()
+    :never_came(_) | :called_off => return none
+  }
+
+  if winner is none { :drew } else if winner == seat { :won } else { :lost }
+}

@@ -1,0 +1,60 @@
+// What a host does. `Staff` refuses anyone else.
+import calls
+import fields
+import server/backend { Staff, Tx }
+import ../share/terms { Pace }
+import ./account
+import ./match_row { Match }
+import ./state { database, State }
+
+pub data FreePlayer { key id: Text, name: Text, email: Text, waiting_since: Moment? }
+
+pub FreePlayer is fields.Fields
+
+// Everyone who could be paired now.
+export query free_players(_: Staff) -> List<FreePlayer> {
+  db = database.state()
+  var free = List<FreePlayer>()
+  for member in database.members().list().items {
+    if member.disabled or member.invited or db.current_match(member.id) is not none { continue }
+    free.push(FreePlayer {
+      id: member.id,
+      name: account.name_of(db, member.id),
+      email: member.name,
+      waiting_since: db.waiting.get(member.id),
+    })
+  }
+
+  free
+}
+
+// Starts a match in which `one` is Shade first, and returns its id.
+export mutation pair(
+  _: Staff,
+  edit db: State,
+  edit tx: Tx,
+  one: Text,
+  two: Text,
+  pace: Pace,
+) -> Text {
+  if one == two { fail calls.invalid("Choose two different players.") }
+  check_is_free(db, tx, one)
+  check_is_free(db, tx, two)
+
+  id = tx.new_id()
+  db.matches.insert(id, Match { one, two, pace, changed_at: tx.now })
+  db.waiting.remove(one)
+  db.waiting.remove(two)
+  id
+}
+
+fn check_is_free(db: State, tx: Tx, id: Str) {
+  member = tx.members.get(id) else fail calls.not_found("There's no such player.")
+  name = account.name_of(db, id)
+  if member.disabled { fail calls.invalid("{name}'s account is disabled.") }
+  if member.invited {
+    fail calls.invalid("{name} hasn't accepted their invitation yet.")
+  }
+
+  if db.current_match(id) is not none { fail calls.invalid("{name} is already in a match.") }
+}

@@ -1,0 +1,76 @@
+import tasks
+import server/scenarios { TestClient }
+import ./account { signed_in }
+import ./lobby
+import ./main { play }
+import ./people { id_of, invited }
+
+with scenarios
+
+// Ann is Shade first, and so has the first move.
+pub data Pairing { id: Text, host: TestClient, ann: TestClient, bo: TestClient }
+
+pub fn paired(pace: Pace = :quick) -> Pairing {
+  ((ann, ann_id), (bo, bo_id), host) = (invited("ann"), invited("bo"), signed_in("admin"))
+  Pairing { id: host.send(Server.hosting.pair(ann_id, bo_id, pace)), host, ann, bo }
+}
+
+pub fn pair_by_name(host: TestClient, one: Str, two: Str) -> Text {
+  host.send(Server.hosting.pair(id_of(host, one), id_of(host, two), :quick))
+}
+
+test "pairing takes two players out of the line and into a match" {
+  play(() => {
+    ((ann, _), _, host) = (invited("ann"), invited("bo"), signed_in("admin"))
+    ann.send(Server.lobby.set_waiting(true))
+    in_line = host.send(Server.hosting.free_players()).filter(it => it.waiting_since is not none)
+    expect in_line.map(it => it.name) == ["ann"]
+
+    id = pair_by_name(host, "ann", "bo")
+    expect ann.send(Server.lobby.my_status()) == :playing(id)
+    expect host.send(Server.hosting.free_players()).map(it => it.name) == ["Admin"]
+    expect ann.send(Server.lobby.set_waiting(true)) fails e
+      and e.message == "You're already in a match."
+  })
+}
+
+test "a player can't pair anyone" {
+  play(() => {
+    ((ann, ann_id), (_, bo_id)) = (invited("ann"), invited("bo"))
+    expect ann.send(Server.hosting.pair(ann_id, bo_id, :quick)) fails e and e.kind is :forbidden
+  })
+}
+
+test "a host is told why two people can't be paired" {
+  play(() => {
+    host = paired().host
+    host.send(Server.people.set_disabled(invited("cy").1, true))
+    host.send(Server.people.invite("di", "di@example.com", :player))
+    refusals: List<(Text, Text)> = [
+      ("admin", "Choose two different players."),
+      ("bo", "bo is already in a match."),
+      ("cy", "cy's account is disabled."),
+      ("di", "di hasn't accepted their invitation yet."),
+    ]
+    for (name, reason) in refusals {
+      expect pair_by_name(host, "admin", name) fails e and e.message == reason
+      expect pair_by_name(host, name, "admin") fails e and e.message == reason
+    }
+
+    expect host.send(Server.hosting.pair(id_of(host, "admin"), "nobody", :quick)) fails e
+      and e.kind is :not_found
+  })
+}
+
+test "two hosts pair the same player at once, and only one match starts" {
+  play(() => {
+    ((_, ann), (_, bo), (cy_as_host, cy)) = (invited("ann"), invited("bo"), invited("cy", :host))
+    (hosts, rivals) = ([signed_in("admin"), cy_as_host], [bo, cy])
+    simulate(only: [], () => {
+      replies =
+        tasks.map_index(2, i => hosts[i].post_call(Server.hosting.pair(ann, rivals[i], :quick)))
+      expect replies.count(reply => reply.status() == 200) == 1
+      expect replies.count(reply => reply.contains("ann is already in a match.")) == 1
+    })
+  })
+}

@@ -1,0 +1,40 @@
+// A saved match. Every player may see all of this. The moves are kept apart, in `State.games`.
+import server/store
+import ../share/game { Seat }
+import ../share/terms { Ending, Pace }
+
+// `one` and `two` are the players' ids. `changed_at` is when the match began, had its latest move,
+// or ended.
+pub data Match { one: Text, two: Text, pace: Pace, changed_at: Moment, ending: Ending? = none }
+  where one != two
+
+pub fn Match.player(self, seat: Seat) -> Text {
+  if seat == :one { @one } else { @two }
+}
+
+pub fn Match.seat_of(self, user_id: Str) -> Seat? {
+  claim (result == :one) == (user_id == @one)
+  claim (result == :two) == (user_id == @two)
+
+  if user_id == @one { :one } else if user_id == @two { :two } else { none }
+}
+
+pub data MatchIndexes {
+  player: store.Index<Text>,
+  playing_now: store.Index<Text>,
+  has_ended: store.Index<Bool>,
+}
+
+pub MatchIndexes is store.Indexes<Text, Match> {
+  fn add_keys(edit self, _id: Text, saved: Match) {
+    @has_ended.add(saved.ending is not none)
+    @player.add(saved.one)
+    @player.add(saved.two)
+
+    // These keys are unique, so the store refuses to put anyone in two matches at once.
+    if saved.ending is none {
+      @playing_now.add_unique(saved.one)
+      @playing_now.add_unique(saved.two)
+    }
+  }
+}
