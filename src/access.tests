@@ -1,9 +1,12 @@
 import server/access_test { Customer }
 import server/scenarios { anonymous }
 import server/two_worlds
+import ../share/round { Move, rescued }
 import ./account { joined, signed_in }
+import ./hosting { pair_by_name, paired }
 import ./main { play }
 import ./people { invited }
+import ./playing { make_moves }
 
 // This fails if a user can see or change what's another's, or use what's only for staff. It finds
 // each export by itself, so keep it when you replace the example. If the app is meant to share
@@ -13,13 +16,14 @@ test "each route keeps users apart" with scenarios {
   access_test.run(play, set_up_users, [
     :shared("/_calls/account/join"),
     :shared("/_calls/reset/*"),
+    :shared("/_calls/matches/show"),  // Every player may watch every match.
   ])
 }
 
 // The test above lets a `:shared` route send anything. This one plays a scene twice, changing only
 // a secret, and fails if any route then sends an outsider something different. Copy it for each
 // thing that your app hides, such as a private title or a bid.
-test "only staff can tell what a member's email address is" with scenarios {
+test "only a host can tell what a member's email address is" with scenarios {
   set_time_limit(5m)
   two_worlds.run(play, worlds => {
     (admin, (bo, _)) = (signed_in("admin"), invited("bo"))
@@ -29,6 +33,32 @@ test "only staff can tell what a member's email address is" with scenarios {
       () => admin.post_call(Server.people.invite("Ann", "ann@example.com", :player)),
       () => admin.post_call(Server.people.invite("Ann", "amy@example.com", :player)),
     )
+  })
+}
+
+// In each round, Shade opens with 0°. Glow's 45° or 135° beside it leaves 128 units either way.
+test "neither the rival, the host nor anyone else can tell a filter's angle" with scenarios {
+  set_time_limit(5m)
+  first_round: [Move] = rescued[..each(0, 8)]
+  two_worlds.run(play, worlds => {
+    pairing = paired()
+    make_moves(pairing, first_round + rescued[..1])
+    (glow, shade) = if first_round.is_empty() {
+      (pairing.bo, pairing.ann)
+    } else {
+      (pairing.ann, pairing.bo)
+    }
+
+    (id, made) = (pairing.id, first_round.size + 1)
+    _ = worlds.secretly_either(
+      owner: glow,
+      outsiders: [shade, pairing.host, joined("cy"), anonymous()],
+      () => glow.post_call(Server.playing.place(id, made, Move { angle: :deg45, gap: 1 })),
+      () => glow.post_call(Server.playing.place(id, made, Move { angle: :deg135, gap: 1 })),
+    )
+
+    // Whether the rival has used an angle makes no difference to playing one's own.
+    shade.send(Server.playing.place(id, made + 1, Move { angle: :deg45, gap: 0 }))
   })
 }
 
@@ -45,6 +75,9 @@ fn set_up_users(name: Str) -> Customer {
   expect signed_out.post("/_calls/sign_out", "").status() == 204
   ((clerk, _), (leaver, leaver_id)) =
     (invited("clerk-{name}", :host), invited("left-{name}", :host))
+  id = pair_by_name(admin, name, "left-{name}")
+  user.send(Server.playing.place(id, 0, rescued[0]))
+  leaver.send(Server.playing.place(id, 1, rescued[1]))
   Customer {
     people: [user],
     staff: [copy admin, copy clerk],  // They may see every user's data.

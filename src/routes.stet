@@ -5,7 +5,9 @@ import ./account
 import ./account_mail
 import ./hosting
 import ./lobby
+import ./matches
 import ./people
+import ./playing
 import ./reset
 import ./state { database }
 
@@ -21,7 +23,9 @@ pub fn add(edit router: backend.Router) {
   account.add_routes(edit router)
   hosting.add_routes(edit router)
   lobby.add_routes(edit router)
+  matches.add_routes(edit router)
   people.add_routes(edit router)
+  playing.add_routes(edit router)
   reset.add_routes(edit router)
   backend.add_sign_out(edit router, database)
   router.background(() => account_mail.send_codes(database))

@@ -1,8 +1,10 @@
 // What the server saves, and the rules that it follows. Rows are held in memory, and each change is
 // synced to a log on disk before the reply is sent.
 import server/members
+import server/private_rows { Private }
 import server/saved_state
 import server/store
+import ../share/game { Game }
 import ./match_row { Match, MatchIndexes }
 import ./match_rules
 import ./roles { Role }
@@ -20,6 +22,9 @@ pub type State {
 
   // By id, so the oldest comes first.
   pub matches: store.Table<Text, Match, store.InMemory, MatchIndexes> = store.Table(),
+
+  // Each match's moves, under its id. The match owns them, since neither player may see them all.
+  pub games: store.Table<Text, Private<Game>> = store.Table(),
 }
 
 pub State is store.Tables
@@ -50,7 +55,7 @@ pub State is saved_state.Stored {
   // This runs after every change, whichever mutation, job or sign-up made it. If a rule is broken,
   // nothing is saved. state.tests breaks each one on purpose.
   fn rules(before: State, after: State, edit tx: saved_state.Tx) {
-    State { names, waiting, matches } = after
+    State { names, waiting, matches, games } = after
 
     only_own_name = names.all_changes(before.names, (member_id, _, _) => member_id == tx.user_id)
     tx.guard_rule(
@@ -70,5 +75,31 @@ pub State is saved_state.Stored {
     kept_pairing =
       tx.keeps_rule("only a host starts a match, and its players and pace stay", is_paired_by_host)
     proved require kept_pairing
+
+    stays_ended = matches.all_old_rows(before.matches, was => was.ending is none)
+    kept_ended = tx.keeps_rule("a match that has ended never changes", stays_ended)
+    proved require kept_ended
+
+    moves_in_turn = games.all_changes(before.games, (id, was, now) => {
+      (earlier, later) = (was else Private(id, Game {}), now else return false)
+      before.matches.get(id) is some(saved)
+        and earlier.read(private_rows.read_as(earlier.owner)) is some(old_game)
+        and later.read(private_rows.read_as(later.owner)) is some(new_game)
+        and match_rules.adds_own_move(saved, old_game, new_game, tx)
+    })
+
+    kept_turns =
+      tx.keeps_rule("a game only grows, by one move of the player whose turn it is", moves_in_turn)
+    proved require kept_turns
+
+    ends_fairly = matches.all_changes(before.matches, (id, was, now) => {
+      (some(earlier), some(later)) = (was, now) else return true
+      stored = games.get(id) else Private(id, Game {})
+      stored.read(private_rows.read_as(stored.owner)) is some(game)
+        and match_rules.ends_fairly(earlier, later, game, tx)
+    })
+
+    kept_endings = tx.keeps_rule("a match only ends in a way that the rules allow", ends_fairly)
+    proved require kept_endings
   }
 }

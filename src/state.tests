@@ -1,17 +1,28 @@
 // These tests break each rule in `State.rules` on purpose. The mutations never do, so nothing else
 // would notice if a rule were weakened or removed.
+import ../share/game { Finishes, game_of }
+import ../share/round { Move, blacked_out, brightest, rescued }
+import ../share/terms { Ending }
 
 // Returns whether the rules let `user_id` make this edit, starting from a State in which Ann has
-// asked for a match, and Di is playing Ed.
-fn is_allowed(user_id: Str, role: Int = 0, make_edit: fn(edit State)) -> Bool {
+// asked for a match, and Di is playing Ed. They have made `moves`.
+fn is_allowed(
+  user_id: Str,
+  role: Int = 0,
+  moves: [Move] = rescued[..2],
+  make_edit: fn(edit State),
+) -> Bool {
   var before = State {}
   before.waiting.insert("ann", Moment.epoch())
   before.matches.insert("1", match_of("di", "ed"))
+  before.games.insert("1", stored(moves))
   var after = copy before, tx = saved_state.fake_tx(user_id, Moment.epoch(), role)
   make_edit(edit after)
   saved_state.run_rules(before, after, edit tx)
   tx.broken_rule is none  // It's an Error, whose text() is the rule's message, or else its name.
 }
+
+fn stored(moves: [Move]) -> Private<Game> { Private("1", game_of(moves)) }
 
 fn match_of(one: Text, two: Text) -> Match {
   Match { one, two, pace: :quick, changed_at: Moment.epoch() }
@@ -41,4 +52,42 @@ test "only a host starts a match, and its players and pace stay" {
   }))
 
   expect not is_allowed("cy", host, db => db.matches.remove("1"))
+}
+
+test "a game only grows, by one move of the player whose turn it is" {
+  next = stored(rescued[..3])
+  expect is_allowed("di", db => db.games.put("1", next))
+  expect not is_allowed(each("ed", "cy"), Role.admin.rank(), db => db.games.put("1", next))
+
+  (taken_back, two_moves, turned) = (rescued[..1], rescued[..4], blacked_out[..3])
+  unfair = stored(each(taken_back, two_moves, turned))
+  expect not is_allowed("di", db => db.games.put("1", unfair))
+  expect not is_allowed("di", db => db.games.remove("1"))
+}
+
+fn end(edit db: State, ending: Ending) {
+  _ = db.matches.update("1", saved => { saved.ending = ending })
+}
+
+test "a match that's played out ends with the finishes that its filters gave" {
+  moves = rescued + brightest
+  (whole, real, swapped) =
+    (stored(moves), Finishes { one: 32, two: 16 }, Finishes { one: 16, two: 32 })
+  finishes = each(real, swapped)
+  is_saved = is_allowed("di", moves: moves[..15], db => {
+    db.games.put("1", whole)
+    end(edit db, :played_out(finishes))
+  })
+
+  expect is_saved == (finishes == real)
+  expect not is_allowed("di", db => end(edit db, :played_out(real)))
+}
+
+test "a match that has ended never changes" {
+  var before = State {}, tx = saved_state.fake_tx("cy", Moment.epoch(), Role.admin.rank())
+  before.matches.insert("1", match_of("di", "ed"))
+  reopened = copy before
+  end(edit before, :called_off)
+  saved_state.run_rules(before, reopened, edit tx)
+  expect tx.broken_rule?.text() == "a match that has ended never changes"
 }

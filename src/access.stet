@@ -1,0 +1,49 @@
+// Who may see and do what. Queries and mutations get their rows from these functions, and don't
+// test the user themselves.
+import calls
+import server/backend { User }
+import server/private_rows { Private }
+import ../share/board { Board, seen_by }
+import ../share/game { Finishes, Game, Seat }
+import ../share/round { Move }
+import ./match_row { Match }
+import ./state { State }
+
+// Every player may watch every match.
+pub fn any_match(db: State, id: Str) -> Match {
+  db.matches.get(id) else fail calls.not_found("There's no such match.")
+}
+
+// A match that the user is playing now, and their seat in it.
+pub fn own_match(db: State, user: User, id: Str) -> (Match, Seat) {
+  saved = any_match(db, id)
+  seat = saved.seat_of(user.id) else fail calls.forbidden("You aren't playing in this match.")
+  if saved.ending is not none { fail calls.invalid("This match is over.") }
+  (saved, seat)
+}
+
+// This is the only way for an angle to leave the store.
+pub fn board(db: State, user: User, id: Str) -> Board {
+  claim before seen_by(_, seat) { seat == db.matches.row(id)?.seat_of(user.id) }
+  claim if succeeds { last seen_by returned shown and result == shown }
+
+  own_seat = any_match(db, id).seat_of(user.id)
+  stored = stored_game(db, id)
+  game = stored.read(private_rows.read_as(stored.owner)) else panic("that's its owner")
+  seen_by(game, own_seat)
+}
+
+// Returns the game as it should be saved after the user's move, and its finishes if it's over.
+pub fn game_after(db: State, user: User, id: Str, move: Move) -> (Private<Game>, Finishes?) {
+  // Trying a move for the rival would show which filters they have left.
+  claim before Game.after(_, mover, _) { db.matches.row(id)?.seat_of(user.id) == mover }
+
+  (_, seat) = own_match(db, user, id)
+  stored = stored_game(db, id)
+  game = stored.read(private_rows.read_as(stored.owner)) else panic("that's its owner")
+  next = game.after(seat, move) catch refusal { fail calls.invalid(refusal.message) }
+  (Private(id, next), next.finishes())
+}
+
+// A game has no row until its first move.
+fn stored_game(db: State, id: Str) -> Private<Game> { db.games.get(id) else Private(id, Game {}) }
