@@ -4,6 +4,7 @@
 - **Who places first?** The brief doesn't say. Here Shade, who wants the crystal dark, goes first, so that Glow has the last filter. If Shade had it, they could always put it beside their own filter that it crosses, and every round would end at 0.
 - **Which four filters?** Each player holds one each of 0°, 45°, 90° and 135°, and gets them back for the second round. 0° and 135° count as 45° apart, as they do in real polarizers.
 - **What if the finishes are equal?** The match is a draw.
+- **Is a round that's cut short revealed?** No. If a match ends early, the unfinished round's filters stay face down for good.
 - **Who is the host?** It's a role that an admin gives, and admins have it too. A host may also play.
 
 ## Rules that must always hold
@@ -39,6 +40,7 @@
 ## Other rules that a user would notice
 - A host may pair anyone who is free, whether or not they've asked, but not someone who is disabled or hasn't accepted their invitation. Being paired ends a request for a match.
 - The host chooses who is Shade first, and a pace of 5 minutes or 24 hours for each move.
+- A player may resign at any time. Until their first filter they may decline instead, which ends the match with no result.
 - When a move is overdue, the player who is waiting may end the match and win it. Until they do, the late move still counts. If the late player never placed a filter, the match ends with no result.
 - A win is worth 2 points and a draw 1. People with equal points share a rank. A match with no result counts for nobody.
 - Practice games are played in the browser. They aren't saved, and don't count.

@@ -75,6 +75,10 @@ pub fn Board.move_count(self) -> Int { @first.turns.size + @second.turns.size }
 pub fn Board.current_round(self) -> RoundNumber { round_after(@move_count()) }
 pub fn Board.seat_to_move(self) -> Seat? { seat_after(@move_count()) }
 
+pub fn Board.has_played(self, seat: Seat) -> Bool {
+  @move_count() >= (if seat == :one { 1 } else { 2 })
+}
+
 pub fn Board.round(self, number: RoundNumber) -> SeenRound {
   if number == 1 { @first } else { @second }
 }

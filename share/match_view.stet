@@ -23,4 +23,6 @@ pub fn MatchView.seat_to_move(self) -> Seat? {
   if @ending is none { @board.seat_to_move() } else { none }
 }
 
+pub fn MatchView.move_is_due(self) -> Moment { @changed_at + @pace.time_to_move }
+
 pub fn MatchView.is_my_turn(self) -> Bool { @my_seat is not none and @seat_to_move() == @my_seat }

@@ -6,12 +6,12 @@ pub table Pace | time_to_move: Duration | label: Str {
   daily        | 24h                    | "24 hours a move"
 }
 
-// A case's seat is the one that resigned, or was late.
+// A case's seat is the one that resigned, was late, or never placed a filter.
 pub type Ending =
   | played_out(Finishes)
   | resigned(Seat)
   | timed_out(Seat)
-  | never_came(Seat)
+  | did_not_play(Seat)
   | called_off
 
 pub type Verdict = won | drew | lost
@@ -28,7 +28,7 @@ pub fn Ending.verdict_for(self, seat: Seat) -> Verdict? {
   winner: Seat? = match self {
     :played_out(finishes) => finishes.winner()
     :resigned(loser) | :timed_out(loser) => loser.rival()
-    :never_came(_) | :called_off => return none
+    :did_not_play(_) | :called_off => return none
   }
 
   if winner is none { :drew } else if winner == seat { :won } else { :lost }

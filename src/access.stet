@@ -1,7 +1,7 @@
 // Who may see and do what. Queries and mutations get their rows from these functions, and don't
 // test the user themselves.
 import calls
-import server/backend { User }
+import server/backend { Tx, User }
 import server/private_rows { Private }
 import ../share/board { Board, seen_by }
 import ../share/game { Finishes, Game, Seat }
@@ -20,6 +20,17 @@ pub fn own_match(db: State, user: User, id: Str) -> (Match, Seat) {
   seat = saved.seat_of(user.id) else fail calls.forbidden("You aren't playing in this match.")
   if saved.ending is not none { fail calls.invalid("This match is over.") }
   (saved, seat)
+}
+
+// A host who is losing mustn't be able to make the match disappear.
+pub fn match_to_call_off(db: State, tx: Tx, id: Str) -> Match {
+  saved = any_match(db, id)
+  if saved.seat_of(tx.user_id) is not none {
+    fail calls.forbidden("You can't call off a match that you're playing in.")
+  }
+
+  if saved.ending is not none { fail calls.invalid("This match is over.") }
+  saved
 }
 
 // This is the only way for an angle to leave the store.

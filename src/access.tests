@@ -1,5 +1,5 @@
 import server/access_test { Customer }
-import server/scenarios { anonymous }
+import server/scenarios { anonymous, wait }
 import server/two_worlds
 import ../share/round { Move, rescued }
 import ./account { joined, signed_in }
@@ -75,6 +75,11 @@ fn set_up_users(name: Str) -> Customer {
   expect signed_out.post("/_calls/sign_out", "").status() == 204
   ((clerk, _), (leaver, leaver_id)) =
     (invited("clerk-{name}", :host), invited("left-{name}", :host))
+  user.send(Server.playing.decline(pair_by_name(admin, name, "left-{name}")))
+  overdue = pair_by_name(admin, "left-{name}", name)
+  wait(5m)
+  user.send(Server.playing.end_overdue(overdue))
+
   id = pair_by_name(admin, name, "left-{name}")
   user.send(Server.playing.place(id, 0, rescued[0]))
   leaver.send(Server.playing.place(id, 1, rescued[1]))

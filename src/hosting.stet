@@ -3,6 +3,7 @@ import calls
 import fields
 import server/backend { Staff, Tx }
 import ../share/terms { Pace }
+import ./access
 import ./account
 import ./match_row { Match }
 import ./state { database, State }
@@ -57,4 +58,9 @@ fn check_is_free(db: State, tx: Tx, id: Str) {
   }
 
   if db.current_match(id) is not none { fail calls.invalid("{name} is already in a match.") }
+}
+
+export mutation call_off(_: Staff, edit db: State, edit tx: Tx, id: Text) {
+  saved = access.match_to_call_off(db, tx, id)
+  db.matches.put(id, saved.ended(:called_off, tx.now))
 }

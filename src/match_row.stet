@@ -19,6 +19,10 @@ pub fn Match.seat_of(self, user_id: Str) -> Seat? {
   if user_id == @one { :one } else if user_id == @two { :two } else { none }
 }
 
+pub fn Match.ended(self, ending: Ending, at: Moment) -> Match {
+  Match { ..self, ending, changed_at: at }
+}
+
 pub data MatchIndexes {
   player: store.Index<Text>,
   playing_now: store.Index<Text>,

@@ -1,6 +1,6 @@
 // How a match may change. `State.rules` applies these to every change, whichever mutation made it.
 import server/saved_state { Tx }
-import ../share/game { Game, seat_after }
+import ../share/game { Game, Seat, seat_after }
 import ../share/round { Move }
 import ./match_row { Match }
 import ./roles { Role }
@@ -24,11 +24,28 @@ fn begins_with(moves: [Move], earlier: [Move]) -> Bool {
   earlier.size <= moves.size and moves[..earlier.size] == earlier
 }
 
-pub fn ends_fairly(_was: Match, now: Match, game: Game, tx: Tx) -> Bool {
+pub fn ends_fairly(was: Match, now: Match, game: Game, tx: Tx) -> Bool {
+  // Otherwise a change could set the clock back, and make a player late.
   if now.changed_at != tx.now { return false }
-  match now.ending {
-    none => game.finishes() is none
-    some(:played_out(finishes)) => game.finishes() == finishes
-    else => false
+
+  ending = now.ending else return game.finishes() is none
+  match ending {
+    :played_out(finishes) => game.finishes() == finishes
+    :resigned(seat) => was.player(seat) == tx.user_id
+    :timed_out(seat) => has_played(game, seat) and is_called_late(was, game, seat, tx)
+    :did_not_play(seat) => not has_played(game, seat)
+      and (was.player(seat) == tx.user_id or is_called_late(was, game, seat, tx))
+    :called_off => tx.role >= Role.host.rank() and tx.user_id != was.one and tx.user_id != was.two
   }
+}
+
+fn has_played(game: Game, seat: Seat) -> Bool {
+  game.move_count() >= 2 or (game.move_count() == 1 and seat == :one)
+}
+
+// It's this seat's turn, their time is up, and their rival is the one who says so.
+fn is_called_late(saved: Match, game: Game, seat: Seat, tx: Tx) -> Bool {
+  seat_after(game.move_count()) == seat
+    and tx.now >= saved.changed_at + saved.pace.time_to_move
+    and saved.player(seat.rival()) == tx.user_id
 }

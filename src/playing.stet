@@ -2,6 +2,7 @@
 import calls
 import server/backend { Tx, User }
 import ../share/round { Move }
+import ../share/terms { Ending }
 import ./access
 import ./match_row { Match }
 import ./state { State }
@@ -26,4 +27,32 @@ export mutation place(
   if finishes is some(both) { updated.ending = :played_out(both) }
   db.games.put(id, game)
   db.matches.put(id, updated)
+}
+
+export mutation resign(user: User, edit db: State, edit tx: Tx, id: Text) {
+  (saved, seat) = access.own_match(db, user, id)
+  db.matches.put(id, saved.ended(:resigned(seat), tx.now))
+}
+
+// A host may pair someone who didn't ask, so they can leave at no cost until their first filter.
+export mutation decline(user: User, edit db: State, edit tx: Tx, id: Text) {
+  (saved, seat) = access.own_match(db, user, id)
+  if access.board(db, user, id).has_played(seat) {
+    fail calls.invalid("You've already placed a filter. To leave now, resign.")
+  }
+
+  db.matches.put(id, saved.ended(:did_not_play(seat), tx.now))
+}
+
+// Nothing ends by itself when the time is up, so that friends can wait for each other.
+export mutation end_overdue(user: User, edit db: State, edit tx: Tx, id: Text) {
+  (saved, seat) = access.own_match(db, user, id)
+  (board, rival) = (access.board(db, user, id), seat.rival())
+  if board.seat_to_move() != rival { fail calls.invalid("Your rival isn't late. It's your turn.") }
+  if tx.now < saved.changed_at + saved.pace.time_to_move {
+    fail calls.invalid("Your rival still has time to move.")
+  }
+
+  ending: Ending = if board.has_played(rival) { :timed_out(rival) } else { :did_not_play(rival) }
+  db.matches.put(id, saved.ended(ending, tx.now))
 }

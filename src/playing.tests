@@ -1,10 +1,11 @@
 import tasks
-import server/scenarios { TestClient, anonymous, kill, start }
+import server/scenarios { TestClient, anonymous, kill, start, wait }
 import ../share/game { Finishes, seat_after }
 import ../share/match_view { MatchView }
 import ../share/round { brightest, rescued }
+import ../share/terms { Pace }
 import ./account { joined }
-import ./hosting { paired, Pairing }
+import ./hosting { pair_by_name, paired, Pairing }
 import ./lobby
 import ./main { play }
 import ./matches
@@ -101,5 +102,85 @@ test "a move is saved once, even if the server crashes or its disk fails" {
     _ = simulate(() => same_call.post_call(placing))
     same_call.send(placing)
     expect watched(pairing).board.move_count() == 1
+  })
+}
+
+test "a player resigns, in or out of turn, and nobody else can do it for them" {
+  play(() => {
+    pairing = paired()
+    make_moves(pairing, rescued[..each(2, 3)])
+    resigning = Server.playing.resign(pairing.id)
+    expect pairing.host.send(resigning) fails e and e.kind is :forbidden
+    pairing.bo.send(resigning)
+    expect pairing.ann.send(resigning) fails e and e.message == "This match is over."
+    expect watched(pairing).ending == :resigned(:two)
+
+    // The round never ended, so its filters stay face down.
+    expect watched(pairing).board.first.turns.all(turn => turn.angle is none)
+  })
+}
+
+test "a player can decline a match only until their first filter" {
+  play(() => {
+    pairing = paired()
+    make_moves(pairing, rescued[..1])
+    declining = Server.playing.decline(pairing.id)
+    expect pairing.ann.send(declining) fails e and e.message.contains("already placed a filter")
+    pairing.bo.send(declining)
+    expect watched(pairing).ending == :did_not_play(:two)
+  })
+}
+
+test "a win on time can be claimed once the move is overdue, and only by the one who's waiting" {
+  (pace, allowed) = each((Pace.quick, 5m), (Pace.daily, 24h))
+  play(() => {
+    pairing = paired(pace)
+    claiming = Server.playing.end_overdue(pairing.id)
+    wait(4m)
+    make_moves(pairing, rescued[..2])
+    wait(allowed - 5s)
+    expect pairing.bo.send(claiming) fails e and e.message == "Your rival still has time to move."
+    wait(5s)
+    expect pairing.ann.send(claiming) fails e and e.message.contains("It's your turn.")
+    pairing.bo.send(claiming)
+    expect watched(pairing).ending == :timed_out(:one)
+  })
+}
+
+test "someone who never placed a filter doesn't lose on time" {
+  play(() => {
+    pairing = paired()
+    make_moves(pairing, rescued[..1])
+    wait(5m)
+    pairing.ann.send(Server.playing.end_overdue(pairing.id))
+    expect watched(pairing).ending == :did_not_play(:two)
+  })
+}
+
+test "of a late move and a claim that cross, exactly one counts" {
+  play(() => {
+    pairing = paired()
+    make_moves(pairing, rescued[..2])
+    wait(6m)
+    players = [pairing.ann, pairing.bo]
+    sent = [Server.playing.place(pairing.id, 2, rescued[2]), Server.playing.end_overdue(pairing.id)]
+    simulate(only: [], () => { _ = tasks.map_index(2, i => players[i].post_call(sent[i])) })
+    shown = watched(pairing)
+    expect (shown.board.move_count(), shown.ending) is (3, none) | (2, some(:timed_out(:one)))
+  })
+}
+
+test "a host calls off other people's match, but not their own" {
+  play(() => {
+    pairing = paired()
+    calling_off = Server.hosting.call_off(pairing.id)
+    expect pairing.ann.send(calling_off) fails e and e.kind is :forbidden
+    pairing.host.send(calling_off)
+    expect watched(pairing).ending == :called_off
+    expect pairing.host.send(calling_off) fails e and e.message == "This match is over."
+
+    own = pair_by_name(pairing.host, "admin", "ann")
+    expect pairing.host.send(Server.hosting.call_off(own)) fails e
+      and e.message == "You can't call off a match that you're playing in."
   })
 }

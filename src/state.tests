@@ -10,13 +10,14 @@ fn is_allowed(
   user_id: Str,
   role: Int = 0,
   moves: [Move] = rescued[..2],
+  elapsed: Duration = 0s,
   make_edit: fn(edit State),
 ) -> Bool {
   var before = State {}
   before.waiting.insert("ann", Moment.epoch())
   before.matches.insert("1", match_of("di", "ed"))
   before.games.insert("1", stored(moves))
-  var after = copy before, tx = saved_state.fake_tx(user_id, Moment.epoch(), role)
+  var after = copy before, tx = saved_state.fake_tx(user_id, Moment.epoch() + elapsed, role)
   make_edit(edit after)
   saved_state.run_rules(before, after, edit tx)
   tx.broken_rule is none  // It's an Error, whose text() is the rule's message, or else its name.
@@ -65,8 +66,8 @@ test "a game only grows, by one move of the player whose turn it is" {
   expect not is_allowed("di", db => db.games.remove("1"))
 }
 
-fn end(edit db: State, ending: Ending) {
-  _ = db.matches.update("1", saved => { saved.ending = ending })
+fn end(edit db: State, ending: Ending, elapsed: Duration = 0s) {
+  _ = db.matches.update("1", saved => { saved = saved.ended(ending, Moment.epoch() + elapsed) })
 }
 
 test "a match that's played out ends with the finishes that its filters gave" {
@@ -90,4 +91,25 @@ test "a match that has ended never changes" {
   end(edit before, :called_off)
   saved_state.run_rules(before, reopened, edit tx)
   expect tx.broken_rule?.text() == "a match that has ended never changes"
+}
+
+test "nobody resigns for me, and I can't decline once I've played" {
+  expect is_allowed("di", db => end(edit db, :resigned(:one)))
+  expect not is_allowed(each("ed", "cy"), Role.admin.rank(), db => end(edit db, :resigned(:one)))
+  expect is_allowed("di", moves: [], db => end(edit db, :did_not_play(:one)))
+  expect not is_allowed("ed", moves: [], db => end(edit db, :did_not_play(:one)))
+  expect not is_allowed("di", db => end(edit db, :did_not_play(:one)))
+}
+
+test "I only lose on time if it's my turn, my time is up, and I've played" {
+  expect is_allowed("ed", elapsed: 5m, db => end(edit db, :timed_out(:one), 5m))
+  expect not is_allowed("ed", elapsed: 299s, db => end(edit db, :timed_out(:one), 299s))
+  expect not is_allowed("di", elapsed: 5m, db => end(edit db, :timed_out(:two), 5m))
+  expect not is_allowed("ed", moves: [], elapsed: 5m, db => end(edit db, :timed_out(:one), 5m))
+}
+
+test "only a host who isn't playing calls off a match" {
+  expect is_allowed("cy", Role.host.rank(), db => end(edit db, :called_off))
+  expect not is_allowed("cy", db => end(edit db, :called_off))
+  expect not is_allowed(each("di", "ed"), Role.admin.rank(), db => end(edit db, :called_off))
 }
