@@ -5,9 +5,15 @@
 
 :root {
   --radius: 10px;
+  --font-size: 15px;
   --font-heading: "Iowan Old Style", "Palatino Linotype", Palatino, Georgia, serif;
 }
 
+/* Whatever belongs to a side takes its color from --side. */
+.side-glow { --side: #ffc247 }
+.side-shade { --side: #a99bff }
+
+.flow > section { border-top: 1px solid var(--border) }
 .account-links { flex-wrap: nowrap }
 .account-links a { text-decoration: none }
 .narrow-screen { width: 100%; max-width: 28rem; margin-inline: auto }

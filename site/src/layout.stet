@@ -28,6 +28,9 @@ pub view Shell(children: view()) in Layout {
       <a class="brand" href="/"><Icon name={icons.gem}/>"Between the Filters"</a>
       <nav>
         <a href="/" aria-current={current_if("")}><Icon name={icons.swords}/>"Play"</a>
+        <a href="/learn" aria-current={current_if("learn")}>
+          <Icon name={icons.lightbulb}/>"Learn"
+        </a>
         if @profile?.is_host == true {
           <a href="/people" aria-current={current_if("people")}>
             <Icon name={icons.users}/>"People"

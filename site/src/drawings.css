@@ -1,0 +1,18 @@
+svg { display: block; width: 100%; height: auto; overflow: visible }
+
+.glass { fill: color-mix(in oklab, var(--side) 14%, #0a0d18); stroke: var(--side); stroke-width: 6 }
+.slats { stroke: var(--side); stroke-width: 4; stroke-linecap: round }
+.back { fill: color-mix(in oklab, var(--side) 38%, #0a0d18); stroke: var(--side); stroke-width: 6 }
+.engraving { fill: none; stroke: var(--side); stroke-width: 1.5; stroke-dasharray: 2 5 }
+.question { fill: none; stroke: var(--side); stroke-width: 6; stroke-linecap: round }
+
+.lamp ellipse { filter: drop-shadow(0 0 8px #ffd873) }
+
+.crystal {
+  stroke-width: 1.5;
+  stroke-linejoin: round;
+  filter: drop-shadow(0 0 calc(var(--light) * 12px) rgb(255 226 150 / var(--light)))
+    drop-shadow(0 0 calc(var(--light) * 44px) rgb(255 180 50 / var(--light)));
+  transition: filter 0.8s;
+}
+.lit { opacity: var(--light); transition: opacity 0.8s }
