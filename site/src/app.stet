@@ -6,6 +6,7 @@ import ./layout { Shell }
 import ./account_screen
 import ./home_screen
 import ./learn_screen
+import ./match_screen
 import ./people_screen
 import ./reset_screens
 import ./sign_in { SignInForm }

@@ -1,7 +1,8 @@
 // The lamp, the stack and the crystal.
 import icons { Icon }
+import ../../share/board { SeenRound }
 import ../../share/optics { Angle, Brightness, full_beam }
-import ../../share/round { Side }
+import ../../share/round { Side, side_at }
 import ./drawings { Crystal, Disc, Lamp, apparent }
 
 // A filter in the stack. They're numbered from 1, in the order that they went in.
@@ -28,6 +29,13 @@ fn Stack.gap_name(self, gap: Size) -> Text {
 pub fn Stack.face_up(angles: [Angle]) -> Stack {
   pieces = List.filled_by(angles.size, i => Piece { number: i + 1, side: :shade, angle: angles[i] })
   Stack { pieces, brightness: optics.brightness(angles) }
+}
+
+// The stack as it stood once the first `count` filters of a round were in.
+pub fn Stack.after(seen: SeenRound, count: Size) -> Stack {
+  pieces = seen.order(count)
+    .map(turn => Piece { number: turn + 1, side: side_at(turn), angle: seen.turns[turn].angle })
+  Stack { pieces, brightness: seen.turns.get(count - 1)?.brightness else full_beam }
 }
 
 // What a player has picked so far, for the move that they're making.

@@ -15,7 +15,10 @@ view Home() at "/" in Shell {
           "Ask for a match"
         </button>
       }
-      :playing(_) => <h1>"You've been paired"</h1>
+      :playing(id) => {
+        <h1>"You've been paired"</h1>
+        <a class="button primary" href="/matches/{id}">"Go to your match"</a>
+      }
       :waiting(since) => {
         <h1>"You're in line"</h1>
         <p class="muted">

@@ -1,0 +1,60 @@
+// All that's shown of a match, whoever is playing or watching it.
+import widgets/tabs
+import ../../share/game { RoundNumber, seat_on }
+import ../../share/match_view { MatchView }
+import ../../share/round { Move }
+import ./bench { Stack }
+import ./play_area { Hand, PlayArea }
+import ./scoreboard { Scoreboard }
+import ./wording
+
+const rounds: List<RoundNumber> = [1, 2]
+
+pub view MatchArea(shown: MatchView, on.place: Move) {
+  // This doesn't follow the match by itself, so that there's time to see the filters turned over.
+  var number: RoundNumber = shown.board.current_round()
+  live not_begun: List<Int> = if shown.board.first.is_over() { [] } else { [1] }
+
+  <Scoreboard shown={shown} number={@number}/>
+  <div class="stack">
+    <tabs.Tabs
+      id="rounds"
+      aria-label="Rounds"
+      items={rounds}
+      selected={@number}
+      disabled={@not_begun}
+      on.select={@number = value}
+    >
+      view label(tab) { "Round {tab}" }
+    </tabs.Tabs>
+    <tabs.Panel id="rounds" class="stack">
+      if @number == 1 and shown.ending is none and shown.board.first.finish() is some(finish) {
+        <div class="banner">
+          <p>
+            <b>"Round 1 is over. "</b>
+            "{wording.who(shown, seat_on(:glow, 1))} finished with {finish} units."
+          </p>
+          <button class="primary" on.click={@number = 2}>"On to round 2"</button>
+        </div>
+      }
+      <RoundArea key={@number} shown={shown} number={@number} on.place={await on.place(value)}/>
+    </tabs.Panel>
+  </div>
+}
+
+view RoundArea(shown: MatchView, number: RoundNumber, on.place: Move) {
+  live seen = shown.board.round(number)
+
+  <PlayArea
+    stack={Stack.after(@seen, @seen.turns.size)}
+    hand={hand_in(shown, number)}
+    on.place={await on.place(value)}
+  />
+}
+
+// Only a player has a hand, and only in a round that's still going.
+fn hand_in(shown: MatchView, number: RoundNumber) -> Hand? {
+  (seen, side) = (shown.board.round(number), (try shown.my_seat).side_in(number))
+  if seen.is_over() or shown.ending is not none { return none }
+  Hand { side, angles: seen.hand(side), may_move: shown.is_my_turn() }
+}

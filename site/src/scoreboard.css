@@ -1,0 +1,33 @@
+.scoreboard {
+  display: grid;
+  grid-template: "one news two" / minmax(0, 1fr) minmax(0, 1.3fr) minmax(0, 1fr);
+  gap: 0.75rem;
+  align-items: center;
+}
+hgroup { grid-area: news; text-align: center; overflow-wrap: anywhere }
+.my-turn h1 { color: var(--primary) }
+.seat-one { grid-area: one }
+.seat-two { grid-area: two }
+
+.player {
+  display: flex;
+  align-items: center;
+  gap: 0.75rem;
+  padding: 0.65rem 1rem;
+  border: 1px solid var(--border);
+  border-radius: var(--radius);
+  background: var(--card);
+}
+.to-move { border-color: var(--side); box-shadow: 0 0 18px -6px var(--side) }
+.player p { display: grid; line-height: 1.25 }
+.who { flex: 1; min-width: 0 }
+.who b { overflow: hidden; text-overflow: ellipsis; white-space: nowrap }
+.who small { color: var(--side) }
+.score { text-align: end; white-space: nowrap }
+.finish { font-size: 1.5rem; line-height: 1.1 }
+
+@media (width < 62rem) {
+  .scoreboard { grid-template: "news news" "one two" / minmax(0, 1fr) minmax(0, 1fr); column-gap: 0.5rem }
+  .player { gap: 0.4rem; padding: 0.5rem }
+  .player small { font-size: 0.75rem }
+}

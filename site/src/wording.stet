@@ -1,0 +1,51 @@
+// How a match is put into words, for a player or for someone who's watching.
+import ../../share/game { Seat }
+import ../../share/match_view { MatchView }
+import ../../share/terms { Ending }
+
+// A player's name at the start of a sentence.
+pub fn who(shown: MatchView, seat: Seat) -> Text {
+  if shown.my_seat == seat { "You" } else { shown.name(seat) }
+}
+
+pub fn headline(shown: MatchView) -> Text {
+  if shown.ending is some(ending) { return result_of(shown, ending) }
+  seat = shown.seat_to_move() else panic("a match goes on only while there's a move to make")
+  if shown.is_my_turn() { "Your turn" } else { "{shown.name(seat)}'s turn" }
+}
+
+fn result_of(shown: MatchView, ending: Ending) -> Text {
+  winner: Seat = match ending.verdict_for(:one) {
+    none => return "No result"
+    some(:drew) => return "It's a draw"
+    some(:won) => :one
+    some(:lost) => :two
+  }
+
+  "{who(shown, winner)} won"
+}
+
+// The line under the headline.
+pub fn detail(shown: MatchView) -> Text {
+  ending = shown.ending else return stakes(shown)
+  match ending {
+    :played_out(finishes) =>
+      "{max(finishes.one, finishes.two)} units to {min(finishes.one, finishes.two)}."
+    :resigned(seat) => "{who(shown, seat)} resigned."
+    :timed_out(seat) => "{who(shown, seat)} ran out of time."
+    :did_not_play(seat) => "{who(shown, seat)} didn't play."
+    :called_off => "The host called it off."
+  }
+}
+
+fn stakes(shown: MatchView) -> Text {
+  match (shown.board.first.finish(), shown.my_seat) {
+    (none, some(seat)) => "You're {seat.side_in(1).title}. {seat.side_in(1).aim}."
+    (none, none) => "Every angle is hidden until the round ends."
+    (some(0), some(:one)) => "You're Glow. Finish with any light at all to win."
+    (some(0), some(:two)) => "You're Shade. Put the crystal out to draw."
+    (some(target), some(:one)) => "You're Glow. Finish above {target} to win."
+    (some(target), some(:two)) => "You're Shade. Hold the finish under {target} to win."
+    (some(target), none) => "{shown.one} has to finish above {target} to win."
+  }
+}

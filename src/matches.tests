@@ -1,0 +1,104 @@
+import test_tabs { BrowserTab, css }
+import server/scenarios { TestClient, wait }
+import ../share/round { blacked_out, brightest, rescued }
+import ./hosting { paired, Pairing }
+import ./learn { insert, reading }
+import ./main { play }
+import ./playing { make_moves, watched }
+
+with scenarios
+
+pub fn open_match(person: TestClient, pairing: Pairing) -> BrowserTab {
+  person.open_tab("/matches/{pairing.id}")
+}
+
+// The bench's filters from the lamp's end, with a ? for each that's face down.
+pub fn on_bench(tab: BrowserTab) -> Text {
+  tab.texts(css(".angle")).join(" ").replace("face down", "?")
+}
+
+pub fn news(tab: BrowserTab) -> Text { tab.texts(css(".scoreboard hgroup > *")).join(": ") }
+
+test "two players take turns, and each sees only their own angles" with test_tabs {
+  play(() => {
+    pairing = paired()
+    (ann, bo) = (open_match(pairing.ann, pairing), open_match(pairing.bo, pairing))
+    expect news(ann) == "Your turn: You're Shade. Put the crystal out."
+    expect news(bo) == "ann's turn: You're Glow. Keep the crystal bright."
+    expect bo.count(css(".slot")) == 0 and bo.is_disabled("Insert")
+
+    insert(ann, 0, "In the beam")
+    wait(2s)
+    insert(bo, 90, "Before filter 1")
+    wait(2s)
+    expect reading(ann) == "0"
+    insert(ann, 135, "Between filters 2 and 1")
+    wait(2s)
+
+    host = open_match(pairing.host, pairing)
+    expect [ann, bo, host].map(tab => reading(tab)) == ["64", "64", "64"]
+    expect [ann, bo, host].map(tab => on_bench(tab)) == ["? 135° 0°", "90° ? ?", "? ? ?"]
+    expect [ann, bo, host].map(tab => tab.count(css(".bench .slats"))) == [2, 1, 0]
+    expect ann.texts(css(".hand button")) == ["45°", "90°"]
+    expect host.count(css(".hand, .slot, .passing")) == 0
+  })
+}
+
+test "the eighth filter turns them all over, and then the sides swap" with test_tabs {
+  play(() => {
+    pairing = paired()
+    make_moves(pairing, rescued[..7])
+    (ann, bo) = (open_match(pairing.ann, pairing), open_match(pairing.bo, pairing))
+    expect on_bench(ann) == "135° 0° ? ? 45° ? 90°"
+    insert(bo, 135, "After filter 3")
+    wait(2s)
+    expect on_bench(ann) == "135° 0° 0° 45° 45° 90° 90° 135°" and on_bench(bo) == on_bench(ann)
+    expect ann.texts(css(".passing")) == ["256", "128", "128", "64", "64", "32", "32"]
+    expect ann.is_visible("Round 1 is over. bo finished with 16 units.")
+    expect ann.texts(css(".finish")) == ["–", "16"]
+
+    bo.click("On to round 2")
+    expect news(bo) == "Your turn: You're Shade. Hold the finish under 16 to win."
+    expect news(ann) == "bo's turn: You're Glow. Finish above 16 to win."
+    expect bo.texts(css(".who small")) == ["Glow in round 2", "Shade in round 2"]
+    expect on_bench(bo) == "" and reading(bo) == "256" and bo.count(css(".hand button")) == 4
+  })
+}
+
+test "each player is told who won, and by how much" with test_tabs {
+  (second_round, anns_news, bos_news) = each(
+    (brightest, "You won: 32 units to 16.", "ann won: 32 units to 16."),
+    (blacked_out, "bo won: 16 units to 0.", "You won: 16 units to 0."),
+    (rescued, "It's a draw: 16 units to 16.", "It's a draw: 16 units to 16."),
+  )
+  play(() => {
+    pairing = paired()
+    make_moves(pairing, rescued + second_round)
+    expect news(open_match(pairing.ann, pairing)) == anns_news
+    expect news(open_match(pairing.bo, pairing)) == bos_news
+  })
+}
+
+test "a filter goes in once, whatever the network does" with test_tabs {
+  play(() => {
+    pairing = paired()
+    ann = open_match(pairing.ann, pairing)
+    ann.set_network(each(:lost_request(1), :lost_reply(1), :repeat(5s)))
+    insert(ann, 45, "In the beam")
+    wait(45s)
+    expect watched(pairing).board.move_count() == 1 and on_bench(ann) == "45°"
+    expect not ann.screen().contains("has changed")
+  })
+}
+
+test "a place that was picked is dropped if the stack grows meanwhile" with test_tabs {
+  play(() => {
+    pairing = paired()
+    ann = open_match(pairing.ann, pairing)
+    ann.click("45° filter")
+    ann.click("In the beam")
+    make_moves(pairing, rescued[..2])
+    wait(2s)
+    expect on_bench(ann) == "0° ?" and ann.is_disabled("Insert")
+  })
+}
