@@ -102,3 +102,31 @@ test "a place that was picked is dropped if the stack grows meanwhile" with test
     expect on_bench(ann) == "0° ?" and ann.is_disabled("Insert")
   })
 }
+
+test "the turns list where each filter went and what it did, but not the rival's angles"
+    with test_tabs {
+  play(() => {
+    pairing = paired()
+    make_moves(pairing, rescued[..7])
+    bo = open_match(pairing.bo, pairing)
+    expect bo.texts(css(".turn .heading")).join(", ")
+      == "1. Shade, 2. Glow 0°, 3. Shade, 4. Glow 45°, 5. Shade, 6. Glow 90°, 7. Shade"
+    expect bo.texts(css(".turn .place")).join(", ")
+      == "alone, after 1, after 2, between 2 and 3, between 4 and 3, between 5 and 3, before 1"
+    expect bo.texts(css(".turn .change")).join(", ")
+      == "256 → 256, 256 → 256, 256 → 0, 0 → 64, 64 → 64, 64 → 64, 64 → 32"
+  })
+}
+
+test "a player looks back at an earlier turn, until the next move comes" with test_tabs {
+  play(() => {
+    pairing = paired()
+    make_moves(pairing, rescued[..5])
+    ann = open_match(pairing.ann, pairing)
+    ann.click(css(".turns li:nth-child(3) button"))
+    expect on_bench(ann) == "0° ? 90°" and reading(ann) == "0" and not ann.is_visible("Insert")
+    make_moves(pairing, rescued[5..6])
+    wait(2s)
+    expect on_bench(ann) == "0° ? ? 45° ? 90°" and reading(ann) == "64"
+  })
+}

@@ -6,6 +6,7 @@ import ../../share/round { Move }
 import ./bench { Stack }
 import ./play_area { Hand, PlayArea }
 import ./scoreboard { Scoreboard }
+import ./turn_log { TurnLog }
 import ./wording
 
 const rounds: List<RoundNumber> = [1, 2]
@@ -43,13 +44,27 @@ pub view MatchArea(shown: MatchView, on.place: Move) {
 }
 
 view RoundArea(shown: MatchView, number: RoundNumber, on.place: Move) {
+  var rewound_to: Size? = none
   live seen = shown.board.round(number)
+  live turn_count = @seen.turns.size
+  live count = min(@rewound_to else @turn_count, @turn_count)
+  live is_rewound = @count < @turn_count
+  live hand: Hand? = if @is_rewound { none } else { hand_in(shown, number) }
 
-  <PlayArea
-    stack={Stack.after(@seen, @seen.turns.size)}
-    hand={hand_in(shown, number)}
-    on.place={await on.place(value)}
-  />
+  task show_each_new_move {
+    restart on @turn_count
+
+    @rewound_to = none
+  }
+
+  <PlayArea stack={Stack.after(@seen, @count)} hand={@hand} on.place={await on.place(value)}/>
+  <TurnLog seen={@seen} count={@count} on.show={@rewound_to = value}/>
+  if @is_rewound {
+    <div class="banner">
+      <p>"This is the stack as it was after turn {@count}."</p>
+      <button on.click={@rewound_to = none}>"Back to the latest"</button>
+    </div>
+  }
 }
 
 // Only a player has a hand, and only in a round that's still going.
