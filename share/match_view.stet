@@ -1,7 +1,7 @@
 // A match as one person is shown it.
 import ./board { Board }
 import ./game { Seat }
-import ./terms { Ending, Pace }
+import ./terms { Ending }
 
 // `one` and `two` are the players' names. `my_seat` is none for someone who is only watching.
 pub data MatchView {
@@ -9,7 +9,6 @@ pub data MatchView {
   one: Text,
   two: Text,
   my_seat: Seat?,
-  pace: Pace,
   changed_at: Moment,
   ending: Ending?,
   board: Board,
@@ -22,7 +21,5 @@ pub fn MatchView.name(self, seat: Seat) -> Text {
 pub fn MatchView.seat_to_move(self) -> Seat? {
   if @ending is none { @board.seat_to_move() } else { none }
 }
-
-pub fn MatchView.move_is_due(self) -> Moment { @changed_at + @pace.time_to_move }
 
 pub fn MatchView.is_my_turn(self) -> Bool { @my_seat is not none and @seat_to_move() == @my_seat }

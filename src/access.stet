@@ -7,6 +7,7 @@ import ../share/board { Board, seen_by }
 import ../share/game { Finishes, Game, Seat }
 import ../share/round { Move }
 import ./match_row { Match }
+import ./roles { Role }
 import ./state { State }
 
 // Every player may watch every match.
@@ -23,9 +24,13 @@ pub fn own_match(db: State, user: User, id: Str) -> (Match, Seat) {
 }
 
 // A host who is losing mustn't be able to make the match disappear.
+pub fn may_call_off(saved: Match, user_id: Str, rank: Int) -> Bool {
+  rank >= Role.host.rank() and saved.seat_of(user_id) is none
+}
+
 pub fn match_to_call_off(db: State, tx: Tx, id: Str) -> Match {
   saved = any_match(db, id)
-  if saved.seat_of(tx.user_id) is not none {
+  if not may_call_off(saved, tx.user_id, tx.role) {
     fail calls.forbidden("You can't call off a match that you're playing in.")
   }
 

@@ -16,7 +16,7 @@ test "each route keeps users apart" with scenarios {
   access_test.run(play, set_up_users, [
     :shared("/_calls/account/join"),
     :shared("/_calls/reset/*"),
-    :shared("/_calls/matches/show"),  // Every player may watch every match.
+    :shared("/_calls/matches/*"),  // Every player may watch every match.
   ])
 }
 

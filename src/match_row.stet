@@ -19,6 +19,8 @@ pub fn Match.seat_of(self, user_id: Str) -> Seat? {
   if user_id == @one { :one } else if user_id == @two { :two } else { none }
 }
 
+pub fn Match.move_is_due(self) -> Moment { @changed_at + @pace.time_to_move }
+
 pub fn Match.ended(self, ending: Ending, at: Moment) -> Match {
   Match { ..self, ending, changed_at: at }
 }

@@ -1,6 +1,7 @@
 import test_tabs { BrowserTab, css }
 import server/scenarios { TestClient, wait }
 import ../share/round { blacked_out, brightest, rescued }
+import ./account { joined }
 import ./hosting { paired, Pairing }
 import ./learn { insert, reading }
 import ./main { play }
@@ -128,5 +129,40 @@ test "a player looks back at an earlier turn, until the next move comes" with te
     make_moves(pairing, rescued[5..6])
     wait(2s)
     expect on_bench(ann) == "0° ? ? 45° ? 90°" and reading(ann) == "64"
+  })
+}
+
+test "the clock runs down, and then the player who's waiting claims the win" with test_tabs {
+  play(() => {
+    pairing = paired()
+    make_moves(pairing, rescued[..2])
+    (ann, bo) = (open_match(pairing.ann, pairing), open_match(pairing.bo, pairing))
+    expect bo.is_visible("5 min left")
+    wait(270s)
+    expect bo.is_visible("Under a minute") and not bo.is_visible("Claim the win")
+    wait(35s)
+    expect ann.is_visible("Time is up") and not ann.is_visible("Claim the win")
+    bo.click("Claim the win")
+    wait(2s)
+    expect news(ann) == "bo won: You ran out of time." and not ann.is_visible("Insert")
+  })
+}
+
+test "resigning, declining and calling off are each offered to the right person" with test_tabs {
+  (i, verb, outcome) = each(
+    (0, "Resign", "bo won: You resigned."),
+    (1, "Decline", "No result: bo didn't play."),
+    (2, "Call off", "No result: The host called it off."),
+  )
+  play(() => {
+    pairing = paired(:daily)
+    make_moves(pairing, rescued[..1])
+    tabs = [pairing.ann, pairing.bo, pairing.host, joined("cy")].map(it => open_match(it, pairing))
+    expect tabs.count(tab => tab.is_visible(verb)) == 1 and tabs[i].is_visible("24 h left")
+    tabs[i].click(verb)
+    expect watched(pairing).ending is none
+    tabs[i].click("{verb} the match")
+    wait(2s)
+    expect news(tabs[0]) == outcome
   })
 }

@@ -2,6 +2,7 @@
 import avatar { Avatar }
 import icons { Icon }
 import router
+import widgets/dialog
 import ../../src/account { Profile }
 import ./sign_in { SignInAgain }
 
@@ -40,6 +41,7 @@ pub view Shell(children: view()) in Layout {
       if @profile is some(profile) { <AccountLinks profile={profile}/> }
     </header>
     <main class="flow">children()</main>
+    <dialog.ConfirmDialog/>
   </div>
 }
 

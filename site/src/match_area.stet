@@ -11,23 +11,27 @@ import ./wording
 
 const rounds: List<RoundNumber> = [1, 2]
 
-pub view MatchArea(shown: MatchView, on.place: Move) {
+// `actions` is drawn beside the tabs.
+pub view MatchArea(shown: MatchView, on.place: Move, actions: view()) {
   // This doesn't follow the match by itself, so that there's time to see the filters turned over.
   var number: RoundNumber = shown.board.current_round()
   live not_begun: List<Int> = if shown.board.first.is_over() { [] } else { [1] }
 
   <Scoreboard shown={shown} number={@number}/>
   <div class="stack">
-    <tabs.Tabs
-      id="rounds"
-      aria-label="Rounds"
-      items={rounds}
-      selected={@number}
-      disabled={@not_begun}
-      on.select={@number = value}
-    >
-      view label(tab) { "Round {tab}" }
-    </tabs.Tabs>
+    <div class="round-bar">
+      <tabs.Tabs
+        id="rounds"
+        aria-label="Rounds"
+        items={rounds}
+        selected={@number}
+        disabled={@not_begun}
+        on.select={@number = value}
+      >
+        view label(tab) { "Round {tab}" }
+      </tabs.Tabs>
+      actions()
+    </div>
     <tabs.Panel id="rounds" class="stack">
       if @number == 1 and shown.ending is none and shown.board.first.finish() is some(finish) {
         <div class="banner">

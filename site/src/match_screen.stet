@@ -2,6 +2,7 @@
 import ../../src/matches
 import ../../src/playing
 import ./layout { Shell }
+import ./match_actions { MatchActions }
 import ./match_area { MatchArea }
 import ./wording
 
@@ -13,5 +14,9 @@ view MatchScreen(id: Text) at "/matches/{id}" in Shell {
     key={id}
     shown={@shown}
     on.place={await Server.playing.place(id, @shown.board.move_count(), value)}
-  />
+  >
+    view actions() {
+      if @shown.ending is none { <MatchActions shown={@shown}/> }
+    }
+  </MatchArea>
 }
