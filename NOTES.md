@@ -22,7 +22,7 @@
 ### Secrets
 - Nobody sees the angle of a filter that isn't theirs until its round has ended. That goes for hosts, admins and people who are watching too.
 - Until then, they see only where each filter went, and how bright the crystal was after it. They don't see the light inside the stack beyond a face-down filter.
-- Nobody else ever sees my pencil marks.
+- Nobody else ever sees or changes my pencil marks.
 
 ### A match
 - Only a host starts a match, between two different people. Its players and its pace never change.

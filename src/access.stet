@@ -5,6 +5,7 @@ import server/backend { Tx, User }
 import server/private_rows { Private }
 import ../share/board { Board, seen_by }
 import ../share/game { Finishes, Game, Seat }
+import ../share/mark { Mark }
 import ../share/round { Move }
 import ./match_row { Match }
 import ./roles { Role }
@@ -63,3 +64,10 @@ pub fn game_after(db: State, user: User, id: Str, move: Move) -> (Private<Game>,
 
 // A game has no row until its first move.
 fn stored_game(db: State, id: Str) -> Private<Game> { db.games.get(id) else Private(id, Game {}) }
+
+pub fn own_marks(db: State, user: User, id: Str) -> List<Mark> {
+  claim before private_rows.read_as(owner) { owner == user.id }
+
+  stored = db.marks.get((user.id, id)) else return []
+  stored.read(private_rows.read_as(user.id)) else panic("marks are saved under their owner's id")
+}

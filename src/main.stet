@@ -17,8 +17,13 @@ import ./people
 import ./routes
 import ./state { database }
 
-// Only these can look inside a saved game, so no other query can show an angle.
-claim never uses private_rows.read_as except [access.board, access.game_after, state.State.rules]
+// Only these can look inside a saved game or someone's pencil marks.
+claim never uses private_rows.read_as except [
+  access.board,
+  access.game_after,
+  access.own_marks,
+  state.State.rules,
+]
 
 fn main() {
   system.private_file_modes()  // so that this machine's other users can't read what it saves

@@ -6,6 +6,7 @@ import ./account_mail
 import ./hosting
 import ./lobby
 import ./matches
+import ./pencil
 import ./people
 import ./playing
 import ./reset
@@ -24,6 +25,7 @@ pub fn add(edit router: backend.Router) {
   hosting.add_routes(edit router)
   lobby.add_routes(edit router)
   matches.add_routes(edit router)
+  pencil.add_routes(edit router)
   people.add_routes(edit router)
   playing.add_routes(edit router)
   reset.add_routes(edit router)

@@ -5,6 +5,7 @@ import server/private_rows { Private }
 import server/saved_state
 import server/store
 import ../share/game { Game }
+import ../share/mark { Mark }
 import ./match_row { Match, MatchIndexes }
 import ./match_rules
 import ./roles { Role }
@@ -25,6 +26,9 @@ pub type State {
 
   // Each match's moves, under its id. The match owns them, since neither player may see them all.
   pub games: store.Table<Text, Private<Game>> = store.Table(),
+
+  // By user id and match id.
+  pub marks: store.Table<(Text, Text), Private<List<Mark>>> = store.Table(),
 }
 
 pub State is store.Tables
@@ -55,7 +59,7 @@ pub State is saved_state.Stored {
   // This runs after every change, whichever mutation, job or sign-up made it. If a rule is broken,
   // nothing is saved. state.tests breaks each one on purpose.
   fn rules(before: State, after: State, edit tx: saved_state.Tx) {
-    State { names, waiting, matches, games } = after
+    State { names, waiting, matches, games, marks } = after
 
     only_own_name = names.all_changes(before.names, (member_id, _, _) => member_id == tx.user_id)
     tx.guard_rule(
@@ -101,5 +105,12 @@ pub State is saved_state.Stored {
 
     kept_endings = tx.keeps_rule("a match only ends in a way that the rules allow", ends_fairly)
     proved require kept_endings
+
+    only_own_marks = marks.all_changes(
+      before.marks,
+      (key, _, row) => key.0 == tx.user_id and row?.owner == tx.user_id,
+    )
+    kept_marks = tx.keeps_rule("only I can change my pencil marks", only_own_marks)
+    proved require kept_marks
   }
 }

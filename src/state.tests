@@ -113,3 +113,9 @@ test "only a host who isn't playing calls off a match" {
   expect not is_allowed("cy", db => end(edit db, :called_off))
   expect not is_allowed(each("di", "ed"), Role.admin.rank(), db => end(edit db, :called_off))
 }
+
+test "only I can change my pencil marks" {
+  expect is_allowed("di", db => db.marks.put(("di", "1"), Private("di", List<Mark>())))
+  planted = Private(each("di", "ed"), List<Mark>())
+  expect not is_allowed("ed", db => db.marks.put(("di", "1"), planted))
+}

@@ -41,7 +41,7 @@ pub fn Stack.after(seen: SeenRound, count: Size) -> Stack {
 // What a player has picked so far, for the move that they're making.
 pub data Choice { side: Side, angle: Angle?, gap: Int? }
 
-// With a `choice`, each gap is a button. `note` draws what goes under a face-down filter.
+// With a `choice`, each gap is a button. `note` draws what goes under each filter.
 pub view Bench(stack: Stack, choice: Choice? = none, on.pick_gap: Int, note: view(Piece)) {
   <div class="bench" role="group" aria-label="The stack">
     <div class="source">
@@ -61,8 +61,8 @@ pub view Bench(stack: Stack, choice: Choice? = none, on.pick_gap: Int, note: vie
             <b class="angle">"{angle.degrees}°"</b>
           } else {
             <span class="angle sr-only">"face down"</span>
-            note(piece)
           }
+          note(piece)
         </div>
       </div>
     }

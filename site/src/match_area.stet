@@ -1,9 +1,11 @@
 // All that's shown of a match, whoever is playing or watching it.
 import widgets/tabs
 import ../../share/game { RoundNumber, seat_on }
+import ../../share/mark { Mark }
 import ../../share/match_view { MatchView }
 import ../../share/round { Move }
 import ./bench { Stack }
+import ./pencil_marks { PencilMarks }
 import ./play_area { Hand, PlayArea }
 import ./scoreboard { Scoreboard }
 import ./turn_log { TurnLog }
@@ -12,7 +14,13 @@ import ./wording
 const rounds: List<RoundNumber> = [1, 2]
 
 // `actions` is drawn beside the tabs.
-pub view MatchArea(shown: MatchView, on.place: Move, actions: view()) {
+pub view MatchArea(
+  shown: MatchView,
+  marks: [Mark],
+  on.place: Move,
+  on.mark: (Mark, Bool),
+  actions: view(),
+) {
   // This doesn't follow the match by itself, so that there's time to see the filters turned over.
   var number: RoundNumber = shown.board.current_round()
   live not_begun: List<Int> = if shown.board.first.is_over() { [] } else { [1] }
@@ -42,12 +50,25 @@ pub view MatchArea(shown: MatchView, on.place: Move, actions: view()) {
           <button class="primary" on.click={@number = 2}>"On to round 2"</button>
         </div>
       }
-      <RoundArea key={@number} shown={shown} number={@number} on.place={await on.place(value)}/>
+      <RoundArea
+        key={@number}
+        shown={shown}
+        number={@number}
+        marks={marks}
+        on.place={await on.place(value)}
+        on.mark={on.mark(value)}
+      />
     </tabs.Panel>
   </div>
 }
 
-view RoundArea(shown: MatchView, number: RoundNumber, on.place: Move) {
+view RoundArea(
+  shown: MatchView,
+  number: RoundNumber,
+  marks: [Mark],
+  on.place: Move,
+  on.mark: (Mark, Bool),
+) {
   var rewound_to: Size? = none
   live seen = shown.board.round(number)
   live turn_count = @seen.turns.size
@@ -61,7 +82,13 @@ view RoundArea(shown: MatchView, number: RoundNumber, on.place: Move) {
     @rewound_to = none
   }
 
-  <PlayArea stack={Stack.after(@seen, @count)} hand={@hand} on.place={await on.place(value)}/>
+  <PlayArea stack={Stack.after(@seen, @count)} hand={@hand} on.place={await on.place(value)}>
+    view note(piece) {
+      if shown.my_seat is not none and (shown.ending is none or @seen.is_over()) {
+        <PencilMarks piece={piece} round={number} marks={marks} on.mark={on.mark(value)}/>
+      }
+    }
+  </PlayArea>
   <TurnLog seen={@seen} count={@count} on.show={@rewound_to = value}/>
   if @is_rewound {
     <div class="banner">

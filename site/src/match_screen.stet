@@ -1,5 +1,7 @@
 // One match, as a player or anyone else sees it.
+import ../../share/mark { set_mark }
 import ../../src/matches
+import ../../src/pencil
 import ../../src/playing
 import ./layout { Shell }
 import ./match_actions { MatchActions }
@@ -8,11 +10,24 @@ import ./wording
 
 view MatchScreen(id: Text) at "/matches/{id}" in Shell {
   live shown = await Server.matches.show(id)
+  live saved_marks = await Server.pencil.marks(id)
+
+  // A mark shows at once, while it's still being saved.
+  live marks = {
+    var all = copy @saved_marks
+    for call in Server.pencil.set.pending {
+      set_mark(edit all, call.args.mark, call.args.is_marked)
+    }
+
+    all
+  }
 
   <title>"{wording.headline(@shown)} · {@shown.one} vs {@shown.two}"</title>
   <MatchArea
     key={id}
     shown={@shown}
+    marks={@marks}
+    on.mark={Server.pencil.set(id, value.0, value.1)}
     on.place={await Server.playing.place(id, @shown.board.move_count(), value)}
   >
     view actions() {

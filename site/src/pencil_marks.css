@@ -1,0 +1,2 @@
+.pencil { padding-inline: 0.4rem; color: var(--muted-foreground) }
+.guess { font-size: 0.8rem; font-style: italic }
