@@ -16,6 +16,7 @@
 .flow > section { border-top: 1px solid var(--border) }
 .account-links { flex-wrap: nowrap }
 .account-links a { text-decoration: none }
+.person { display: inline-flex; align-items: center; gap: 0.6rem }
 .narrow-screen { width: 100%; max-width: 28rem; margin-inline: auto }
 
 .sign-in { width: 100%; max-width: 24rem; margin-inline: auto }

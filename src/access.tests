@@ -17,6 +17,7 @@ test "each route keeps users apart" with scenarios {
     :shared("/_calls/account/join"),
     :shared("/_calls/reset/*"),
     :shared("/_calls/matches/*"),  // Every player may watch every match.
+    :shared("/_calls/standings/list"),
   ])
 }
 

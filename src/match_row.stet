@@ -19,6 +19,12 @@ pub fn Match.seat_of(self, user_id: Str) -> Seat? {
   if user_id == @one { :one } else if user_id == @two { :two } else { none }
 }
 
+// How bright this player finished as Glow, if the match was played out.
+pub fn Match.finish_of(self, user_id: Str) -> Int? {
+  some(:played_out(finishes)) = @ending else return none
+  if (try @seat_of(user_id)) == :one { finishes.one } else { finishes.two }
+}
+
 pub fn Match.move_is_due(self) -> Moment { @changed_at + @pace.time_to_move }
 
 pub fn Match.ended(self, ending: Ending, at: Moment) -> Match {
@@ -29,18 +35,21 @@ pub data MatchIndexes {
   player: store.Index<Text>,
   playing_now: store.Index<Text>,
   has_ended: store.Index<Bool>,
+  verdict: store.Index<(Text, Int)>,  // by player and Verdict
+  finish: store.Index<(Text, Int)>,   // by player and brightness
 }
 
 pub MatchIndexes is store.Indexes<Text, Match> {
   fn add_keys(edit self, _id: Text, saved: Match) {
     @has_ended.add(saved.ending is not none)
-    @player.add(saved.one)
-    @player.add(saved.two)
+    for seat in Seat.all {
+      id = saved.player(seat)
+      @player.add(id)
 
-    // These keys are unique, so the store refuses to put anyone in two matches at once.
-    if saved.ending is none {
-      @playing_now.add_unique(saved.one)
-      @playing_now.add_unique(saved.two)
+      // This key is unique, so the store refuses to put anyone in two matches at once.
+      if saved.ending is none { @playing_now.add_unique(id) }
+      if saved.ending?.verdict_for(seat) is some(verdict) { @verdict.add((id, Int(verdict))) }
+      if saved.finish_of(id) is some(finish) { @finish.add((id, finish)) }
     }
   }
 }

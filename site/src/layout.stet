@@ -28,14 +28,13 @@ pub view Shell(children: view()) in Layout {
     <header>
       <a class="brand" href="/"><Icon name={icons.gem}/>"Between the Filters"</a>
       <nav>
-        <a href="/" aria-current={current_if("")}><Icon name={icons.swords}/>"Play"</a>
-        <a href="/learn" aria-current={current_if("learn")}>
-          <Icon name={icons.lightbulb}/>"Learn"
-        </a>
+        <NavLink section="" label="Play"><Icon name={icons.swords}/></NavLink>
+        <NavLink section="learn" label="Learn"><Icon name={icons.lightbulb}/></NavLink>
+        if @profile is not none {
+          <NavLink section="standings" label="Standings"><Icon name={icons.trophy}/></NavLink>
+        }
         if @profile?.is_host == true {
-          <a href="/people" aria-current={current_if("people")}>
-            <Icon name={icons.users}/>"People"
-          </a>
+          <NavLink section="people" label="People"><Icon name={icons.users}/></NavLink>
         }
       </nav>
       if @profile is some(profile) { <AccountLinks profile={profile}/> }
@@ -45,8 +44,12 @@ pub view Shell(children: view()) in Layout {
   </div>
 }
 
-fn current_if(section: Str) -> Literal? {
-  if (router.segments().first() else "") == section { "page" } else { none }
+view NavLink(section: Str, label: Str, children: view()) {
+  live is_current = (router.segments().first() else "") == section
+
+  <a href="/{section}" aria-current={if @is_current { "page" }}>
+    children() {label}
+  </a>
 }
 
 view AccountLinks(profile: Profile) {

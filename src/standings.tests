@@ -1,0 +1,45 @@
+import test_tabs { BrowserTab, css }
+import server/scenarios
+import ../share/round { blacked_out, brightest, rescued }
+import ./account { joined }
+import ./hosting { pair_by_name, paired, Pairing }
+import ./main { play }
+import ./playing { make_moves }
+
+with scenarios
+
+fn column(tab: BrowserTab, number: Int) -> Text {
+  tab.texts(css("tbody tr > :nth-child({number})")).join(",")
+}
+
+test "the standings count each kind of result, and equal points share a rank" with test_tabs {
+  play(() => {
+    first = paired()
+    Pairing { host, ann, bo, .. } = first
+    cy = joined("cy")
+
+    // Ann wins by 32 to 16, and then they draw at 0. Cy resigns to the admin, and to Bo.
+    make_moves(first, rescued + brightest)
+    make_moves(Pairing { ..first, id: pair_by_name(host, "ann", "bo") }, blacked_out + blacked_out)
+    cy.send(Server.playing.resign(pair_by_name(host, "cy", "admin")))
+    cy.send(Server.playing.resign(pair_by_name(host, "bo", "cy")))
+
+    // None of these counts.
+    host.send(Server.hosting.call_off(pair_by_name(host, "ann", "cy")))
+    bo.send(Server.playing.decline(pair_by_name(host, "bo", "cy")))
+    _ = pair_by_name(host, "ann", "bo")
+
+    tab = ann.open_tab("/standings")
+    expect tab.texts(css("tbody b")) == ["ann", "bo", "Admin", "cy"]
+    expect column(tab, 1) == "1,1,3,4" and column(tab, 3) == "3,3,2,0"
+    expect [4, 5, 6].map(number => column(tab, number)) == ["1,1,1,0", "1,1,0,0", "0,1,0,2"]
+    expect column(tab, 7) == "32,16,,"
+    expect tab.texts(css("tbody tr:has(.badge) b")) == ["ann"]
+  })
+}
+
+test "the standings are empty until a match has a result" with test_tabs {
+  play(() => {
+    expect paired().ann.open_tab("/standings").is_visible("Nobody has finished a match yet.")
+  })
+}
