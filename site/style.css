@@ -7,6 +7,8 @@
   --radius: 10px;
   --font-size: 15px;
   --font-heading: "Iowan Old Style", "Palatino Linotype", Palatino, Georgia, serif;
+  --night: #070a14;
+  --breadboard: radial-gradient(#ffffff12 1px, transparent 1.5px) center / 22px 22px, var(--night);
 }
 
 /* Whatever belongs to a side takes its color from --side. */

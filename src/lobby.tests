@@ -1,7 +1,10 @@
-import test_tabs { open_tab }
+import test_tabs { BrowserTab, css, open_tab }
 import server/scenarios { anonymous, wait }
+import ../share/round { brightest, rescued }
 import ./account { join_by_form, joined }
+import ./hosting { pair_by_name, paired, Pairing }
 import ./main { play }
+import ./playing { make_moves }
 
 with scenarios
 
@@ -31,5 +34,44 @@ test "asking twice keeps a player's place in line" {
 test "a visitor can't ask for a match" {
   play(() => {
     expect anonymous().send(Server.lobby.set_waiting(true)) fails e and e.kind is :signed_out
+  })
+}
+
+fn listed(tab: BrowserTab, list: Str) -> Text {
+  tab.texts(
+    css("[aria-label='{list}'] a, [aria-label='{list}'] .progress, [aria-label='{list}'] .badge")
+  ).join(" | ")
+}
+
+test "the first screen lists a player's own matches apart from other people's" with test_tabs {
+  play(() => {
+    first = paired()
+    make_moves(first, rescued + brightest)
+    second = Pairing { ..first, id: pair_by_name(first.host, "ann", "bo") }
+    make_moves(second, rescued + rescued[..2])
+
+    (ann, cy) = (first.ann.open_tab("/"), joined("cy").open_tab("/"))
+    expect listed(ann, "Your matches")
+      == "ann vs bo | Round 2, turn 3 | bo's turn | ann vs bo | 32 units to 16 | You won"
+    expect listed(cy, "Other tables")
+      == "ann vs bo | Round 2, turn 3 | bo's turn | ann vs bo | 32 units to 16 | ann won"
+    expect listed(ann, "Other tables") == "" and cy.is_visible("You haven't played yet.")
+    ann.click("Go to your match")
+    expect ann.address() == "/matches/{second.id}"
+  })
+}
+
+test "a player's older matches are on the next page" with test_tabs {
+  play(() => {
+    Pairing { id, host, ann, .. } = paired()
+    ann.send(Server.playing.resign(id))
+    for _ in 0..8 {
+      host.send(Server.hosting.call_off(pair_by_name(host, "bo", "ann")))
+    }
+
+    tab = ann.open_tab("/")
+    expect tab.count(css(".progress")) == 8
+    tab.click("Older")
+    expect listed(tab, "Your matches") == "ann vs bo | You resigned | bo won"
   })
 }

@@ -7,6 +7,28 @@ import ./state { State }
 
 export query show(user: User, db: State, id: Text) -> MatchView { view_of(db, user, id) }
 
+// `next` is what to pass as `before` for the following page, if there is one.
+pub data MatchPage { items: List<MatchView>, next: Text? }
+
+const page_size = 8
+
+// Each of these lists has the newest match first.
+export query mine(user: User, db: State, before: Text?) -> MatchPage {
+  newest_first = db.matches.all_with_key(it => it.player, user.id).reversed()
+  page = newest_first.page(before else "", page_size, (id, _) => some(copy id))
+  MatchPage { items: page.items.map(id => view_of(db, user, id)), next: page.next }
+}
+
+export query under_way(user: User, db: State) -> List<MatchView> {
+  ids = db.matches.all_with_key(it => it.has_ended, false).reversed().keys()
+  ids.map(id => view_of(db, user, id))
+}
+
+export query lately_ended(user: User, db: State) -> List<MatchView> {
+  ids = db.matches.all_with_key(it => it.has_ended, true).reversed().limit(page_size).keys()
+  ids.map(id => view_of(db, user, id))
+}
+
 // The time for the next move, rounded up. It's by the server's clock, since a device's may be
 // wrong.
 export query minutes_left(_: User, now: Now, db: State, id: Text) -> Int {

@@ -2,7 +2,7 @@
   display: flex;
   align-items: center;
   padding: 3.25rem 2.25rem 5rem 1.5rem;
-  background: radial-gradient(#ffffff12 1px, transparent 1.5px) center / 22px 22px, #070a14;
+  background: var(--breadboard);
   border-radius: var(--radius);
   overflow: hidden;
 }
@@ -36,7 +36,7 @@
   font: 600 0.8rem / 1.5rem var(--font-sans);
   text-align: center;
 }
-.tag.latest { background: var(--side); color: #070a14 }
+.tag.latest { background: var(--side); color: var(--night) }
 
 .bench > .gap { flex: 0 1 3.5rem; min-width: min-content; height: 3.75rem; display: flex; align-items: center; justify-content: center }
 .bench > .outer { flex-grow: 1; justify-content: start; padding-inline: 0.9rem }
@@ -64,11 +64,11 @@
   padding: 0;
   border: 1.5px dashed var(--side);
   border-radius: 2rem;
-  background: #070a14e0;
+  background: var(--night);
   color: var(--side);
 }
-.slot:hover, .slot[aria-pressed=true] { background: var(--side); color: #070a14 }
-.slot:has(:global(.disc)) { width: 3.25rem; height: 3.25rem; border: 0; background: none; box-shadow: 0 0 0 3px #070a14, 0 0 0 5px #fff }
+.slot:hover, .slot[aria-pressed=true] { background: var(--side); color: var(--night) }
+.slot:has(:global(.disc)) { width: 3.25rem; height: 3.25rem; border: 0; background: none; box-shadow: 0 0 0 3px var(--night), 0 0 0 5px #fff }
 .gap:has(:global(.disc)) { padding-inline: 0.6rem }
 
 @media (prefers-reduced-motion: no-preference) {

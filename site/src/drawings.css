@@ -1,8 +1,8 @@
 svg { display: block; width: 100%; height: auto; overflow: visible }
 
-.glass { fill: color-mix(in oklab, var(--side) 14%, #0a0d18); stroke: var(--side); stroke-width: 6 }
+.glass { fill: color-mix(in oklab, var(--side) 14%, var(--night)); stroke: var(--side); stroke-width: 6 }
 .slats { stroke: var(--side); stroke-width: 4; stroke-linecap: round }
-.back { fill: color-mix(in oklab, var(--side) 38%, #0a0d18); stroke: var(--side); stroke-width: 6 }
+.back { fill: color-mix(in oklab, var(--side) 38%, var(--night)); stroke: var(--side); stroke-width: 6 }
 .engraving { fill: none; stroke: var(--side); stroke-width: 1.5; stroke-dasharray: 2 5 }
 .question { fill: none; stroke: var(--side); stroke-width: 6; stroke-linecap: round }
 

@@ -1,33 +1,79 @@
-// The first screen, where a player asks for a match.
+// The first screen: what a player can do next, their matches, and other people's.
 import widgets/relative_time { RelativeTime }
-import ../../src/lobby
+import ../../src/lobby { Status }
+import ../../src/matches
+import ./drawings { Crystal }
 import ./layout { Shell }
+import ./match_list { MatchList }
+import ./wording
 
-view Home() at "/" in Shell {
+view Home(before: Text? = none) at "/" in Shell {
   live status = await Server.lobby.my_status()
+  live mine = await Server.matches.mine(before)
+  live under_way = await Server.matches.under_way()
+  live ended = await Server.matches.lately_ended()
 
-  <div class="card stack">
-    match @status {
-      :free => {
-        <h1>"Ready to play?"</h1>
-        <p class="muted">"Get in line, and the host will find you a rival."</p>
+  <div class="hero">
+    <div class="stack"><NextStep status={@status}/></div>
+    <div class="emblem">
+      <Crystal brightness={if @status is :free { 16 } else { 256 }}/>
+    </div>
+  </div>
+  <div class="columns">
+    <section>
+      <h2>"Your matches"</h2>
+      <MatchList matches={@mine.items} label="Your matches" empty="You haven't played yet."/>
+      <nav class="row" aria-label="Pages">
+        if before is not none { <a href="/">"Newest"</a> }
+        if @mine.next is some(next) { <a href="/?before={next}" class="end">"Older"</a> }
+      </nav>
+    </section>
+    <section>
+      <h2>"Other tables"</h2>
+      <MatchList
+        matches={(@under_way + @ended).filter(it => it.my_seat is none)}
+        label="Other tables"
+        empty="Other people's matches will be here to watch."
+      />
+    </section>
+  </div>
+}
+
+view NextStep(status: Status) {
+  match status {
+    :free => {
+      <hgroup>
+        <h1>"Ready to play?"</h1><p>"Get in line, and the host will find you a rival."</p>
+      </hgroup>
+      <div class="row">
         <button class="primary" on.click={await Server.lobby.set_waiting(true)}>
           "Ask for a match"
         </button>
-      }
-      :playing(id) => {
-        <h1>"You've been paired"</h1>
-        <a class="button primary" href="/matches/{id}">"Go to your match"</a>
-      }
-      :waiting(since) => {
-        <h1>"You're in line"</h1>
-        <p class="muted">
-          "You asked "
-          <RelativeTime at={since} is_past={true}/>
-          ". Your match will appear here once the host pairs you."
-        </p>
-        <button on.click={await Server.lobby.set_waiting(false)}>"Leave the line"</button>
-      }
+        <a class="button" href="/learn">"How to play"</a>
+      </div>
     }
-  </div>
+    :waiting(since) => {
+      <hgroup>
+        <h1>"You're in line"</h1>
+        <p>
+          "Your match will appear here once the host pairs you. Asked: "
+          <RelativeTime at={since} is_past={true}/> "."
+        </p>
+      </hgroup>
+      <div class="row">
+        <button on.click={await Server.lobby.set_waiting(false)}>"Leave the line"</button>
+      </div>
+    }
+    :playing(id) => <CurrentMatch id={id}/>
+  }
+}
+
+view CurrentMatch(id: Text) {
+  live found = Server.matches.show(id)
+
+  <hgroup>
+    <h1>"You have a match"</h1>
+    if @found is some(shown) { <p>"{wording.headline(shown)}. {wording.detail(shown)}"</p> }
+  </hgroup>
+  <div class="row"><a class="button primary" href="/matches/{id}">"Go to your match"</a></div>
 }

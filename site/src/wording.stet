@@ -27,14 +27,17 @@ fn result_of(shown: MatchView, ending: Ending) -> Text {
 
 // The line under the headline.
 pub fn detail(shown: MatchView) -> Text {
-  ending = shown.ending else return stakes(shown)
+  if shown.ending is some(ending) { "{how_it_ended(shown, ending)}." } else { stakes(shown) }
+}
+
+pub fn how_it_ended(shown: MatchView, ending: Ending) -> Text {
   match ending {
     :played_out(finishes) =>
-      "{max(finishes.one, finishes.two)} units to {min(finishes.one, finishes.two)}."
-    :resigned(seat) => "{who(shown, seat)} resigned."
-    :timed_out(seat) => "{who(shown, seat)} ran out of time."
-    :did_not_play(seat) => "{who(shown, seat)} didn't play."
-    :called_off => "The host called it off."
+      "{max(finishes.one, finishes.two)} units to {min(finishes.one, finishes.two)}"
+    :resigned(seat) => "{who(shown, seat)} resigned"
+    :timed_out(seat) => "{who(shown, seat)} ran out of time"
+    :did_not_play(seat) => "{who(shown, seat)} didn't play"
+    :called_off => "The host called it off"
   }
 }
 

@@ -1,0 +1,7 @@
+li { position: relative }
+.thumbnail { flex: none; width: 1.5rem }
+.badge { display: block; max-width: 40%; overflow: hidden; text-overflow: ellipsis; white-space: nowrap }
+
+a { color: inherit; font-weight: 600; text-decoration: none; overflow-wrap: anywhere }
+a::after { content: ""; position: absolute; inset: 0 }
+a:hover { color: var(--primary-text) }
