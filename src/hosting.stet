@@ -6,9 +6,10 @@ import ../share/terms { Pace }
 import ./access
 import ./account
 import ./match_row { Match }
+import ./standings
 import ./state { database, State }
 
-pub data FreePlayer { key id: Text, name: Text, email: Text, waiting_since: Moment? }
+pub data FreePlayer { key id: Text, name: Text, email: Text, points: Int, waiting_since: Moment? }
 
 pub FreePlayer is fields.Fields
 
@@ -22,6 +23,7 @@ export query free_players(_: Staff) -> List<FreePlayer> {
       id: member.id,
       name: account.name_of(db, member.id),
       email: member.name,
+      points: standings.record_of(db, member.id).points,
       waiting_since: db.waiting.get(member.id),
     })
   }

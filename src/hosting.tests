@@ -1,5 +1,6 @@
 import tasks
-import server/scenarios { TestClient }
+import test_tabs { css }
+import server/scenarios { TestClient, wait }
 import ./account { signed_in }
 import ./lobby
 import ./main { play }
@@ -72,5 +73,39 @@ test "two hosts pair the same player at once, and only one match starts" {
       expect replies.count(reply => reply.status() == 200) == 1
       expect replies.count(reply => reply.contains("ann is already in a match.")) == 1
     })
+  })
+}
+
+test "a host pairs the two who have waited longest, and they're told" with test_tabs {
+  play(() => {
+    ((ann, _), (bo, _)) = (invited("ann"), invited("bo"))
+    for player in [bo, ann] {
+      player.send(Server.lobby.set_waiting(true))
+      wait(2m)
+    }
+
+    (desk, reading) = (invited("cy", :host).0.open_tab("/host"), ann.open_tab("/learn"))
+    expect desk.texts(css("tbody b")) == ["bo", "ann", "Admin", "cy"]
+    desk.click("Choose bo")
+    expect desk.is_disabled("Start the match")
+    desk.click("Choose ann")
+    desk.click("Swap sides")
+    expect desk.texts(css(".chair > *")) == ["Shade first", "ann", "Glow first", "bo"]
+    desk.type("Pace", "daily")
+    desk.click("Start the match")
+    expect desk.texts(css("tbody b")) == ["Admin", "cy"] and desk.is_visible("ann vs bo")
+
+    wait(2s)
+    reading.click("Go to it")
+    expect reading.is_visible("You're Shade. Put the crystal out.")
+      and reading.is_visible("24 h left")
+    expect not reading.is_visible("Go to it")
+  })
+}
+
+test "a player has no desk" with test_tabs {
+  play(() => {
+    tab = invited("ann").0.open_tab("/host")
+    expect not tab.is_visible("Host") and not tab.is_visible("Start the match")
   })
 }

@@ -5,6 +5,7 @@ import site
 import ./layout { Shell }
 import ./account_screen
 import ./home_screen
+import ./host_screen
 import ./learn_screen
 import ./match_screen
 import ./people_screen

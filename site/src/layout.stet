@@ -3,7 +3,9 @@ import avatar { Avatar }
 import icons { Icon }
 import router
 import widgets/dialog
+import widgets/toasts
 import ../../src/account { Profile }
+import ../../src/lobby
 import ./sign_in { SignInAgain }
 
 // Goes around every screen.
@@ -34,13 +36,15 @@ pub view Shell(children: view()) in Layout {
           <NavLink section="standings" label="Standings"><Icon name={icons.trophy}/></NavLink>
         }
         if @profile?.is_host == true {
-          <NavLink section="people" label="People"><Icon name={icons.users}/></NavLink>
+          <NavLink section="host" label="Host"><Icon name={icons.users}/></NavLink>
         }
       </nav>
       if @profile is some(profile) { <AccountLinks profile={profile}/> }
     </header>
     <main class="flow">children()</main>
     <dialog.ConfirmDialog/>
+    <toasts.ToastList/>
+    if @profile is not none { <PairingNotice/> }
   </div>
 }
 
@@ -60,6 +64,23 @@ view AccountLinks(profile: Profile) {
       <span class="wide-only">"Sign out"</span>
     </button>
   </div>
+}
+
+// Tells a player who is on some other screen that they have a match.
+view PairingNotice() {
+  live status = Server.lobby.my_status()
+  live match_id: Text? = if @status is some(:playing(id)) { id } else { none }
+  live is_elsewhere = router.segments().last() is some(last) and @match_id != last
+
+  task announce {
+    run while @is_elsewhere
+    restart on @match_id
+
+    id = copy (@match_id else return)
+    if await toasts.show_with_button("You have a match to play.", "Go to it", duration: 0s) {
+      router.push("/matches/{id}")
+    }
+  }
 }
 
 // For a screen that's just a form.
