@@ -52,9 +52,9 @@ test "the first screen lists a player's own matches apart from other people's" w
 
     (ann, cy) = (first.ann.open_tab("/"), joined("cy").open_tab("/"))
     expect listed(ann, "Your matches")
-      == "ann vs bo | Round 2, turn 3 | bo's turn | ann vs bo | 32 units to 16 | You won"
+      == "ann vs bo | Round 2, turn 3 | bo's turn | ann vs bo | 32–16 | You won"
     expect listed(cy, "Other tables")
-      == "ann vs bo | Round 2, turn 3 | bo's turn | ann vs bo | 32 units to 16 | ann won"
+      == "ann vs bo | Round 2, turn 3 | bo's turn | ann vs bo | 32–16 | ann won"
     expect listed(ann, "Other tables") == "" and cy.is_visible("You haven't played yet.")
     ann.click("Go to your match")
     expect ann.address() == "/matches/{second.id}"

@@ -59,10 +59,23 @@ test "the eighth filter turns them all over, and then the sides swap" with test_
     expect ann.texts(css(".finish")) == ["–", "16"]
 
     bo.click("On to round 2")
-    expect news(bo) == "Your turn: You're Shade. Hold the finish under 16 to win."
-    expect news(ann) == "bo's turn: You're Glow. Finish above 16 to win."
+    expect news(bo) == "Your turn: Now you're Shade. Hold the finish under 16 to win."
+    expect news(ann) == "bo's turn: Now you're Glow. Finish above 16 to win."
     expect bo.texts(css(".who small")) == ["Glow in round 2", "Shade in round 2"]
     expect on_bench(bo) == "" and reading(bo) == "256" and bo.count(css(".hand button")) == 4
+  })
+}
+
+test "a player who can no longer win is told what would draw" with test_tabs {
+  (first_round, anns_goal, bos_goal) = each(
+    (brightest, "Finish with a perfect 32 to draw.", "Hold the finish under 32 to win."),
+    (blacked_out, "Finish with any light at all to win.", "Put the crystal out to draw."),
+  )
+  play(() => {
+    pairing = paired()
+    make_moves(pairing, first_round)
+    expect news(open_match(pairing.ann, pairing)).ends_with(anns_goal)
+    expect news(open_match(pairing.bo, pairing)).ends_with(bos_goal)
   })
 }
 

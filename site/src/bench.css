@@ -44,9 +44,9 @@
 .bench > .source + .outer:has(+ .target) { justify-content: center }
 .beam, .unknown { position: absolute; inset: calc(50% - 7px) -2px }
 .beam {
-  background: #fff1c2;
+  background: color-mix(in oklab, #fff1c2 calc(var(--light) * var(--light) * 100%), #ff8a1f);
   box-shadow: 0 0 18px 2px #ffb832;
-  opacity: calc(var(--light) * var(--light));
+  opacity: var(--light);
   transition: opacity 0.8s;
 }
 .unknown { background: repeating-linear-gradient(135deg, #333b58 0 2px, transparent 2px 6px) }

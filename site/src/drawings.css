@@ -11,8 +11,15 @@ svg { display: block; width: 100%; height: auto; overflow: visible }
 .crystal {
   stroke-width: 1.5;
   stroke-linejoin: round;
-  filter: drop-shadow(0 0 calc(var(--light) * 12px) rgb(255 226 150 / var(--light)))
-    drop-shadow(0 0 calc(var(--light) * 44px) rgb(255 180 50 / var(--light)));
+  filter: drop-shadow(0 0 calc(var(--light) * 0.8em) rgb(255 226 150 / var(--light)))
+    drop-shadow(0 0 calc(var(--light) * 3em) rgb(255 180 50 / var(--light)));
   transition: filter 0.8s;
 }
-.lit { opacity: var(--light); transition: opacity 0.8s }
+
+/* A dim light is drawn redder, like an ember, since a faded yellow looks gray. */
+.lit {
+  fill: color-mix(in oklab, #ffe08a calc(var(--light) * var(--light) * 100%), #ff9420);
+  stroke: #ffedc0;
+  opacity: calc(var(--light) * 1.4);
+  transition: opacity 0.8s, fill 0.8s;
+}

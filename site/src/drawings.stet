@@ -32,7 +32,7 @@ pub view Lamp() {
 pub view Crystal(brightness: Brightness) {
   <svg class="crystal" viewBox="0 0 80 100" aria-hidden="true" style.--light={apparent(brightness)}>
     <g fill="#232a41" stroke="#4b5578"><Facets/></g>
-    <g class="lit" fill="#ffd873" stroke="#fff8e1"><Facets/></g>
+    <g class="lit"><Facets/></g>
   </svg>
 }
 

@@ -1,9 +1,11 @@
 .pair-form { display: flex; flex-flow: row wrap; align-items: center; gap: 0.75rem; max-width: none; padding: 1rem }
 .pair-form select { flex: 1 1 11rem; width: auto }
 .pair-form .primary { flex: 1 1 9rem }
-.pair-form button { margin-block: 0; align-self: center }
+.pair-form button { align-self: center }
 
-.chair { flex: 6 1 6rem; display: grid; min-width: 0; padding: 0.5rem 0.9rem; border: 1.5px solid var(--side); border-radius: var(--radius) }
+.chair { flex: 6 1 6rem; display: grid; min-width: 0; margin: 0; padding: 0.5rem 0.9rem; border: 1.5px solid var(--side); border-radius: var(--radius) }
 .chair small { color: var(--side) }
 .chair b { overflow: hidden; text-overflow: ellipsis; white-space: nowrap }
 .vacant { border-style: dashed; color: var(--muted-foreground) }
+
+button[aria-pressed=true] { background: var(--primary); color: var(--primary-foreground) }

@@ -8,7 +8,7 @@
   border-radius: var(--radius);
   background: color-mix(in oklab, var(--primary) 12%, var(--card));
 }
-.banner button { margin-block: 0 }
+.banner p { margin: 0 }
 
 .round-bar { display: flex; flex-wrap: wrap; align-items: center; gap: 0.25rem; border-bottom: 1px solid var(--border) }
 .round-bar :global([role=tablist]) { margin-inline-end: auto; border: 0; box-shadow: none }

@@ -35,6 +35,8 @@ view MatchRow(shown: MatchView) {
 }
 
 fn progress(shown: MatchView) -> Text {
+  // These are in the same order as the names.
+  if shown.ending is some(:played_out(finishes)) { return "{finishes.one}–{finishes.two}" }
   if shown.ending is some(ending) { return wording.how_it_ended(shown, ending) }
   number = shown.board.current_round()
   "Round {number}, turn {shown.board.round(number).turns.size + 1}"

@@ -1,8 +1,8 @@
 .play-area { border: 1px solid var(--border); border-radius: var(--radius); background: var(--card); outline: none }
 
 .tray { display: flex; align-items: center; gap: 0.25rem 1.25rem; min-height: 4.5rem; padding: 0.6rem 1.25rem 0.6rem 0.75rem }
-.tray p { margin-inline-start: auto }
-.tray .primary { margin-block: 0; min-width: 7rem; min-height: 2.75rem }
+.tray p { margin-block: 0; margin-inline-start: auto }
+.tray .primary { min-width: 7rem; min-height: 2.75rem }
 
 .hand { display: flex; gap: 0.25rem }
 .hand button {

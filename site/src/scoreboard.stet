@@ -24,7 +24,7 @@ view Player(shown: MatchView, seat: Seat, number: RoundNumber) {
   >
     <Avatar name={shown.name(seat)} class="wide-only"/>
     <p class="who">
-      <b>{shown.name(seat)}</b>
+      <b>{wording.who(shown, seat)}</b>
       <small>"{@side.title} in round {number}"</small>
     </p>
     <p class="score">

@@ -12,7 +12,7 @@
 .meter {
   height: 4px;
   border-radius: 2px;
-  background: linear-gradient(to right, #fff1c2 calc(var(--light) * var(--light) * 100%), var(--border) 0);
+  background: linear-gradient(to right, #fff1c2 calc(var(--share) * 100%), var(--border) 0);
 }
 
 @media (width < 62rem) { .turns { grid-template-columns: repeat(2, minmax(0, 1fr)) } }

@@ -2,7 +2,6 @@
 import ../../share/board { SeenRound }
 import ../../share/optics { full_beam }
 import ../../share/round { side_at, turns_in_round }
-import ./drawings { apparent }
 
 // `count` is how many turns the bench is showing, and `on.show` asks for another number.
 pub view TurnLog(seen: SeenRound, count: Size, on.show: Size) {
@@ -20,7 +19,7 @@ pub view TurnLog(seen: SeenRound, count: Size, on.show: Size) {
               "{seen.turns.get(i - 1)?.brightness else full_beam} → "
               <b>"{turn.brightness}"</b>
             </span>
-            <span class="meter" style.--light={apparent(turn.brightness)}></span>
+            <span class="meter" style.--share={F64(turn.brightness) / F64(full_beam)}></span>
           </button>
         } else {
           <span class="to-come">"{i + 1}. {side_at(i).title}"</span>

@@ -1,6 +1,8 @@
 // How a match is put into words, for a player or for someone who's watching.
 import ../../share/game { Seat }
 import ../../share/match_view { MatchView }
+import ../../share/optics { Brightness }
+import ../../share/round { Side }
 import ../../share/terms { Ending }
 
 // A player's name at the start of a sentence.
@@ -44,11 +46,19 @@ pub fn how_it_ended(shown: MatchView, ending: Ending) -> Text {
 fn stakes(shown: MatchView) -> Text {
   match (shown.board.first.finish(), shown.my_seat) {
     (none, some(seat)) => "You're {seat.side_in(1).title}. {seat.side_in(1).aim}."
-    (none, none) => "Every angle is hidden until the round ends."
-    (some(0), some(:one)) => "You're Glow. Finish with any light at all to win."
-    (some(0), some(:two)) => "You're Shade. Put the crystal out to draw."
-    (some(target), some(:one)) => "You're Glow. Finish above {target} to win."
-    (some(target), some(:two)) => "You're Shade. Hold the finish under {target} to win."
-    (some(target), none) => "{shown.one} has to finish above {target} to win."
+    (some(target), some(seat)) =>
+      "Now you're {seat.side_in(2).title}. {goal(seat.side_in(2), target)}."
+    (_, none) => "Every angle is hidden until its round ends."
+  }
+}
+
+// No finish is above 32, since a stack with all four angles halves the beam at least three times.
+fn goal(side: Side, target: Brightness) -> Text {
+  match (side, target) {
+    (:glow, 0) => "Finish with any light at all to win"
+    (:glow, 32) => "Finish with a perfect 32 to draw"
+    (:glow, _) => "Finish above {target} to win"
+    (:shade, 0) => "Put the crystal out to draw"
+    (:shade, _) => "Hold the finish under {target} to win"
   }
 }
