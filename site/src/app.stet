@@ -9,6 +9,7 @@ import ./host_screen
 import ./learn_screen
 import ./match_screen
 import ./people_screen
+import ./practice_screen
 import ./reset_screens
 import ./sign_in { SignInForm }
 import ./standings_screen

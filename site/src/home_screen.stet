@@ -61,6 +61,7 @@ view NextStep(status: Status) {
         </p>
       </hgroup>
       <div class="row">
+        <a class="button primary" href="/practice">"Practice while you wait"</a>
         <button on.click={await Server.lobby.set_waiting(false)}>"Leave the line"</button>
       </div>
     }

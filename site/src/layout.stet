@@ -31,6 +31,7 @@ pub view Shell(children: view()) in Layout {
       <a class="brand" href="/"><Icon name={icons.gem}/>"Between the Filters"</a>
       <nav>
         <NavLink section="" label="Play"><Icon name={icons.swords}/></NavLink>
+        <NavLink section="practice" label="Practice"><Icon name={icons.bot}/></NavLink>
         <NavLink section="learn" label="Learn"><Icon name={icons.lightbulb}/></NavLink>
         if @profile is not none {
           <NavLink section="standings" label="Standings"><Icon name={icons.trophy}/></NavLink>

@@ -92,6 +92,8 @@ view Puzzle(lesson: Lesson, on.next: Lesson) {
         <p role="status"><b class="success">"That's it. "</b>{lesson.moral()}</p>
         if Lesson.all.get(Int(lesson) + 1) is some(next) {
           <button class="primary end" on.click={on.next(next)}>"Next lesson"</button>
+        } else {
+          <a class="button primary end" href="/practice">"Play the computer"</a>
         }
       }
     </div>
