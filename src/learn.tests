@@ -12,6 +12,15 @@ pub fn insert(tab: BrowserTab, degrees: Int, gap: Str) {
 
 pub fn reading(tab: BrowserTab) -> Text { tab.texts(css(".reading")).join(" ") }
 
+test "the first screen shows a third filter relighting a dark crystal" with test_tabs {
+  play(() => {
+    tab = open_tab("/")
+    expect reading(tab) == "0"
+    tab.click("Slip one between them")
+    expect reading(tab) == "64"
+  })
+}
+
 test "a visitor solves the four lessons" with test_tabs {
   play(() => {
     tab = open_tab("/learn")

@@ -11,8 +11,8 @@ import ./match_screen
 import ./people_screen
 import ./practice_screen
 import ./reset_screens
-import ./sign_in { SignInForm }
 import ./standings_screen
+import ./welcome { Welcome }
 
 // The page's settings, which an ordinary app leaves as they are.
 const config = site.Config {}
@@ -22,7 +22,7 @@ const config = site.Config {}
 view ErrorPage(error: CallError) at else in Shell {
   // If a session has just ended, the layout is already offering a sign-in.
   if error.kind is :signed_out and not Server.session_ended {
-    <SignInForm/>
+    <Welcome/>
   } else {
     <h1>{error.message}</h1>
     <a href="/">"Back to the game"</a>

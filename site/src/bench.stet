@@ -2,7 +2,7 @@
 import icons { Icon }
 import ../../share/board { SeenRound }
 import ../../share/optics { Angle, Brightness, full_beam }
-import ../../share/round { Side, side_at }
+import ../../share/round { Move, Side, side_at }
 import ./drawings { Crystal, Disc, Lamp, apparent }
 
 // A filter in the stack. They're numbered from 1, in the order that they went in.
@@ -29,6 +29,13 @@ fn Stack.gap_name(self, gap: Size) -> Text {
 pub fn Stack.face_up(angles: [Angle]) -> Stack {
   pieces = List.filled_by(angles.size, i => Piece { number: i + 1, side: :shade, angle: angles[i] })
   Stack { pieces, brightness: optics.brightness(angles) }
+}
+
+// This is for a stack that's all face up, since it works out the new brightness.
+pub fn Stack.with_added(self, side: Side, move: Move) -> Stack {
+  var pieces = copy @pieces
+  pieces.insert(move.gap, Piece { number: pieces.size + 1, side, angle: move.angle })
+  Stack { pieces, brightness: optics.brightness(pieces.filter_map(piece => piece.angle)) }
 }
 
 // The stack as it stood once the first `count` filters of a round were in.

@@ -2,7 +2,7 @@
 import widgets/tabs
 import ../../share/optics { Angle, Brightness }
 import ../../share/round { Move, Side }
-import ./bench { Piece, Stack }
+import ./bench { Stack }
 import ./play_area { Hand, PlayArea }
 
 table Lesson | title: Str | side: Side | goal: Brightness {
@@ -40,18 +40,8 @@ table Lesson.hand(self) -> List<Angle> {
 
 fn Lesson.stack(self, tried: Move?) -> Stack {
   var stack = Stack.face_up(@angles())
-  if tried is some(move) {
-    stack.pieces.insert(move.gap, Piece {
-      number: stack.pieces.size + 1,
-      side: @side,
-      angle: move.angle,
-    })
-
-    stack.brightness = optics.brightness(stack.pieces.filter_map(piece => piece.angle))
-  } else if self == :deduce {
-    stack.pieces[2].angle = none
-  }
-
+  if tried is some(move) { return stack.with_added(@side, move) }
+  if self == :deduce { stack.pieces[2].angle = none }
   stack
 }
 
