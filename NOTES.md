@@ -34,12 +34,12 @@
 - After the eighth filter we swap sides, and start from an empty stack.
 - Whoever finished brighter as Glow wins.
 - Nobody resigns for me, and I don't lose on time before my time is up.
-- A host can't call off a match that they're playing in.
+- A host can't call off a match that they're playing in, or disable their rival during it.
 - A match that has ended never changes.
 
 ## Other rules that a user would notice
 - A host may pair anyone who is free, whether or not they've asked, but not someone who is disabled or hasn't accepted their invitation. Being paired ends a request for a match.
-- The host chooses who is Shade first, and a pace of 5 minutes or 24 hours for each move.
+- The host chooses who is Shade first, and a pace of 5 minutes or 24 hours for each move. The clock keeps running if the server is down.
 - A player may resign at any time. Until their first filter they may decline instead, which ends the match with no result.
 - When a move is overdue, the player who is waiting may end the match and win it. Until they do, the late move still counts. If the late player never placed a filter, the match ends with no result.
 - A win is worth 2 points and a draw 1. People with equal points share a rank. A match with no result counts for nobody.

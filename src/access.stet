@@ -39,6 +39,14 @@ pub fn match_to_call_off(db: State, tx: Tx, id: Str) -> Match {
   saved
 }
 
+// Nor may a host lock their rival out, and then win on time.
+pub fn check_may_disable(db: State, tx: Tx, player_id: Str) {
+  own = db.current_match(tx.user_id) else return
+  if player_id != tx.user_id and db.current_match(player_id) == own {
+    fail calls.forbidden("You can't disable your rival during your match.")
+  }
+}
+
 // This is the only way for an angle to leave the store.
 pub fn board(db: State, user: User, id: Str) -> Board {
   claim before seen_by(_, seat) { seat == db.matches.row(id)?.seat_of(user.id) }

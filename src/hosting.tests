@@ -5,6 +5,7 @@ import ./account { signed_in }
 import ./lobby
 import ./main { play }
 import ./people { id_of, invited }
+import ./playing
 
 with scenarios
 
@@ -107,5 +108,17 @@ test "a player has no desk" with test_tabs {
   play(() => {
     tab = invited("ann").0.open_tab("/host")
     expect not tab.is_visible("Host") and not tab.is_visible("Start the match")
+  })
+}
+
+test "a host can't disable their rival until their match is over" {
+  play(() => {
+    ((ann, ann_id), host) = (invited("ann"), signed_in("admin"))
+    id = pair_by_name(host, "admin", "ann")
+    disabling = Server.people.set_disabled(ann_id, true)
+    expect host.send(disabling) fails e
+      and e.message == "You can't disable your rival during your match."
+    ann.send(Server.playing.decline(id))
+    host.send(disabling)
   })
 }
