@@ -44,3 +44,25 @@ test "there's no ninth turn" {
   round = Round { moves: rescued }
   expect round.after(Move { angle: :deg0, gap: 0 }) fails Refusal.round_is_over
 }
+
+// The model is Malus's law, in floating point, so it shares nothing with optics.stet.
+test "any round's light matches the physics, and its finish is at most 32" (picks: [(u8, u8); 8]) {
+  var round = Round {}, stack = List<Int>()
+  var hands: List<List<Angle>> = [Angle.all, Angle.all]
+  for turn, pick in picks {
+    angle = hands[turn % 2].remove(Int(pick.0) % (4 - turn / 2))
+    gap = Int(pick.1) % (turn + 1)
+    round = round.after(Move { angle, gap })
+    stack = stack[..gap] + [angle.degrees] + stack[gap..]
+
+    var light = 256.0
+    for i in 1..stack.size {
+      cosine = F64(stack[i] - stack[i - 1]).to_radians().cos()
+      light *= cosine * cosine
+    }
+
+    expect (F64(round.brightness_after(turn + 1)) - light).abs() < 0.001
+  }
+
+  expect round.finish() is some(0..=32)
+}

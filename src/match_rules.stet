@@ -25,9 +25,6 @@ fn begins_with(moves: [Move], earlier: [Move]) -> Bool {
 }
 
 pub fn ends_fairly(was: Match, now: Match, game: Game, tx: Tx) -> Bool {
-  // Otherwise a change could set the clock back, and make a player late.
-  if now.changed_at != tx.now { return false }
-
   ending = now.ending else return game.finishes() is none
   match ending {
     :played_out(finishes) => game.finishes() == finishes

@@ -96,6 +96,13 @@ pub State is saved_state.Stored {
       tx.keeps_rule("a game only grows, by one move of the player whose turn it is", moves_in_turn)
     proved require kept_turns
 
+    restarts_clock = games.all_changes(
+      before.games,
+      (id, _, _) => matches.get(id)?.changed_at == tx.now,
+    ) and matches.all_changes(before.matches, (_, _, saved) => saved?.changed_at == tx.now)
+    kept_clock = tx.keeps_rule("each move gets its full time", restarts_clock)
+    proved require kept_clock
+
     ends_fairly = matches.all_changes(before.matches, (id, was, now) => {
       (some(earlier), some(later)) = (was, now) else return true
       stored = games.get(id) else Private(id, Game {})

@@ -119,3 +119,10 @@ test "only I can change my pencil marks" {
   planted = Private(each("di", "ed"), List<Mark>())
   expect not is_allowed("ed", db => db.marks.put(("di", "1"), planted))
 }
+
+test "each move gets its full time" {
+  next = stored(rescued[..3])
+  expect not is_allowed("di", elapsed: 1m, db => db.games.put("1", next))
+  backdated = match_of("ann", "bo")
+  expect not is_allowed("cy", Role.host.rank(), elapsed: 1m, db => db.matches.put("2", backdated))
+}
