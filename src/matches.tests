@@ -179,3 +179,24 @@ test "resigning, declining and calling off are each offered to the right person"
     expect news(tabs[0]) == outcome
   })
 }
+
+test "a tab in the background says in its title when the turn comes" with test_tabs {
+  play(() => {
+    pairing = paired()
+    bo = open_match(pairing.bo, pairing)
+    bo.hide()
+    make_moves(pairing, rescued[..1])
+    wait(61s)
+    expect bo.title() == "Your turn · ann vs bo"
+  })
+}
+
+test "after a match, a player gets back in line from its screen" with test_tabs {
+  play(() => {
+    pairing = paired()
+    make_moves(pairing, rescued + rescued)
+    ann = open_match(pairing.ann, pairing)
+    ann.click("Ask for another match")
+    expect ann.is_visible("You're in line")
+  })
+}

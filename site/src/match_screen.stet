@@ -1,5 +1,8 @@
 // One match, as a player or anyone else sees it.
+import router
+import tab
 import ../../share/mark { set_mark }
+import ../../src/lobby
 import ../../src/matches
 import ../../src/pencil
 import ../../src/playing
@@ -22,6 +25,17 @@ view MatchScreen(id: Text) at "/matches/{id}" in Shell {
     all
   }
 
+  // A hidden tab doesn't follow changes, but its title should still say when it's the player's
+  // turn.
+  task keep_title_fresh {
+    run while not tab.visible and @shown.ending is none
+
+    loop {
+      await sleep(15s)
+      Server.refresh()
+    }
+  }
+
   <title>"{wording.headline(@shown)} · {@shown.one} vs {@shown.two}"</title>
   <MatchArea
     key={id}
@@ -31,7 +45,27 @@ view MatchScreen(id: Text) at "/matches/{id}" in Shell {
     on.place={await Server.playing.place(id, @shown.board.move_count(), value)}
   >
     view actions() {
-      if @shown.ending is none { <MatchActions shown={@shown}/> }
+      if @shown.ending is none {
+        <MatchActions shown={@shown}/>
+      } else if @shown.my_seat is not none {
+        <PlayAgain/>
+      }
     }
   </MatchArea>
+}
+
+view PlayAgain() {
+  live status = Server.lobby.my_status()
+
+  if @status == :free {
+    <button
+      class="primary small"
+      on.click={
+        await Server.lobby.set_waiting(true)
+        router.push("/")
+      }
+    >
+      "Ask for another match"
+    </button>
+  }
 }

@@ -7,8 +7,8 @@ import ./layout { Shell }
 view Standings() at "/standings" in Shell {
   live everyone = await Server.standings.list()
   live columns = [
-    column("rank", "Rank", width: 96, searchable: false),
-    column("name", "Player", cell_class: "card-top"),
+    column("rank", "Rank", width: 72, searchable: false),
+    column("name", "Player"),
     column("record.points", "Points"),
     column("record.won", "Won"),
     column("record.drew", "Drawn"),
@@ -19,11 +19,16 @@ view Standings() at "/standings" in Shell {
 
   <title>"Standings"</title>
   <hgroup><h1>"Standings"</h1><p>"A win is worth 2 points, and a draw 1."</p></hgroup>
-  <DataTable table={@table} label="Standings" empty="Nobody has finished a match yet.">
+  <DataTable
+    table={@table}
+    label="Standings"
+    cards={false}
+    empty="Nobody has finished a match yet."
+  >
     view cell(standing, field) {
       if field == "name" {
         <span class="person">
-          <Avatar name={standing.name}/>
+          <Avatar name={standing.name} class="wide-only"/>
           <b>{standing.name}</b>
           if standing.is_me { <span class="badge primary">"You"</span> }
         </span>
