@@ -122,3 +122,14 @@ test "a host can't disable their rival until their match is over" {
     host.send(disabling)
   })
 }
+
+test "after a match, both players are free, with their points and out of the line" {
+  play(() => {
+    ((ann, _), (bo, _), host) = (invited("ann"), invited("bo"), signed_in("admin"))
+    for player in [ann, bo] { player.send(Server.lobby.set_waiting(true)) }
+    ann.send(Server.playing.resign(pair_by_name(host, "ann", "bo")))
+    free = host.send(Server.hosting.free_players())
+    expect free.map(it => "{it.name} {it.points}") == ["Admin 0", "ann 0", "bo 2"]
+    expect free.all(it => it.waiting_since is none)
+  })
+}

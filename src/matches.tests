@@ -200,3 +200,21 @@ test "after a match, a player gets back in line from its screen" with test_tabs 
     expect ann.is_visible("You're in line")
   })
 }
+
+test "the crystal and each turn's bar are drawn as bright as their figures" with test_tabs {
+  play(() => {
+    pairing = paired()
+    make_moves(pairing, rescued)
+    tab = open_match(pairing.host, pairing)
+    tab.click("Round 1")
+    for (turn, bar, glow) in [(2, "1", "1"), (3, "0", "0"), (8, "0.0625", "0.5")] {
+      tab.click(css(".turns li:nth-child({turn}) button"))
+      expect style_of(tab, ".turn[aria-pressed=true] .meter") == "--share:{bar}"
+      expect style_of(tab, ".bench .crystal") == "--light:{glow}"
+    }
+  })
+}
+
+fn style_of(tab: BrowserTab, selector: Str) -> Text {
+  (tab.attribute(css(selector), "style") else "").replace(" ", "").replace(";", "")
+}
