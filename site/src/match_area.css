@@ -10,5 +10,5 @@
 }
 .banner p { margin: 0 }
 
-.round-bar { display: flex; flex-wrap: wrap; align-items: center; gap: 0.25rem; border-bottom: 1px solid var(--border) }
+.round-bar { display: flex; flex-wrap: wrap; align-items: center; gap: 0.25rem 0.5rem; border-bottom: 1px solid var(--border) }
 .round-bar :global([role=tablist]) { margin-inline-end: auto; border: 0; box-shadow: none }

@@ -45,7 +45,7 @@ view Practice() at "/practice" in Shell {
     on.place={@played = @played.after(@my_seat, value)}
   >
     view actions() {
-      <span class="badge wide-only">"Practice doesn't count"</span>
+      <small class="muted wide-only">"Practice doesn't count."</small>
       <button
         class="small"
         class.primary={@shown.ending is not none}
