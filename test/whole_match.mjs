@@ -21,8 +21,8 @@ async function eventually(attempt) {
 }
 
 async function start() {
-  const env = { ...process.env, ADMIN_EMAIL: "host@example.com", ADMIN_PASSWORD: password };
-  server = spawn(PROGRAM, { env });
+  const settings = { ADMIN_EMAIL: "host@example.com", ADMIN_PASSWORD: password, SMTP: "log" };
+  server = spawn(PROGRAM, { env: { ...process.env, ...settings } });
   for (const stream of [server.stdout, server.stderr]) stream.on("data", text => (output += text));
   await eventually(() => fetch(`${site}/healthz`).then(reply => reply.ok, () => false));
 }
@@ -43,7 +43,7 @@ function newBrowser() {
   };
 }
 
-// With no mail settings, the server prints the code that it would have sent.
+// With SMTP=log, the server prints the code that it would have sent.
 async function join(name) {
   const call = newBrowser();
   const details = { name, email: `${name}@example.com`, password };
