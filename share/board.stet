@@ -1,7 +1,7 @@
 // What one person may know of a game.
 import ./game { Game, RoundNumber, Seat, round_after, seat_after }
-import ./optics { Angle, Brightness, full_beam }
-import ./round { Round, Side, side_at, turns_in_round }
+import ./optics { Angle, Brightness, full_beam, light_through }
+import ./round { Round, Side, side_at, stack_of, turns_in_round }
 
 // `angle` is none while the filter is face down. `brightness` is the crystal's, after this turn.
 pub data Turn { gap: Int, angle: Angle?, brightness: Brightness }
@@ -27,7 +27,7 @@ spec fn shows_just(round: Round, seen: SeenRound, owns_even: Bool, owns_odd: Boo
   seen.turns.size == round.moves.size and every i in 0..round.moves.size {
     is_own = if i % 2 == 0 { owns_even } else { owns_odd }
     seen.turns[i].gap == round.moves[i].gap
-      and seen.turns[i].brightness == round.brightness_after(i + 1)
+      and seen.turns[i].brightness == light_through(stack_of(round.moves[..i + 1]))
       and if is_own or round.moves.size == 8 {
         seen.turns[i].angle == round.moves[i].angle
       } else {
@@ -86,4 +86,14 @@ pub fn Board.round(self, number: RoundNumber) -> SeenRound {
 // How bright this seat finished as Glow.
 pub fn Board.finish_of(self, seat: Seat) -> Brightness? {
   if seat.side_in(1) == :glow { @first.finish() } else { @second.finish() }
+}
+
+// Whoever is looking, a seat's score is the light of its round as Glow, once that round is over.
+pub proof fn shows_true_finishes(game: Game, viewer: Seat?, seat: Seat) {
+  claim if seen_by(game, viewer).finish_of(seat) is some(shown) {
+    shown == game.light_as_glow(seat)
+  }
+
+  claim (seen_by(game, viewer).finish_of(seat) is none)
+    == (game.move_count() < (if seat == :two { 8 } else { 16 }))
 }

@@ -1,7 +1,7 @@
 // Two rounds, with the sides swapped between them. A Game has every angle in it, so the server
 // never sends one. What it sends is in board.stet.
-import ./optics { Brightness }
-import ./round { Move, Refusal, Round, Side, side_at, turns_in_round }
+import ./optics { Brightness, light_through }
+import ./round { Move, Refusal, Round, Side, side_at, stack_of, turns_in_round }
 
 // Seat one is Shade in the first round, and Glow in the second.
 pub type Seat = one | two
@@ -19,6 +19,8 @@ pub table seat_on(side: Side, number: RoundNumber) -> Seat {
 }
 
 pub fn Seat.side_in(self, number: RoundNumber) -> Side {
+  claim (result == :glow) == ((self, number) is (:two, 1) | (:one, 2))
+
   if self == seat_on(:glow, number) { :glow } else { :shade }
 }
 
@@ -60,7 +62,17 @@ pub fn Game.after(self, seat: Seat, move: Move) -> Game fails Refusal {
 // How bright each seat finished as Glow.
 pub data Finishes { one: Brightness, two: Brightness }
 
+// The light through the stack of the round in which this seat is Glow.
+pub spec fn Game.light_as_glow(self, seat: Seat) -> Int {
+  light_through(stack_of(if seat == :two { @first.moves } else { @second.moves }))
+}
+
 pub fn Game.finishes(self) -> Finishes? {
+  claim (result is none) == (@first.moves.size + @second.moves.size < 16)
+  claim if result is some(Finishes { one, two }) {
+    one == @light_as_glow(:one) and two == @light_as_glow(:two)
+  }
+
   Finishes { one: try @second.finish(), two: try @first.finish() }
 }
 
@@ -70,4 +82,12 @@ pub fn Finishes.winner(self) -> Seat? {
   claim (result == :two) == (@two > @one)
 
   if @one == @two { none } else if @one > @two { :one } else { :two }
+}
+
+// The winner is the one whose stack passed more light when they were Glow.
+pub proof fn brighter_stack_wins(game: Game, seat: Seat, other: Seat) {
+  require game.move_count() == 16 and seat != other
+
+  claim (game.finishes()?.winner() == seat)
+    == (game.light_as_glow(seat) > game.light_as_glow(other))
 }

@@ -38,6 +38,7 @@ fn Relation.passes(self, light: Brightness) -> Brightness {
 pub fn brightness(stack: [Angle]) -> Brightness {
   // Each diagonal pair halves the beam exactly, in any stack that a round can build.
   claim if stack.size <= 8 { is_light_after(stack, stack.size, result) }
+  claim if stack.size <= 8 { result == light_through(stack) }
 
   var light: Brightness = full_beam
   for i in 1..stack.size {
@@ -47,6 +48,12 @@ pub fn brightness(stack: [Angle]) -> Brightness {
   }
 
   light
+}
+
+// What a stack of up to eight filters passes. The claims about rounds and games rest on this.
+pub spec fn light_through(stack: [Angle]) -> Int {
+  if pairs(stack, stack.size, :crossed) > 0 { return 0 }
+  [256, 128, 64, 32, 16, 8, 4, 2].get(pairs(stack, stack.size, :diagonal)) else 0
 }
 
 spec fn is_light_after(stack: [Angle], count: Int, light: Int) -> Bool {

@@ -1,5 +1,5 @@
 // One round: eight turns, in each of which a side slips a filter into the stack.
-import ./optics { Angle, Brightness }
+import ./optics { Angle, Brightness, light_through }
 
 pub const turns_in_round = 8
 
@@ -72,13 +72,32 @@ pub fn Round.after(self, move: Move) -> Round fails Refusal {
 // The crystal's brightness once the first `count` filters were in.
 pub fn Round.brightness_after(self, count: Size) -> Brightness {
   require count <= @moves.size
+  claim result == light_through(stack_of(@moves[..count]))
 
   var stack = List<Angle>()
-  for move in @moves[..count] { stack.insert(move.gap, move.angle) }
+  for turn, move in @moves[..count] {
+    invariant stack == stack_of(@moves[..turn])
+
+    stack.insert(move.gap, move.angle)
+  }
+
   optics.brightness(stack)
+}
+
+// The stack that these moves build. Each filter goes in at its gap, and the rest keep their order.
+pub spec fn stack_of(moves: [Move]) -> [Angle] {
+  claim result.size == moves.size
+
+  last = moves.last() else return []
+  earlier = stack_of(moves[..moves.size - 1])
+  gap = last.gap.clamp(0, earlier.size)  // A legal move's gap is in range already.
+  earlier[..gap] + [last.angle] + earlier[gap..]
 }
 
 // Glow's score, once the round is over.
 pub fn Round.finish(self) -> Brightness? {
+  claim (result is none) == (@moves.size < 8)
+  claim if result is some(light) { light == light_through(stack_of(@moves)) }
+
   if @is_over() { @brightness_after(turns_in_round) } else { none }
 }
