@@ -8,6 +8,8 @@ pub type Seat = one | two
 pub type RoundNumber = Int where 1 <= it <= 2
 
 pub fn Seat.rival(self) -> Seat {
+  claim result != self
+
   if self == :one { :two } else { :one }
 }
 

@@ -25,6 +25,12 @@ pub fn Ending.verdict_for(self, seat: Seat) -> Verdict? {
       and result is not none
   }
 
+  claim if self is :resigned(loser) | :timed_out(loser) {
+    result == (if seat == loser { Verdict.lost } else { Verdict.won })
+  }
+
+  claim (result is none) == (self is :did_not_play(_) | :called_off)
+
   winner: Seat? = match self {
     :played_out(finishes) => finishes.winner()
     :resigned(loser) | :timed_out(loser) => loser.rival()
@@ -32,4 +38,12 @@ pub fn Ending.verdict_for(self, seat: Seat) -> Verdict? {
   }
 
   if winner is none { :drew } else if winner == seat { :won } else { :lost }
+}
+
+// However a match ends, nobody wins unless their rival loses, and it never counts for just one.
+pub proof fn verdicts_agree(ending: Ending) {
+  claim (ending.verdict_for(:one), ending.verdict_for(:two)) is (some(:won), some(:lost))
+    | (some(:lost), some(:won))
+    | (some(:drew), some(:drew))
+    | (none, none)
 }

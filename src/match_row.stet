@@ -1,7 +1,7 @@
 // A saved match. Every player may see all of this. The moves are kept apart, in `State.games`.
 import server/store
 import ../share/game { Seat }
-import ../share/terms { Ending, Pace }
+import ../share/terms { Ending, Pace, Verdict }
 
 // `one` and `two` are the players' ids. `changed_at` is when the match began, had its latest move,
 // or ended.
@@ -9,6 +9,8 @@ pub data Match { one: Text, two: Text, pace: Pace, changed_at: Moment, ending: E
   where one != two
 
 pub fn Match.player(self, seat: Seat) -> Text {
+  claim @seat_of(result) == seat
+
   if seat == :one { @one } else { @two }
 }
 
@@ -23,6 +25,11 @@ pub fn Match.seat_of(self, user_id: Str) -> Seat? {
 pub fn Match.finish_of(self, user_id: Str) -> Int? {
   some(:played_out(finishes)) = @ending else return none
   if (try @seat_of(user_id)) == :one { finishes.one } else { finishes.two }
+}
+
+// Whether the match has ended with this verdict for this player.
+pub spec fn Match.gives(self, user_id: Str, verdict: Verdict) -> Bool {
+  @seat_of(user_id) is some(seat) and @ending?.verdict_for(seat) == verdict
 }
 
 pub fn Match.move_is_due(self) -> Moment { @changed_at + @pace.time_to_move }
@@ -41,6 +48,13 @@ pub data MatchIndexes {
 
 pub MatchIndexes is store.Indexes<Text, Match> {
   fn add_keys(edit self, _id: Text, saved: Match) {
+    claim every id: Text {
+      every verdict: Verdict {
+        @verdict.has((id, Int(verdict)))
+          == ((old @verdict).has((id, Int(verdict))) or saved.gives(id, verdict))
+      }
+    }
+
     @has_ended.add(saved.ending is not none)
     for seat in Seat.all {
       id = saved.player(seat)

@@ -13,6 +13,11 @@ pub Record is fields.Fields
 pub Standing is fields.Fields
 
 pub fn record_of(db: State, id: Str) -> Record {
+  claim result.won == matches_giving(db, id, :won)
+  claim result.drew == matches_giving(db, id, :drew)
+  claim result.lost == matches_giving(db, id, :lost)
+  claim result.points == 2 * result.won + result.drew
+
   (won, drew) = (count(db, id, :won), count(db, id, :drew))
   best = db.matches.all_by(it => it.finish).under(id).reversed().limit(1).values().first()
   brightest = best?.finish_of(id)
@@ -20,7 +25,14 @@ pub fn record_of(db: State, id: Str) -> Record {
 }
 
 fn count(db: State, id: Str, verdict: Verdict) -> Int {
+  claim result == matches_giving(db, id, verdict)
+
   db.matches.count_by(it => it.verdict, (id, Int(verdict)))
+}
+
+// How many saved matches have this verdict for this player, as far as the store can count.
+spec fn matches_giving(db: State, id: Str, verdict: Verdict) -> Int {
+  min(db.matches.contents().filter((_, saved) => saved.gives(id, verdict)).size(), 1 << 50)
 }
 
 // Everyone who has a result, with the most points first.
