@@ -46,12 +46,18 @@ pub data Game { first: Round = Round {}, second: Round = Round {} }
 
 pub fn Game.move_count(self) -> Int { @first.moves.size + @second.moves.size }
 
+pub spec fn Game.moves(self) -> [Move] { @first.moves + @second.moves }
+
+// It's this seat's turn, and the round that's being played allows the move.
+pub spec fn Game.allows(self, seat: Seat, move: Move) -> Bool {
+  round = if @first.moves.size < 8 { @first } else { @second }
+  seat_after(@moves().size) == seat and round.allows(move)
+}
+
 // Returns the game as it is once `seat` has made this move.
 pub fn Game.after(self, seat: Seat, move: Move) -> Game fails Refusal {
-  claim if succeeds { seat_after(@move_count()) == seat }
-  claim if succeeds {
-    result.first.moves + result.second.moves == @first.moves + @second.moves + [move]
-  }
+  claim succeeds == @allows(seat, move)
+  claim if succeeds { result.moves() == @moves() + [move] }
 
   if seat_after(@move_count()) != seat { fail Refusal.not_your_turn }
   if @first.is_over() {

@@ -56,9 +56,13 @@ pub table Refusal | message: Str {
 
 pub fn Round.is_over(self) -> Bool { @moves.size == turns_in_round }
 
+pub spec fn Round.allows(self, move: Move) -> Bool {
+  @moves.size < 8 and is_fair_move(@moves + [move], @moves.size)
+}
+
 // Returns the round as it is once the side whose turn it is has made this move.
 pub fn Round.after(self, move: Move) -> Round fails Refusal {
-  claim succeeds == (@moves.size < 8 and is_fair_move(@moves + [move], @moves.size))
+  claim succeeds == @allows(move)
   claim if succeeds { result.moves == @moves + [move] }
 
   if @is_over() { fail Refusal.round_is_over }

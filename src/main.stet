@@ -13,7 +13,9 @@ import server/http
 import server/private_rows
 import server/saved_state
 import ./access
+import ./pencil
 import ./people
+import ./playing
 import ./routes
 import ./state { database }
 
@@ -22,6 +24,17 @@ claim never uses private_rows.read_as except [
   access.board,
   access.game_after,
   access.own_marks,
+  state.State.rules,
+]
+
+// `State.rules` can't see a request, so it's `playing.place` that's proved to save the move that
+// was asked for. These leave no other way to come by a game with one more move in it.
+claim never uses access.game_after except [playing.place]
+
+claim never uses private_rows.Private.new except [
+  access.game_after,
+  access.stored_game,
+  pencil.set,
   state.State.rules,
 ]
 

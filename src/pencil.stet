@@ -16,6 +16,8 @@ export mutation set(
   mark: Mark,
   is_marked: Bool,
 ) {
+  claim identical(db, State { ..old db, marks: db.marks })
+
   _ = access.own_match(db, user, id)
   var own = access.own_marks(db, user, id)
   set_mark(edit own, mark, is_marked)

@@ -1,6 +1,7 @@
 // What a player does in a match.
 import calls
 import server/backend { Tx, User }
+import ../share/game { Finishes, Seat }
 import ../share/round { Move }
 import ../share/terms { Ending }
 import ./access
@@ -17,6 +18,30 @@ export mutation place(
   moves_seen: Int,
   move: Move,
 ) {
+  spec was = (old db).game(id)
+
+  // A move is taken exactly if it's fair, however late it is.
+  claim succeeds
+    == (seat_in(old db, user, id) is some(seat)
+      and was.allows(seat, move)
+      and moves_seen == was.moves().size)
+
+  // What's saved is the very move that was asked for, in that match alone.
+  claim if succeeds { db.game(id).moves() == was.moves() + [move] }
+  claim db.games.differs_only_at(old db.games, id)
+  claim db.matches.differs_only_at(old db.matches, id)
+
+  // The sixteenth ends the match, with the light that each player's stack passed as Glow.
+  claim if succeeds {
+    match db.matches.row(id)?.ending {
+      none => db.game(id).moves().size < 16
+      some(:played_out(Finishes { one, two })) => db.game(id).moves().size == 16
+        and one == db.game(id).light_as_glow(:one)
+        and two == db.game(id).light_as_glow(:two)
+      else => false
+    }
+  }
+
   (saved, _) = access.own_match(db, user, id)
   if moves_seen != access.board(db, user, id).move_count() {
     fail calls.invalid("The stack has changed since you saw it. Take another look.")
@@ -53,4 +78,10 @@ export mutation end_overdue(user: User, edit db: State, edit tx: Tx, id: Text) {
 
   ending: Ending = if board.has_played(rival) { :timed_out(rival) } else { :did_not_play(rival) }
   db.matches.put(id, saved.ended(ending, tx.now))
+}
+
+// The user's seat, if they're in this match and it hasn't ended.
+spec fn seat_in(db: State, user: User, id: Str) -> Seat? {
+  saved = try db.matches.row(id)
+  if saved.ending is none { saved.seat_of(user.id) } else { none }
 }

@@ -38,6 +38,12 @@ pub fn State.current_match(self, user_id: Str) -> Text? {
   @matches.find(it => it.playing_now, user_id)?.0
 }
 
+// A match's game as it's saved, for claims. It has no row until its first move.
+pub spec fn State.game(self, id: Str) -> Game {
+  stored = @games.row(id) else return Game {}
+  stored.read(private_rows.read_as(stored.owner)) else Game {}
+}
+
 pub const database = saved_state.Database<State>.new()
 
 // Users sign in with an email address that they've shown is theirs. Their session is in a cookie.
@@ -87,7 +93,7 @@ pub State is saved_state.Stored {
       (earlier, later) = (was else Private(id, Game {}), now else return false)
       before.matches.get(id) is some(saved)
         and earlier.read(private_rows.read_as(earlier.owner)) is some(old_game)
-        and later.read(private_rows.read_as(later.owner)) is some(new_game)
+        and later.read(private_rows.read_as(id)) is some(new_game)
         and match_rules.adds_own_move(saved, old_game, new_game, tx)
     })
 

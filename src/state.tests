@@ -64,6 +64,9 @@ test "a game only grows, by one move of the player whose turn it is" {
   unfair = stored(each(taken_back, two_moves, turned))
   expect not is_allowed("di", db => db.games.put("1", unfair))
   expect not is_allowed("di", db => db.games.remove("1"))
+
+  of_another_match = Private("2", game_of(rescued[..3]))
+  expect not is_allowed("di", db => db.games.put("1", of_another_match))
 }
 
 fn end(edit db: State, ending: Ending, elapsed: Duration = 0s) {
