@@ -40,6 +40,11 @@ export mutation pair(
   two: Text,
   pace: Pace,
 ) -> Text {
+  claim if succeeds {
+    db.matches.row(result) == Match { one, two, pace, changed_at: tx.now }
+      and db.matches.differs_only_at(old db.matches, result)
+  }
+
   if one == two { fail calls.invalid("Choose two different players.") }
   check_is_free(db, tx, one)
   check_is_free(db, tx, two)
@@ -63,6 +68,9 @@ fn check_is_free(db: State, tx: Tx, id: Str) {
 }
 
 export mutation call_off(_: Staff, edit db: State, edit tx: Tx, id: Text) {
+  claim if succeeds { db.ending_of(id) == :called_off }
+  claim db.matches.differs_only_at(old db.matches, id)
+
   saved = access.match_to_call_off(db, tx, id)
   db.matches.put(id, saved.ended(:called_off, tx.now))
 }

@@ -1,7 +1,7 @@
 // What a player does in a match.
 import calls
 import server/backend { Tx, User }
-import ../share/game { Finishes, Seat }
+import ../share/game { Finishes, Game, Seat, seat_after }
 import ../share/round { Move }
 import ../share/terms { Ending }
 import ./access
@@ -33,7 +33,7 @@ export mutation place(
 
   // The sixteenth ends the match, with the light that each player's stack passed as Glow.
   claim if succeeds {
-    match db.matches.row(id)?.ending {
+    match db.ending_of(id) {
       none => db.game(id).moves().size < 16
       some(:played_out(Finishes { one, two })) => db.game(id).moves().size == 16
         and one == db.game(id).light_as_glow(:one)
@@ -55,12 +55,22 @@ export mutation place(
 }
 
 export mutation resign(user: User, edit db: State, edit tx: Tx, id: Text) {
+  spec own_seat = seat_in(old db, user, id)
+  claim succeeds == (own_seat is not none)
+  claim if own_seat is some(own) { db.ending_of(id) == :resigned(own) }
+  claim db.matches.differs_only_at(old db.matches, id)
+
   (saved, seat) = access.own_match(db, user, id)
   db.matches.put(id, saved.ended(:resigned(seat), tx.now))
 }
 
 // A host may pair someone who didn't ask, so they can leave at no cost until their first filter.
 export mutation decline(user: User, edit db: State, edit tx: Tx, id: Text) {
+  spec own_seat = seat_in(old db, user, id)
+  claim succeeds == (own_seat is some(own) and not has_moved((old db).game(id), own))
+  claim if succeeds and own_seat is some(own) { db.ending_of(id) == :did_not_play(own) }
+  claim db.matches.differs_only_at(old db.matches, id)
+
   (saved, seat) = access.own_match(db, user, id)
   if access.board(db, user, id).has_played(seat) {
     fail calls.invalid("You've already placed a filter. To leave now, resign.")
@@ -71,6 +81,18 @@ export mutation decline(user: User, edit db: State, edit tx: Tx, id: Text) {
 
 // Nothing ends by itself when the time is up, so that friends can wait for each other.
 export mutation end_overdue(user: User, edit db: State, edit tx: Tx, id: Text) {
+  spec late_seat = overdue_seat(old db, id, (old tx).now)
+  claim succeeds == (late_seat is some(late) and seat_in(old db, user, id) == late.rival())
+  claim if succeeds and late_seat is some(late) {
+    if has_moved((old db).game(id), late) {
+      db.ending_of(id) == :timed_out(late)
+    } else {
+      db.ending_of(id) == :did_not_play(late)
+    }
+  }
+
+  claim db.matches.differs_only_at(old db.matches, id)
+
   (saved, seat) = access.own_match(db, user, id)
   (board, rival) = (access.board(db, user, id), seat.rival())
   if board.seat_to_move() != rival { fail calls.invalid("Your rival isn't late. It's your turn.") }
@@ -84,4 +106,19 @@ export mutation end_overdue(user: User, edit db: State, edit tx: Tx, id: Text) {
 spec fn seat_in(db: State, user: User, id: Str) -> Seat? {
   saved = try db.matches.row(id)
   if saved.ending is none { saved.seat_of(user.id) } else { none }
+}
+
+spec fn has_moved(game: Game, seat: Seat) -> Bool {
+  claim result == (game.moves().size >= (if seat == :one { 1 } else { 2 }))
+
+  prove seat_after(0) == :one and seat_after(1) == :two
+
+  any turn in 0..game.moves().size { seat_after(turn) == seat }
+}
+
+// The seat whose turn it is, if its time is up.
+spec fn overdue_seat(db: State, id: Str, now: Moment) -> Seat? {
+  saved = try db.matches.row(id)
+  allowed = if saved.pace == :quick { 5m } else { 24h }
+  if now >= saved.changed_at + allowed { seat_after(db.game(id).moves().size) } else { none }
 }

@@ -6,6 +6,7 @@ import server/saved_state
 import server/store
 import ../share/game { Game }
 import ../share/mark { Mark }
+import ../share/terms { Ending }
 import ./match_row { Match, MatchIndexes }
 import ./match_rules
 import ./roles { Role }
@@ -43,6 +44,8 @@ pub spec fn State.game(self, id: Str) -> Game {
   stored = @games.row(id) else return Game {}
   stored.read(private_rows.read_as(stored.owner)) else Game {}
 }
+
+pub spec fn State.ending_of(self, id: Str) -> Ending? { @matches.row(id)?.ending }
 
 pub const database = saved_state.Database<State>.new()
 
