@@ -33,7 +33,7 @@
 - A filter that has been placed is never moved, turned or taken back.
 - After the eighth filter we swap sides, and start from an empty stack.
 - Whoever finished brighter as Glow wins.
-- Nobody resigns for me, and I don't lose on time before my time is up.
+- Nobody resigns for me, and I don't lose on time before my time is up. Each move restarts the clock, and nothing else does.
 - A host can't call off a match that they're playing in, or disable their rival during it.
 - A match that has ended never changes.
 

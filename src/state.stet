@@ -111,6 +111,23 @@ pub State is saved_state.Stored {
     kept_clock = tx.keeps_rule("each move gets its full time", restarts_clock)
     proved require kept_clock
 
+    // Otherwise a player could put off their deadline forever.
+    restarts_by_move = matches.all_changes(before.matches, (id, was, now) => {
+      was is none or now?.ending is not none or games.get(id) != before.games.get(id)
+    })
+
+    kept_deadline = tx.keeps_rule("only a move restarts the clock", restarts_by_move)
+    proved require kept_deadline
+
+    plays_out = games.all_changes(before.games, (id, _, now) => {
+      now is some(stored)
+        and stored.read(private_rows.read_as(id)) is some(game)
+        and matches.get(id)?.ending == game.finishes().map(both => Ending.played_out(both))
+    })
+
+    kept_playing = tx.keeps_rule("the last move plays a match out, and no other ends it", plays_out)
+    proved require kept_playing
+
     ends_fairly = matches.all_changes(before.matches, (id, was, now) => {
       (some(earlier), some(later)) = (was, now) else return true
       stored = games.get(id) else Private(id, Game {})

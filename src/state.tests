@@ -129,3 +129,32 @@ test "each move gets its full time" {
   backdated = match_of("ann", "bo")
   expect not is_allowed("cy", Role.host.rank(), elapsed: 1m, db => db.matches.put("2", backdated))
 }
+
+test "only a move restarts the clock" {
+  restarted = Match { ..match_of("di", "ed"), changed_at: Moment.epoch() + 4m }
+  expect not is_allowed(each("di", "cy"), elapsed: 4m, db => db.matches.put("1", restarted))
+  expect is_allowed("di", elapsed: 4m, db => {
+    db.games.put("1", stored(rescued[..3]))
+    db.matches.put("1", restarted)
+  })
+}
+
+test "the sixteenth filter can't leave its match going" {
+  moves = rescued + brightest
+  expect not is_allowed("di", moves: moves[..15], db => db.games.put("1", stored(moves)))
+}
+
+test "nobody slips out of a finished game's result" {
+  moves = rescued + brightest
+  expect not is_allowed("di", moves: moves[..15], db => {
+    db.games.put("1", stored(moves))
+    end(edit db, :resigned(:one))
+  })
+}
+
+test "a player who moves late can't charge their own delay to their rival" {
+  expect not is_allowed("di", elapsed: 5m, db => {
+    db.games.put("1", stored(rescued[..3]))
+    end(edit db, :timed_out(:two), 5m)
+  })
+}
