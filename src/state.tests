@@ -4,15 +4,19 @@ import ../share/game { Finishes, game_of }
 import ../share/round { Move, blacked_out, brightest, rescued }
 import ../share/terms { Ending }
 
-// Returns whether the rules let `user_id` make this edit, starting from a State in which Ann has
-// asked for a match, and Di is playing Ed. They have made `moves`.
-fn is_allowed(
+const fair_ending = "a match only ends in a way that the rules allow"
+const plays_out = "the last move plays a match out, and no other ends it"
+
+// Returns the first rule that `user_id` breaks by this edit, so that one rule can't cover for
+// another. It starts from a State in which Ann has asked for a match, and Di is playing Ed. They
+// have made `moves`.
+fn broken_by(
   user_id: Str,
   role: Int = 0,
   moves: [Move] = rescued[..2],
   elapsed: Duration = 0s,
   make_edit: fn(edit State),
-) -> Bool {
+) -> Text? {
   var before = State {}
   before.waiting.insert("ann", Moment.epoch())
   before.matches.insert("1", match_of("di", "ed"))
@@ -20,7 +24,7 @@ fn is_allowed(
   var after = copy before, tx = saved_state.fake_tx(user_id, Moment.epoch() + elapsed, role)
   make_edit(edit after)
   saved_state.run_rules(before, after, edit tx)
-  tx.broken_rule is none  // It's an Error, whose text() is the rule's message, or else its name.
+  "{(try tx.broken_rule).text()}"
 }
 
 fn stored(moves: [Move]) -> Private<Game> { Private("1", game_of(moves)) }
@@ -30,43 +34,51 @@ fn match_of(one: Text, two: Text) -> Match {
 }
 
 test "only a host can set someone else's name" {
-  expect is_allowed("ann", current => current.names.put("ann", "Ann"))
-  expect not is_allowed("bo", current => current.names.put("ann", "Ann"))
-  expect is_allowed("bo", Role.host.rank(), current => current.names.put("ann", "Ann"))
+  rule = "only a host can set someone else's name"
+  expect broken_by("ann", current => current.names.put("ann", "Ann")) is none
+  expect broken_by("bo", current => current.names.put("ann", "Ann")) == rule
+  expect broken_by("bo", Role.host.rank(), current => current.names.put("ann", "Ann")) is none
 }
 
 test "only I can ask for a match for myself" {
-  expect is_allowed("bo", db => db.waiting.put("bo", Moment.epoch()))
-  expect not is_allowed("cy", each(0, Role.host.rank()), db => db.waiting.put("bo", Moment.epoch()))
-  expect not is_allowed("bo", db => db.waiting.remove("ann"))
-  expect is_allowed("bo", Role.host.rank(), db => db.waiting.remove("ann"))
+  rule = "only I can ask for a match for myself"
+  expect broken_by("bo", db => db.waiting.put("bo", Moment.epoch())) is none
+  expect broken_by("cy", each(0, Role.host.rank()), db => db.waiting.put("bo", Moment.epoch()))
+    == rule
+  expect broken_by("bo", db => db.waiting.remove("ann")) == rule
+  expect broken_by("bo", Role.host.rank(), db => db.waiting.remove("ann")) is none
 }
 
 test "only a host starts a match, and its players and pace stay" {
+  rule = "only a host starts a match, and its players and pace stay"
   host = Role.host.rank()
-  expect is_allowed("cy", host, db => db.matches.put("2", match_of("ann", "bo")))
-  expect not is_allowed("ann", db => db.matches.put("2", match_of("ann", "bo")))
-  expect not is_allowed("cy", host, db => db.matches.put("1", match_of("di", "cy")))
-  expect not is_allowed("cy", host, db => db.matches.put("1", Match {
+  expect broken_by("cy", host, db => db.matches.put("2", match_of("ann", "bo"))) is none
+  expect broken_by("ann", db => db.matches.put("2", match_of("ann", "bo"))) == rule
+  expect broken_by("cy", host, db => db.matches.put("1", match_of("di", "cy"))) == rule
+  expect broken_by("cy", host, db => db.matches.put("1", Match {
     ..match_of("di", "ed"),
     pace: :daily,
-  }))
+  })) == rule
 
-  expect not is_allowed("cy", host, db => db.matches.remove("1"))
+  expect broken_by("cy", host, db => db.matches.remove("1")) == rule
+
+  already_lost = match_of("ann", "bo").ended(:resigned(:one), Moment.epoch())
+  expect broken_by("cy", host, db => db.matches.put("2", already_lost)) == rule
 }
 
 test "a game only grows, by one move of the player whose turn it is" {
+  rule = "a game only grows, by one move of the player whose turn it is"
   next = stored(rescued[..3])
-  expect is_allowed("di", db => db.games.put("1", next))
-  expect not is_allowed(each("ed", "cy"), Role.admin.rank(), db => db.games.put("1", next))
+  expect broken_by("di", db => db.games.put("1", next)) is none
+  expect broken_by(each("ed", "cy"), Role.admin.rank(), db => db.games.put("1", next)) == rule
 
   (taken_back, two_moves, turned) = (rescued[..1], rescued[..4], blacked_out[..3])
   unfair = stored(each(taken_back, two_moves, turned))
-  expect not is_allowed("di", db => db.games.put("1", unfair))
-  expect not is_allowed("di", db => db.games.remove("1"))
+  expect broken_by("di", db => db.games.put("1", unfair)) == rule
+  expect broken_by("di", db => db.games.remove("1")) == rule
 
   of_another_match = Private("2", game_of(rescued[..3]))
-  expect not is_allowed("di", db => db.games.put("1", of_another_match))
+  expect broken_by("di", db => db.games.put("1", of_another_match)) == rule
 }
 
 fn end(edit db: State, ending: Ending, elapsed: Duration = 0s) {
@@ -78,13 +90,13 @@ test "a match that's played out ends with the finishes that its filters gave" {
   (whole, real, swapped) =
     (stored(moves), Finishes { one: 32, two: 16 }, Finishes { one: 16, two: 32 })
   finishes = each(real, swapped)
-  is_saved = is_allowed("di", moves: moves[..15], db => {
+  broken = broken_by("di", moves: moves[..15], db => {
     db.games.put("1", whole)
     end(edit db, :played_out(finishes))
   })
 
-  expect is_saved == (finishes == real)
-  expect not is_allowed("di", db => end(edit db, :played_out(real)))
+  expect if finishes == real { broken is none } else { broken == plays_out }
+  expect broken_by("di", db => end(edit db, :played_out(real))) == fair_ending
 }
 
 test "a match that has ended never changes" {
@@ -97,64 +109,77 @@ test "a match that has ended never changes" {
 }
 
 test "nobody resigns for me, and I can't decline once I've played" {
-  expect is_allowed("di", db => end(edit db, :resigned(:one)))
-  expect not is_allowed(each("ed", "cy"), Role.admin.rank(), db => end(edit db, :resigned(:one)))
-  expect is_allowed("di", moves: [], db => end(edit db, :did_not_play(:one)))
-  expect not is_allowed("ed", moves: [], db => end(edit db, :did_not_play(:one)))
-  expect not is_allowed("di", db => end(edit db, :did_not_play(:one)))
+  expect broken_by("di", db => end(edit db, :resigned(:one))) is none
+  expect broken_by(each("ed", "cy"), Role.admin.rank(), db => end(edit db, :resigned(:one)))
+    == fair_ending
+  expect broken_by("di", moves: [], db => end(edit db, :did_not_play(:one))) is none
+  expect broken_by("ed", moves: [], db => end(edit db, :did_not_play(:one))) == fair_ending
+  expect broken_by("di", db => end(edit db, :did_not_play(:one))) == fair_ending
 }
 
 test "I only lose on time if it's my turn, my time is up, and I've played" {
-  expect is_allowed("ed", elapsed: 5m, db => end(edit db, :timed_out(:one), 5m))
-  expect not is_allowed("ed", elapsed: 299s, db => end(edit db, :timed_out(:one), 299s))
-  expect not is_allowed("di", elapsed: 5m, db => end(edit db, :timed_out(:two), 5m))
-  expect not is_allowed("ed", moves: [], elapsed: 5m, db => end(edit db, :timed_out(:one), 5m))
+  expect broken_by("ed", elapsed: 5m, db => end(edit db, :timed_out(:one), 5m)) is none
+  expect broken_by("ed", elapsed: 299s, db => end(edit db, :timed_out(:one), 299s)) == fair_ending
+  expect broken_by("di", elapsed: 5m, db => end(edit db, :timed_out(:two), 5m)) == fair_ending
+  expect broken_by("ed", moves: [], elapsed: 5m, db => end(edit db, :timed_out(:one), 5m))
+    == fair_ending
+
+  opening = rescued[..1]
+  expect broken_by("di", moves: opening, elapsed: 5m, db => end(edit db, :timed_out(:two), 5m))
+    == fair_ending
+  expect broken_by("cy", elapsed: 5m, db => end(edit db, :timed_out(:one), 5m)) == fair_ending
 }
 
 test "only a host who isn't playing calls off a match" {
-  expect is_allowed("cy", Role.host.rank(), db => end(edit db, :called_off))
-  expect not is_allowed("cy", db => end(edit db, :called_off))
-  expect not is_allowed(each("di", "ed"), Role.admin.rank(), db => end(edit db, :called_off))
+  expect broken_by("cy", Role.host.rank(), db => end(edit db, :called_off)) is none
+  expect broken_by("cy", db => end(edit db, :called_off)) == fair_ending
+  expect broken_by(each("di", "ed"), Role.admin.rank(), db => end(edit db, :called_off))
+    == fair_ending
 }
 
 test "only I can change my pencil marks" {
-  expect is_allowed("di", db => db.marks.put(("di", "1"), Private("di", List<Mark>())))
+  rule = "only I can change my pencil marks"
+  expect broken_by("di", db => db.marks.put(("di", "1"), Private("di", List<Mark>()))) is none
   planted = Private(each("di", "ed"), List<Mark>())
-  expect not is_allowed("ed", db => db.marks.put(("di", "1"), planted))
+  expect broken_by("ed", db => db.marks.put(("di", "1"), planted)) == rule
+  expect broken_by("di", db => db.marks.put(("di", "1"), Private("ed", List<Mark>()))) == rule
 }
 
 test "each move gets its full time" {
+  rule = "each move gets its full time"
   next = stored(rescued[..3])
-  expect not is_allowed("di", elapsed: 1m, db => db.games.put("1", next))
+  expect broken_by("di", elapsed: 1m, db => db.games.put("1", next)) == rule
   backdated = match_of("ann", "bo")
-  expect not is_allowed("cy", Role.host.rank(), elapsed: 1m, db => db.matches.put("2", backdated))
+  expect broken_by("cy", Role.host.rank(), elapsed: 1m, db => db.matches.put("2", backdated))
+    == rule
 }
 
 test "only a move restarts the clock" {
+  rule = "only a move restarts the clock"
   restarted = Match { ..match_of("di", "ed"), changed_at: Moment.epoch() + 4m }
-  expect not is_allowed(each("di", "cy"), elapsed: 4m, db => db.matches.put("1", restarted))
-  expect is_allowed("di", elapsed: 4m, db => {
+  expect broken_by(each("di", "cy"), elapsed: 4m, db => db.matches.put("1", restarted)) == rule
+  expect broken_by("di", elapsed: 4m, db => {
     db.games.put("1", stored(rescued[..3]))
     db.matches.put("1", restarted)
-  })
+  }) is none
 }
 
 test "the sixteenth filter can't leave its match going" {
   moves = rescued + brightest
-  expect not is_allowed("di", moves: moves[..15], db => db.games.put("1", stored(moves)))
+  expect broken_by("di", moves: moves[..15], db => db.games.put("1", stored(moves))) == plays_out
 }
 
 test "nobody slips out of a finished game's result" {
   moves = rescued + brightest
-  expect not is_allowed("di", moves: moves[..15], db => {
+  expect broken_by("di", moves: moves[..15], db => {
     db.games.put("1", stored(moves))
     end(edit db, :resigned(:one))
-  })
+  }) == plays_out
 }
 
 test "a player who moves late can't charge their own delay to their rival" {
-  expect not is_allowed("di", elapsed: 5m, db => {
+  expect broken_by("di", elapsed: 5m, db => {
     db.games.put("1", stored(rescued[..3]))
     end(edit db, :timed_out(:two), 5m)
-  })
+  }) == plays_out
 }
