@@ -1,7 +1,7 @@
 // What one person may know of a game.
 import ./game { Game, RoundNumber, Seat, round_after, seat_after }
 import ./optics { Angle, Brightness, full_beam, light_through }
-import ./round { Round, Side, side_at, stack_of, turns_in_round }
+import ./round { Move, Round, Side, side_at, stack_of, turns_in_round }
 
 // `angle` is none while the filter is face down. `brightness` is the crystal's, after this turn.
 pub data Turn { gap: Int, angle: Angle?, brightness: Brightness }
@@ -96,4 +96,29 @@ pub proof fn shows_true_finishes(game: Game, viewer: Seat?, seat: Seat) {
 
   claim (seen_by(game, viewer).finish_of(seat) is none)
     == (game.move_count() < (if seat == :two { 8 } else { 16 }))
+}
+
+// Whether two games differ only in what's hidden from `seat`.
+pub spec fn look_alike(a: Game, b: Game, seat: Seat?) -> Bool {
+  rounds_look_alike(a.first, b.first, seat == :one, seat == :two)
+    and rounds_look_alike(a.second, b.second, seat == :two, seat == :one)
+}
+
+// Each turn has the same place and light, and the same angle if that's one's own or revealed.
+spec fn rounds_look_alike(a: Round, b: Round, owns_even: Bool, owns_odd: Bool) -> Bool {
+  a.moves.size == b.moves.size and every i in 0..a.moves.size {
+    is_own = if i % 2 == 0 { owns_even } else { owns_odd }
+    a.moves[i].gap == b.moves[i].gap
+      and light_through(stack_of(a.moves[..i + 1])) == light_through(stack_of(b.moves[..i + 1]))
+      and if is_own or a.moves.size == 8 { a.moves[i].angle == b.moves[i].angle }
+  }
+}
+
+pub proof fn alike_games_give_one_board(a: Game, b: Game, seat: Seat?) {
+  claim if look_alike(a, b, seat) { seen_by(a, seat) == seen_by(b, seat) }
+}
+
+// So trying a move tells a player nothing about their rival's filters.
+pub proof fn alike_games_allow_the_same(a: Game, b: Game, seat: Seat, move: Move) {
+  claim if look_alike(a, b, seat) { a.allows(seat, move) == b.allows(seat, move) }
 }

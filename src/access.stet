@@ -51,6 +51,10 @@ pub fn check_may_disable(db: State, tx: Tx, player_id: Str) {
 pub fn board(db: State, user: User, id: Str) -> Board {
   claim before seen_by(_, seat) { seat == db.matches.row(id)?.seat_of(user.id) }
   claim if succeeds { last seen_by returned shown and result == shown }
+  claim succeeds == (db.matches.row(id) is not none)
+  claim if succeeds {
+    result == seen_by(db.game(id), db.matches.row(id)?.seat_of(user.id))
+  }
 
   own_seat = any_match(db, id).seat_of(user.id)
   stored = stored_game(db, id)

@@ -13,10 +13,12 @@ import server/http
 import server/private_rows
 import server/saved_state
 import ./access
+import ./matches
 import ./pencil
 import ./people
 import ./playing
 import ./routes
+import ./secrecy
 import ./state { database }
 
 // Only these can look inside a saved game or someone's pencil marks.
@@ -26,6 +28,19 @@ claim never uses private_rows.read_as except [
   access.own_marks,
   state.State.rules,
 ]
+
+// Only these exports use them. Before you add one here, give it a case in secrecy.stet.
+claim never uses access.board except [
+  matches.show,
+  matches.mine,
+  matches.under_way,
+  matches.lately_ended,
+  playing.place,
+  playing.decline,
+  playing.end_overdue,
+]
+
+claim never uses access.own_marks except [pencil.marks, pencil.set]
 
 // `State.rules` can't see a request, so it's `playing.place` that's proved to save the move that
 // was asked for. These leave no other way to come by a game with one more move in it.
