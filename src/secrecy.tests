@@ -1,0 +1,115 @@
+// Each scene is played twice, with different hidden angles that pass the same light. Then the
+// outsiders try every route, even one that's added later, and have to be sent the same bytes.
+// access.tests has one more, for Glow's first filter.
+import server/scenarios { anonymous, wait }
+import server/two_worlds
+import ../share/game { seat_after, seat_on }
+import ../share/round { Side, moves_of, rescued }
+import ./account { joined }
+import ./hosting { pair_by_name, paired, Pairing }
+import ./main { play }
+import ./playing { make_moves }
+
+with scenarios
+
+// Two ways for a round to begin, which differ only in one side's angles.
+data Secret { side: Side, either: List<Move>, other: List<Move> }
+
+const shades_first = Secret { side: :shade, either: moves_of([(0, 0)]), other: moves_of([(45, 0)]) }
+
+// Every 45° and 135° here has only 0° or 90° beside it. The eighth filter would reveal them.
+const seven_turns: List<Move> =
+  moves_of([(0, 0), (0, 1), (90, 2), (90, 3), (45, 2), (45, 0), (135, 6)])
+
+const shades_last_two = Secret {
+  side: :shade,
+  either: seven_turns,
+  other: seven_turns[..4] + moves_of([(135, 2), (45, 0), (45, 6)]),
+}
+
+const glows_third = Secret {
+  side: :glow,
+  either: seven_turns,
+  other: seven_turns[..5] + moves_of([(135, 0), (135, 6)]),
+}
+
+// What's done next, by or to the player whose turn it is.
+type Sequel = goes_on | declines | resigns | runs_out_of_time | is_called_off
+
+fn check_is_kept(secret: Secret, round_number: game.RoundNumber, sequel: Sequel) {
+  two_worlds.run(play, worlds => {
+    pairing = rematch_after_no_shows()
+    (id, host, players) = (pairing.id, pairing.host, [pairing.ann, pairing.bo])
+    owners_seat = seat_on(secret.side, round_number)
+    outsiders = [players[Int(owners_seat.rival())], host, joined("cy"), anonymous()]
+    earlier = if round_number == 1 { 0 } else { 8 }
+    make_moves(pairing, rescued[..earlier])
+
+    for turn, move in secret.either {
+      (made, other_move) = (earlier + turn, secret.other[turn])
+      mover = players[Int(seat_after(made) else never)]
+      if move == other_move {
+        mover.send(Server.playing.place(id, made, move))
+      } else {
+        reply = worlds.secretly_either(
+          owner: mover,
+          outsiders: outsiders,
+          () => mover.post_call(Server.playing.place(id, made, move)),
+          () => mover.post_call(Server.playing.place(id, made, other_move)),
+        )
+        expect reply.status() == 200
+      }
+    }
+
+    next = seat_after(earlier + secret.either.size) else never
+    match sequel {
+      :goes_on => {}
+      :declines => players[Int(next)].send(Server.playing.decline(id))
+      :resigns => players[Int(next)].send(Server.playing.resign(id))
+      :is_called_off => host.send(Server.hosting.call_off(id))
+      :runs_out_of_time => {
+        wait(5m)
+        players[Int(next.rival())].send(Server.playing.end_overdue(id))
+      }
+    }
+  })
+}
+
+// The earlier matches show two_worlds an `end_overdue` and a `decline` that work, for it to copy.
+fn rematch_after_no_shows() -> Pairing {
+  first = paired()
+  wait(5m)
+  first.bo.send(Server.playing.end_overdue(first.id))
+  first.bo.send(Server.playing.decline(pair_by_name(first.host, "ann", "bo")))
+  Pairing { ..first, id: pair_by_name(first.host, "ann", "bo") }
+}
+
+test "nobody else can tell Shade's first filter, even if Glow then declines" {
+  set_time_limit(10m)
+  (round_number, sequel) = each((2, Sequel.goes_on), (1, Sequel.declines))
+  check_is_kept(shades_first, round_number, sequel)
+}
+
+test "nobody else can tell either side's late filters, one move before they're revealed" {
+  set_time_limit(10m)
+  (secret, round_number) = each((shades_last_two, 2), (glows_third, 1))
+  check_is_kept(secret, round_number, :goes_on)
+}
+
+test "resigning reveals neither side's filters" {
+  set_time_limit(10m)
+  (secret, round_number) = each((shades_last_two, 1), (glows_third, 1))
+  check_is_kept(secret, round_number, :resigns)
+}
+
+test "losing on time reveals neither side's filters" {
+  set_time_limit(10m)
+  (secret, round_number) = each((shades_last_two, 2), (glows_third, 2))
+  check_is_kept(secret, round_number, :runs_out_of_time)
+}
+
+test "calling a match off reveals neither side's filters" {
+  set_time_limit(10m)
+  (secret, round_number) = each((shades_last_two, 1), (glows_third, 2))
+  check_is_kept(secret, round_number, :is_called_off)
+}
