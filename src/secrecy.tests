@@ -4,6 +4,7 @@
 import server/scenarios { anonymous, wait }
 import server/two_worlds
 import ../share/game { seat_after, seat_on }
+import ../share/optics { Angle }
 import ../share/round { Side, moves_of, rescued }
 import ./account { joined }
 import ./hosting { pair_by_name, paired, Pairing }
@@ -15,7 +16,15 @@ with scenarios
 // Two ways for a round to begin, which differ only in one side's angles.
 data Secret { side: Side, either: List<Move>, other: List<Move> }
 
-const shades_first = Secret { side: :shade, either: moves_of([(0, 0)]), other: moves_of([(45, 0)]) }
+fn Secret.cut_to(self, turns: Size) -> Secret {
+  Secret { side: @side, either: @either[..turns], other: @other[..turns] }
+}
+
+const shades_first = Secret {
+  side: :shade,
+  either: moves_of([(0, 0), (45, 1)]),
+  other: moves_of([(90, 0), (45, 1)]),
+}
 
 // Every 45° and 135° here has only 0° or 90° beside it. The eighth filter would reveal them.
 const seven_turns: List<Move> =
@@ -33,7 +42,8 @@ const glows_third = Secret {
   other: seven_turns[..5] + moves_of([(135, 0), (135, 6)]),
 }
 
-// What's done next, by or to the player whose turn it is.
+// What's done next, by or to the player whose turn it is. A match only goes on if that's the
+// secret's owner, since the rival's next filter may fairly tell them something by its light.
 type Sequel = goes_on | declines | resigns | runs_out_of_time | is_called_off
 
 fn check_is_kept(secret: Secret, round_number: game.RoundNumber, sequel: Sequel) {
@@ -61,7 +71,18 @@ fn check_is_kept(secret: Secret, round_number: game.RoundNumber, sequel: Sequel)
       }
     }
 
-    next = seat_after(earlier + secret.either.size) else never
+    // They look, and fish for a telling refusal with a missing place or a used filter.
+    played = earlier + secret.either.size
+    var unfair = Angle.all.map(angle => Move { angle, gap: -1 })
+    if secret.either.size > 1 { unfair.push(Move { angle: :deg0, gap: 0 }) }
+    for outsider in outsiders {
+      _ = outsider.post_call(Server.matches.show(id))
+      for move in unfair {
+        expect outsider.send(Server.playing.place(id, played, move)) fails _
+      }
+    }
+
+    next = seat_after(played) else never
     match sequel {
       :goes_on => {}
       :declines => players[Int(next)].send(Server.playing.decline(id))
@@ -86,13 +107,13 @@ fn rematch_after_no_shows() -> Pairing {
 
 test "nobody else can tell Shade's first filter, even if Glow then declines" {
   set_time_limit(10m)
-  (round_number, sequel) = each((2, Sequel.goes_on), (1, Sequel.declines))
-  check_is_kept(shades_first, round_number, sequel)
+  (turns, round_number, sequel) = each((2, 2, Sequel.goes_on), (1, 1, Sequel.declines))
+  check_is_kept(shades_first.cut_to(turns), round_number, sequel)
 }
 
-test "nobody else can tell either side's late filters, one move before they're revealed" {
+test "nobody else can tell either side's third filter, late in a round" {
   set_time_limit(10m)
-  (secret, round_number) = each((shades_last_two, 2), (glows_third, 1))
+  (secret, round_number) = each((shades_last_two.cut_to(6), 2), (glows_third, 1))
   check_is_kept(secret, round_number, :goes_on)
 }
 
