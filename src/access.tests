@@ -1,12 +1,15 @@
 import server/access_test { Customer }
 import server/scenarios { anonymous, wait }
 import server/two_worlds
+import ../share/mark { Mark }
+import ../share/optics { Angle }
 import ../share/round { Move, rescued }
 import ./account { joined, signed_in }
 import ./hosting { pair_by_name, paired }
 import ./main { play }
 import ./people { invited }
 import ./playing { make_moves }
+import ./pencil
 
 // This fails if a user can see or change what's another's, or use what's only for staff. It finds
 // each export by itself, so keep it when you replace the example. If the app is meant to share
@@ -76,6 +79,9 @@ fn set_up_users(name: Str) -> Customer {
   expect signed_out.post("/_calls/sign_out", "").status() == 204
   ((clerk, _), (leaver, leaver_id)) =
     (invited("clerk-{name}", :host), invited("left-{name}", :host))
+
+  // The test copies the first pairing, so that one is of two people who are then left free.
+  admin.send(Server.hosting.call_off(pair_by_name(admin, "clerk-{name}", "old-{name}")))
   user.send(Server.playing.decline(pair_by_name(admin, name, "left-{name}")))
   overdue = pair_by_name(admin, "left-{name}", name)
   wait(5m)
@@ -84,6 +90,11 @@ fn set_up_users(name: Str) -> Customer {
   id = pair_by_name(admin, name, "left-{name}")
   user.send(Server.playing.place(id, 0, rescued[0]))
   leaver.send(Server.playing.place(id, 1, rescued[1]))
+
+  // Marks are the only record that's one player's alone, so the leaver has one too.
+  angle: Angle = if name == access_test.names[0] { :deg45 } else { :deg135 }
+  user.send(Server.pencil.set(id, Mark { round: 1, filter: 2, angle }, true))
+  leaver.send(Server.pencil.set(id, Mark { round: 1, filter: 1, angle }, true))
   Customer {
     people: [user],
     staff: [copy admin, copy clerk],  // They may see every user's data.
