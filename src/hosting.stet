@@ -45,6 +45,13 @@ export mutation pair(
       and db.matches.differs_only_at(old db.matches, result)
   }
 
+  // Neither of them was in a match already.
+  claim every other_id: Text {
+    if succeeds and (old db).matches.row(other_id) is some(other) {
+      not other.is_being_played_by(one) and not other.is_being_played_by(two)
+    }
+  }
+
   if one == two { fail calls.invalid("Choose two different players.") }
   check_is_free(db, tx, one)
   check_is_free(db, tx, two)

@@ -10,6 +10,7 @@ import server/compression
 import server/config
 import server/earlier_pages
 import server/http
+import server/members
 import server/private_rows
 import server/saved_state
 import ./access
@@ -52,6 +53,9 @@ claim never uses private_rows.Private.new except [
   pencil.set,
   state.State.rules,
 ]
+
+// That's where it's proved that a host can't lock their rival out.
+claim never uses members.disable except [people.set_disabled]
 
 fn main() {
   system.private_file_modes()  // so that this machine's other users can't read what it saves

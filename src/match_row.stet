@@ -27,6 +27,10 @@ pub fn Match.finish_of(self, user_id: Str) -> Int? {
   if (try @seat_of(user_id)) == :one { finishes.one } else { finishes.two }
 }
 
+pub spec fn Match.is_being_played_by(self, user_id: Str) -> Bool {
+  @ending is none and (user_id == @one or user_id == @two)
+}
+
 // Whether the match has ended with this verdict for this player.
 pub spec fn Match.gives(self, user_id: Str, verdict: Verdict) -> Bool {
   @seat_of(user_id) is some(seat) and @ending?.verdict_for(seat) == verdict
@@ -53,6 +57,10 @@ pub MatchIndexes is store.Indexes<Text, Match> {
         @verdict.has((id, Int(verdict)))
           == ((old @verdict).has((id, Int(verdict))) or saved.gives(id, verdict))
       }
+    }
+
+    claim every id: Text {
+      @playing_now.has(id) == ((old @playing_now).has(id) or saved.is_being_played_by(id))
     }
 
     @has_ended.add(saved.ending is not none)

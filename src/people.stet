@@ -88,6 +88,16 @@ export mutation set_disabled(
   id: Text,
   is_disabled: Bool,
 ) {
+  // Nobody disables their rival during a match.
+  claim before members.disable(_, disabled, _, _) {
+    every match_id: Text {
+      if (old db).matches.row(match_id) is some(saved)
+          and saved.is_being_played_by((old tx).user_id) {
+        disabled == (old tx).user_id or not saved.is_being_played_by(disabled)
+      }
+    }
+  }
+
   if is_disabled {
     access.check_may_disable(db, tx, id)
     members.disable(edit tx, id, members.as_staff(staff), database)

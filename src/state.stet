@@ -36,6 +36,10 @@ pub State is store.Tables
 
 // The id of the match that this player is in now.
 pub fn State.current_match(self, user_id: Str) -> Text? {
+  claim every id: Text {
+    (result == id) == (@matches.row(id) is some(saved) and saved.is_being_played_by(user_id))
+  }
+
   @matches.find(it => it.playing_now, user_id)?.0
 }
 
