@@ -31,6 +31,9 @@ export mutation place(
   claim db.games.differs_only_at(old db.games, id)
   claim db.matches.differs_only_at(old db.matches, id)
 
+  // No other table gets a copy of its angle.
+  claim identical(db, State { ..old db, games: db.games, matches: db.matches })
+
   // The sixteenth ends the match, with the light that each player's stack passed as Glow.
   claim if succeeds {
     match db.ending_of(id) {
