@@ -5,6 +5,7 @@
 - **Which four filters?** Each player holds one each of 0°, 45°, 90° and 135°, and gets them back for the second round. 0° and 135° count as 45° apart, as they do in real polarizers.
 - **What if the finishes are equal?** The match is a draw.
 - **Is a round that's cut short revealed?** No. If a match ends early, the unfinished round's filters stay face down for good.
+- **May a host disable someone in another pair's match?** Yes. The clock keeps running, so that player can lose on time unless a host calls the match off.
 - **Who is the host?** It's a role that an admin gives, and admins have it too. A host may also play.
 
 ## Rules that must always hold

@@ -14,24 +14,48 @@ Open http://127.0.0.1:8081, and sign in with those to be the host. Players creat
     stet test --thorough --scripts
 
 ## What's proved
-About the game, for every input:
+About the game, for every input (share/):
 - A stack of up to eight filters passes nothing if two neighbors are crossed. Otherwise it passes 256 units, halved exactly for each pair that's 45° apart.
 - A round takes a move exactly when it isn't over, the place exists, and that side hasn't used the filter. Turns alternate, and the other player starts the second round.
-- The board that's made for a user has a filter's angle exactly when it's their own, or its round is over. The compiler checks that just four functions can look inside a saved game or pencil marks, and src/main.stet lists them.
-- Of two finishes the brighter wins, and equal ones draw.
+- Each turn's brightness is the light through the stack that the moves have built. A player's finish is that of the round in which they were Glow. The brighter one wins, and equal ones draw.
+- Whoever resigns or is timed out loses, and their rival wins. A match counts for nobody exactly if it was called off, or ended because someone didn't play.
 
-About every change that the server can save:
+About a request (src/playing.stet, hosting.stet, people.stet and standings.stet):
+- A move is accepted exactly if it's legal, it's the caller's turn in a match that's going on, and their screen is up to date. That very move is saved, in that match alone. The sixteenth ends the match, with the light that the two stacks passed.
+- Resigning, declining and ending an overdue match are each accepted exactly when NOTES.md allows it, and save the right ending for the right player.
+- A pairing saves the players, seats and pace that were asked for, and neither player was in a match already. Nobody disables their rival during a match.
+- A player's wins, draws and losses count the saved matches with those results. A win is 2 points, and a draw 1.
+
+About every change that the server can save (src/state.stet):
 - Only a host starts a match. Its players and pace never change, and nothing in it does once it has ended.
-- A game only grows, by one move of the player whose turn it is, and each move restarts the clock.
-- A match that's played out has the finishes that its game gives. Nobody resigns for someone else, or loses on time early, out of turn or before they've played. Only a host who isn't playing calls a match off.
+- A game only grows, by one move of the player whose turn it is. Each move restarts the clock, and nothing else does.
+- The last move ends a match with the finishes that its game gives, and no other move ends it. Nobody resigns for someone else, or loses on time early, out of turn or before they've played. Only a host who isn't playing calls a match off.
 - Nobody asks for a match in another's name, or changes another's pencil marks.
 
+About secrets (share/board.stet and src/secrecy.stet):
+- The board that's made for a user has a filter's angle exactly when it's their own, or its round is over.
+- If two games differ only in angles that are hidden from you, and gave the same light at each turn, then each query and mutation that can look inside a game gives you the same reply or refusal for both. That's for any role, either side's filters, any turn and any ending. Nor do those replies, or your own pencil marks, depend on anyone else's marks.
+
+The compiler checks the lists in src/main.stet, of the only code that can look inside a game or pencil marks, add a move, or disable someone. So a new route can't get around these proofs unnoticed.
+
+### Where the proofs stop
+- They take the word of Stet's libraries for who is signed in, their role, the time and the store.
+- They're about calls that return or are refused. They say nothing of a panic, or of how long a reply takes.
+- They end at what a query or a mutation returns, and don't cover the page.
+- The store's rules are about this build's changes, and not about rows that another release saved.
+
+## What's checked at run time
+On every change, the store refuses to put anyone in two matches at once, or to let anyone but a host set another's name.
+
 ## What's only tested
-- Putting the stack in order from the moves, and taking each player's finish from the right round. Random rounds are compared with Malus's law.
-- That no reply gives away a hidden angle or a pencil mark in some other way. Scenes are played twice with different secrets, and all that the others are sent has to be the same.
-- That nobody is in two matches at once, which the store also checks on every change, and that a host can't disable their rival.
-- That the server accepts a fair request and saves the move that was asked for, through races, lost replies, crashes and restarts.
-- The standings, the computer's play, accounts, and everything on the page.
+- That the running server gives away no hidden angle, pencil mark or email address by any route. Scenes are played twice with different secrets, and all that the others are sent has to be the same. They cover both sides and both rounds, first and late filters, and matches that are declined, resigned, lost on time or called off.
+- That visitors, players, hosts and people who've been disabled are refused what isn't for them. src/access.tests tries every route, and searches for a request that panics.
+- That a fair pairing, call-off, pencil mark or request for a match is accepted, and that the last two save what was asked for.
+- That a move is saved once, through races, lost replies, crashes and restarts. Each race is tried in only a few orders.
+- Which matches each list has, and putting a match's names, ending and board together for the page.
+- The standings' order, ranks and brightest finishes, the computer's play, accounts, and everything on the page, including the order in which it draws the filters.
+
+Random rounds are also compared with Malus's law, in case the claims misstate the light.
 
 ## Finding your way
 - share/ is the game, as pure functions: optics, round, game, and then board, which decides what each person sees.
