@@ -36,12 +36,13 @@ About secrets (share/board.stet and src/secrecy.stet):
 - The board that's made for a user has a filter's angle exactly when it's their own, or its round is over.
 - If two games differ only in angles that are hidden from you, and gave the same light at each turn, then each query and mutation that can look inside a game gives you the same reply or refusal for both. That's for any role, either side's filters, any turn and any ending. Nor do those replies, or your own pencil marks, depend on anyone else's marks.
 
-The compiler checks the lists in src/main.stet, of the only code that can look inside a game or pencil marks, add a move, or disable someone. So a new route can't get around these proofs unnoticed.
+The compiler checks the lists in src/main.stet, of the only code that can look inside a game or pencil marks, add a move, or disable someone.
 
 ### Where the proofs stop
 - They take the word of Stet's libraries for who is signed in, their role, the time and the store.
 - They're about calls that return or are refused. They say nothing of a panic, or of how long a reply takes.
 - They end at what a query or a mutation returns, and don't cover the page.
+- A new route could still misuse a listed export, as by trying a move on a copy of the data, or compare two saved games with `==`. Only the tests look for that.
 - The store's rules are about this build's changes, and not about rows that another release saved.
 
 ## What's checked at run time
