@@ -1,5 +1,5 @@
 import test_tabs { BrowserTab, css, open_tab }
-import server/scenarios { anonymous, wait }
+import server/scenarios { TestClient, anonymous, wait }
 import ../share/round { brightest, rescued }
 import ./account { join_by_form, joined }
 import ./hosting { pair_by_name, paired, Pairing }
@@ -65,14 +65,37 @@ test "a player's older matches are on the next page" with test_tabs {
   play(() => {
     Pairing { id, host, ann, .. } = paired()
     ann.send(Server.playing.resign(id))
-    for _ in 0..8 {
-      host.send(Server.hosting.call_off(pair_by_name(host, "bo", "ann")))
-    }
+    call_off_eight(host, "bo", "ann")
 
     tab = ann.open_tab("/")
     expect tab.count(css(".progress")) == 8
     expect not listed(host.open_tab("/"), "Other tables").contains("resigned")
     tab.click("Older")
     expect listed(tab, "Your matches") == "ann vs bo | You resigned | bo won"
+  })
+}
+
+fn call_off_eight(host: TestClient, one: Str, two: Str) {
+  for _ in 0..8 {
+    host.send(Server.hosting.call_off(pair_by_name(host, one, two)))
+  }
+}
+
+test "a slow match is listed first when it ends, though many began after it" with test_tabs {
+  play(() => {
+    (slow, _, _) = (paired(:daily), joined("cy"), joined("di"))
+    call_off_eight(slow.host, "cy", "di")
+    wait(1h)
+    slow.ann.send(Server.playing.resign(slow.id))
+    expect listed(slow.host.open_tab("/"), "Other tables").starts_with("ann vs bo | ann resigned")
+  })
+}
+
+test "a player's own matches don't crowd out other people's" with test_tabs {
+  play(() => {
+    (theirs, cy, _) = (paired(), joined("cy"), joined("di"))
+    theirs.ann.send(Server.playing.resign(theirs.id))
+    call_off_eight(theirs.host, "cy", "di")
+    expect listed(cy.open_tab("/"), "Other tables") == "ann vs bo | ann resigned | bo won"
   })
 }
