@@ -1,9 +1,10 @@
 import test_tabs { BrowserTab, css, open_tab }
 import server/scenarios { TestClient, anonymous, wait }
 import ../share/round { brightest, rescued }
-import ./account { join_by_form, joined }
+import ./account { join_by_form, joined, signed_in }
 import ./hosting { pair_by_name, paired, Pairing }
 import ./main { play }
+import ./matches
 import ./playing { make_moves }
 
 with scenarios
@@ -98,4 +99,43 @@ test "a player's own matches don't crowd out other people's" with test_tabs {
     call_off_eight(theirs.host, "cy", "di")
     expect listed(cy.open_tab("/"), "Other tables") == "ann vs bo | ann resigned | bo won"
   })
+}
+
+type TableNumber = Int where 0 <= it <= 2
+
+// Each step starts a match at one of three tables, or ends the one that's going on there.
+test "each list has the right matches, in whatever order they begin and end" (
+  steps: [TableNumber; 40],
+) {
+  set_time_limit(120s)
+  play(() => {
+    (host, tables) = (signed_in("admin"), [("ann", "bo"), ("cy", "di"), ("ed", "flo")])
+    players = tables.map(names => joined(names.0))
+    for names in tables { _ = joined(names.1) }
+
+    // These have each match's table and id, with the latest first.
+    var begun = List<(Int, Text)>(), ended = List<(Int, Text)>()
+    for table in steps {
+      wait(1s)
+      if begun.first_where(it => it.0 == table and not ended.has(it)) is some(going) {
+        players[table].send(Server.playing.resign(going.1))
+        ended.insert(0, going)
+      } else {
+        begun.insert(0, (table, pair_by_name(host, tables[table].0, tables[table].1)))
+      }
+    }
+
+    for table, player in players {
+      expect player.send(Server.matches.under_way()).map(it => it.id)
+        == begun.filter(it => not ended.has(it)).map(it => it.1)
+      expect player.send(Server.matches.mine(none)).items.map(it => it.id)
+        == first_eight_ids(begun.filter(it => it.0 == table))
+      expect player.send(Server.matches.lately_ended()).map(it => it.id)
+        == first_eight_ids(ended.filter(it => it.0 != table))
+    }
+  })
+}
+
+fn first_eight_ids(found: [(Int, Text)]) -> List<Text> {
+  found[..min(8, found.size)].map(it => it.1)
 }
