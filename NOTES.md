@@ -44,4 +44,5 @@
 - A player may resign at any time. Until their first filter they may decline instead, which ends the match with no result.
 - When a move is overdue, the player who is waiting may end the match and win it. Until they do, the late move still counts. If the late player never placed a filter, the match ends with no result.
 - A win is worth 2 points and a draw 1. People with equal points share a rank. A match with no result counts for nobody.
+- "Other tables" lists everyone else's matches that are going on, and then the last eight of theirs to end.
 - Practice games are played in the browser. They aren't saved, and don't count.

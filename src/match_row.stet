@@ -46,6 +46,7 @@ pub data MatchIndexes {
   player: store.Index<Text>,
   playing_now: store.Index<Text>,
   has_ended: store.Index<Bool>,
+  ended_at: store.Index<Moment>,
   verdict: store.Index<(Text, Int)>,  // by player and Verdict
   finish: store.Index<(Text, Int)>,   // by player and brightness
 }
@@ -64,6 +65,7 @@ pub MatchIndexes is store.Indexes<Text, Match> {
     }
 
     @has_ended.add(saved.ending is not none)
+    if saved.ending is not none { @ended_at.add(saved.changed_at) }
     for seat in Seat.all {
       id = saved.player(seat)
       @player.add(id)

@@ -12,7 +12,7 @@ pub data MatchPage { items: List<MatchView>, next: Text? }
 
 const page_size = 8
 
-// Each of these lists has the newest match first.
+// This list and the next have the newest match first.
 export query mine(user: User, db: State, before: Text?) -> MatchPage {
   newest_first = db.matches.all_with_key(it => it.player, user.id).reversed()
   page = newest_first.page(before else "", page_size, (id, _) => some(copy id))
@@ -24,9 +24,14 @@ export query under_way(user: User, db: State) -> List<MatchView> {
   ids.map(id => view_of(db, user, id))
 }
 
+// Other people's matches, with the last to end first.
 export query lately_ended(user: User, db: State) -> List<MatchView> {
-  ids = db.matches.all_with_key(it => it.has_ended, true).reversed().limit(page_size).keys()
-  ids.map(id => view_of(db, user, id))
+  latest_first = db.matches.all_by(it => it.ended_at).reversed()
+  page = latest_first.page("", page_size, (id, saved) => {
+    if saved.seat_of(user.id) is none { some(copy id) } else { none }
+  })
+
+  page.items.map(id => view_of(db, user, id))
 }
 
 // The time for the next move, rounded up. It's by the server's clock, since a device's may be

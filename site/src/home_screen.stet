@@ -31,7 +31,7 @@ view Home(before: Text? = none) at "/" in Shell {
     <section>
       <h2>"Other tables"</h2>
       <MatchList
-        matches={(@under_way + @ended).filter(it => it.my_seat is none)}
+        matches={@under_way.filter(it => it.my_seat is none) + @ended}
         label="Other tables"
         empty="Other people's matches will be here to watch."
       />
