@@ -1,8 +1,8 @@
 import test_tabs { BrowserTab, css }
 import server/scenarios { TestClient, wait }
 import ../share/round { blacked_out, brightest, rescued }
-import ./account { joined }
-import ./hosting { paired, Pairing }
+import ./account { joined, signed_in }
+import ./hosting { pair_by_name, paired, Pairing }
 import ./learn { insert, reading }
 import ./main { play }
 import ./playing { make_moves, watched }
@@ -90,6 +90,15 @@ test "each player is told who won, and by how much" with test_tabs {
     make_moves(pairing, rescued + second_round)
     expect news(open_match(pairing.ann, pairing)) == anns_news
     expect news(open_match(pairing.bo, pairing)) == bos_news
+  })
+}
+
+test "a player who loses to someone called You isn't told that they won" with test_tabs {
+  play(() => {
+    (ann, _) = (joined("ann"), joined("You"))
+    id = pair_by_name(signed_in("admin"), "ann", "You")
+    ann.send(Server.playing.resign(id))
+    expect news(ann.open_tab("/matches/{id}")) == "Your rival won: You resigned."
   })
 }
 
