@@ -7,10 +7,17 @@ import ../../share/terms { Ending }
 
 // A player's name at the start of a sentence.
 pub fn who(shown: MatchView, seat: Seat) -> Text {
+  claim if shown.my_seat is some(own) { (result == "You") == (seat == own) }
+
   if shown.my_seat == seat { "You" } else { shown.name(seat) }
 }
 
 pub fn headline(shown: MatchView) -> Text {
+  // A player is told that they won exactly if they did, whatever anyone is called.
+  claim if shown.my_seat is some(own) and shown.ending is some(ended) {
+    (result == "You won") == (ended.verdict_for(own) == :won)
+  }
+
   if shown.ending is some(ending) { return result_of(shown, ending) }
   seat = shown.seat_to_move() else panic("a match goes on only while there's a move to make")
   if shown.is_my_turn() { "Your turn" } else { "{shown.name(seat)}'s turn" }
