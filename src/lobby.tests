@@ -72,7 +72,7 @@ test "a player's older matches are on the next page" with test_tabs {
     expect tab.count(css(".progress")) == 8
     expect not listed(host.open_tab("/"), "Other tables").contains("resigned")
     tab.click("Older")
-    expect listed(tab, "Your matches") == "ann vs bo | You resigned | bo won"
+    expect listed(tab, "Your matches") == "ann vs bo | You resigned | Your rival won"
   })
 }
 

@@ -26,6 +26,7 @@ test "two players take turns, and each sees only their own angles" with test_tab
     (ann, bo) = (open_match(pairing.ann, pairing), open_match(pairing.bo, pairing))
     expect news(ann) == "Your turn: You're Shade. Put the crystal out."
     expect news(bo) == "ann's turn: You're Glow. Keep the crystal bright."
+    expect ann.texts(css(".who b")) == ["You", "bo"]
     expect bo.count(css(".slot")) == 0 and bo.is_disabled("Insert")
 
     insert(ann, 0, "In the beam")
@@ -55,7 +56,7 @@ test "the eighth filter turns them all over, and then the sides swap" with test_
     wait(2s)
     expect on_bench(ann) == "135° 0° 0° 45° 45° 90° 90° 135°" and on_bench(bo) == on_bench(ann)
     expect ann.texts(css(".passing")) == ["256", "128", "128", "64", "64", "32", "32"]
-    expect ann.is_visible("Round 1 is over. bo finished with 16 units.")
+    expect ann.is_visible("Round 1 is over. Your rival finished with 16 units.")
     expect ann.texts(css(".finish")) == ["–", "16"]
 
     bo.click("On to round 2")
@@ -81,8 +82,8 @@ test "a player who can no longer win is told what would draw" with test_tabs {
 
 test "each player is told who won, and by how much" with test_tabs {
   (second_round, anns_news, bos_news) = each(
-    (brightest, "You won: 32 units to 16.", "ann won: 32 units to 16."),
-    (blacked_out, "bo won: 16 units to 0.", "You won: 16 units to 0."),
+    (brightest, "You won: 32 units to 16.", "Your rival won: 32 units to 16."),
+    (blacked_out, "Your rival won: 16 units to 0.", "You won: 16 units to 0."),
     (rescued, "It's a draw: 16 units to 16.", "It's a draw: 16 units to 16."),
   )
   play(() => {
@@ -166,14 +167,14 @@ test "the clock runs down, and then the player who's waiting claims the win" wit
     expect ann.is_visible("Time is up") and not ann.is_visible("Claim the win")
     bo.click("Claim the win")
     wait(2s)
-    expect news(ann) == "bo won: You ran out of time." and not ann.is_visible("Insert")
+    expect news(ann) == "Your rival won: You ran out of time." and not ann.is_visible("Insert")
   })
 }
 
 test "resigning, declining and calling off are each offered to the right person" with test_tabs {
   (i, verb, outcome) = each(
-    (0, "Resign", "bo won: You resigned."),
-    (1, "Decline", "No result: bo didn't play."),
+    (0, "Resign", "Your rival won: You resigned."),
+    (1, "Decline", "No result: Your rival didn't play."),
     (2, "Call off", "No result: The host called it off."),
   )
   play(() => {

@@ -5,11 +5,12 @@ import ../../share/optics { Brightness }
 import ../../share/round { Side }
 import ../../share/terms { Ending }
 
-// A player's name at the start of a sentence.
+// A player at the start of a sentence. A rival isn't named, since their name could be "You".
 pub fn who(shown: MatchView, seat: Seat) -> Text {
   claim if shown.my_seat is some(own) { (result == "You") == (seat == own) }
 
-  if shown.my_seat == seat { "You" } else { shown.name(seat) }
+  if shown.my_seat is none { return shown.name(seat) }
+  if shown.my_seat == seat { "You" } else { "Your rival" }
 }
 
 pub fn headline(shown: MatchView) -> Text {
