@@ -1,8 +1,11 @@
 // Getting around the page.
-import test_tabs
-import server/scenarios
+import test_tabs { css }
+import server/scenarios { anonymous }
+import ../share/round { rescued }
 import ./account { joined }
+import ./hosting { paired }
 import ./main { play }
+import ./playing { make_moves }
 
 with scenarios
 
@@ -11,5 +14,34 @@ test "Play, in the top bar, leads to the first screen" with test_tabs {
     tab = joined("ann").open_tab("/learn")
     tab.click("Play")
     expect tab.address() == "/" and tab.is_visible("Ready to play?")
+  })
+}
+
+const for_anyone: List<Text> = [
+  "/", "/practice", "/learn", "/forgot-password", "/reset", "/nowhere",
+]
+
+const for_players: List<Text> = for_anyone + ["/matches/ID", "/standings", "/account"]
+const for_hosts: List<Text> = for_players + ["/host", "/people"]
+
+test "every link on every screen leads to a screen that its reader may see" with test_tabs {
+  set_time_limit(120s)
+  (who, addresses) = each((0, for_anyone), (1, for_players), (2, for_hosts))
+  play(() => {
+    pairing = paired()
+    make_moves(pairing, rescued[..2])
+    tab = [anonymous(), pairing.ann, pairing.host][who].open_tab("/")
+    for address in addresses.map(it => it.replace("ID", pairing.id)) {
+      tab.visit(address)
+      for label in tab.texts(css("a")) {
+        link = css("a", text: label)
+        destination = tab.attribute(link, "href")
+        tab.click(link)
+        expect tab.address() == destination and not tab.is_visible("Back to the game")
+        tab.visit(address)
+      }
+
+      expect tab.is_visible("Back to the game") == (address == "/nowhere")
+    }
   })
 }
