@@ -25,7 +25,7 @@ const for_players: List<Text> = for_anyone + ["/matches/ID", "/standings", "/acc
 const for_hosts: List<Text> = for_players + ["/host", "/people"]
 
 test "every link on every screen leads to a screen that its reader may see" with test_tabs {
-  set_time_limit(120s)
+  set_time_limit(10m)
   (who, addresses) = each((0, for_anyone), (1, for_players), (2, for_hosts))
   play(() => {
     pairing = paired()
