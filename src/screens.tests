@@ -45,3 +45,12 @@ test "every link on every screen leads to a screen that its reader may see" with
     }
   })
 }
+
+test "a long name doesn't make a screen wider than a phone" with test_tabs {
+  set_time_limit(10m)
+  play(() => {
+    tab = joined("w".repeat(60)).open_tab("/account")
+    tab.resize(360, 700)
+    expect not tab.overflows_horizontally(css("html"))
+  })
+}
