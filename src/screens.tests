@@ -2,9 +2,10 @@
 import test_tabs { css }
 import server/scenarios { anonymous }
 import ../share/round { rescued }
-import ./account { joined }
-import ./hosting { paired }
+import ./account { joined, signed_in }
+import ./hosting { pair_by_name, paired }
 import ./main { play }
+import ./people { invited }
 import ./playing { make_moves }
 
 with scenarios
@@ -49,8 +50,15 @@ test "every link on every screen leads to a screen that its reader may see" with
 test "a long name doesn't make a screen wider than a phone" with test_tabs {
   set_time_limit(10m)
   play(() => {
-    tab = joined("w".repeat(60)).open_tab("/account")
+    name = "w".repeat(60)
+    ((host, _), ann) = (invited(name, :admin), joined("ann"))
+    id = pair_by_name(host, "ann", name)
+    ann.send(Server.playing.resign(id))
+    tab = each(host, signed_in("admin")).open_tab("/")
     tab.resize(360, 700)
-    expect not tab.overflows_horizontally(css("html"))
+    for address in for_hosts {
+      tab.visit(address.replace("ID", id))
+      expect not tab.overflows_horizontally(css("html"))
+    }
   })
 }
