@@ -19,7 +19,7 @@
 .account-links { flex-wrap: nowrap }
 .account-links a { text-decoration: none }
 .person { display: inline-flex; align-items: center; gap: 0.6rem }
-.narrow-screen { width: 100%; max-width: 28rem; margin-inline: auto }
+.narrow-screen { width: 100%; max-width: 28rem; margin-inline: auto; overflow-wrap: anywhere }
 
 .sign-in { width: 100%; max-width: 24rem; margin-inline: auto }
 .signed-out { visibility: hidden }
