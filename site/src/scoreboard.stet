@@ -24,7 +24,9 @@ view Player(shown: MatchView, seat: Seat, number: RoundNumber) {
   >
     <Avatar name={shown.name(seat)} class="wide-only"/>
     <p class="who">
-      <b>if shown.my_seat == seat { "You" } else { "{shown.name(seat)}" }</b>
+      <b>
+        if shown.my_seat == seat { "You" } else { "{shown.name(seat)}" }
+      </b>
       <small>"{@side.title} in round {number}"</small>
     </p>
     <p class="score">
