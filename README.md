@@ -36,13 +36,13 @@ About secrets (share/board.stet and src/secrecy.stet):
 - The board that's made for a user has a filter's angle exactly when it's their own, or its round is over.
 - If two games differ only in angles that are hidden from you, and gave the same light at each turn, then each query and mutation that can look inside a game gives you the same reply or refusal for both. That's for any role, either side's filters, any turn and any ending. Nor do those replies, or your own pencil marks, depend on anyone else's marks.
 
-The compiler checks the lists in src/main.stet, of the only code that can look inside a game or pencil marks, add a move, or disable someone.
+The compiler checks the lists in src/main.stet, of the only code that can look inside a game or pencil marks, add a move, or disable someone. It also checks that no route both makes a move and asks for a match's board from a query, as a preview would, and that none lets a host sign someone out, remove their account, or set their password or address.
 
 ### Where the proofs stop
 - They take the word of Stet's libraries for who is signed in, their role, the time and the store.
 - They're about calls that return or are refused. They say nothing of a panic, or of how long a reply takes.
 - They end at what a query or a mutation returns, and don't cover the page.
-- A new route could still misuse a listed export, as by trying a move on a copy of the data, or compare two saved games with `==`. Only the tests look for that.
+- A new route could still compare two saved games with `==`, and one in src/playing.stet could try the last move on a copy of the data and read the finishes. The tests only notice such a leak if a scene calls that route, so heed any note that a route is "not tested".
 - The store's rules are about this build's changes, and not about rows that another release saved.
 
 ## What's checked at run time

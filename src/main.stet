@@ -30,6 +30,9 @@ claim never uses private_rows.read_as except [
   state.State.rules,
 ]
 
+// An index could look inside one too, and any code may search an index.
+claim never uses private_rows.Private.read_for_index
+
 // Only these exports use them. Before you add one here, give it a case in secrecy.stet.
 claim never uses access.board except [
   matches.show,
@@ -54,8 +57,19 @@ claim never uses private_rows.Private.new except [
   state.State.rules,
 ]
 
+// A route that tried a move on a copy of the data, and then looked at the light, would give away
+// the rival's angles. So no file's routes may do both.
+claim never uses playing.place except [playing.add_routes]
+claim never uses matches.view_of except [matches.add_routes]
+
 // That's where it's proved that a host can't lock their rival out.
 claim never uses members.disable except [people.set_disabled]
+
+// These would lock a rival out too, and the last two would let a host sign in as them.
+claim never uses members.end_sessions
+claim never uses members.remove_account
+claim never uses members.set_password
+claim never uses members.set_name
 
 fn main() {
   system.private_file_modes()  // so that this machine's other users can't read what it saves
