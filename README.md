@@ -21,7 +21,7 @@ About the game, for every input (share/):
 - Whoever resigns or is timed out loses, and their rival wins. A match counts for nobody exactly if it was called off, or ended because someone didn't play.
 
 About a request (src/playing.stet, hosting.stet, people.stet and standings.stet):
-- A move is accepted exactly if it's legal, it's the caller's turn in a match that's going on, and their screen is up to date. That very move is saved, in that match alone. The sixteenth ends the match, with the light that the two stacks passed.
+- A move is accepted exactly if it's legal, it's the caller's turn in a match that's going on, and their screen is up to date. That very move is saved, in that match's private game alone. The sixteenth ends the match, with the light that the two stacks passed.
 - Resigning, declining and ending an overdue match are each accepted exactly when NOTES.md allows it, and save the right ending for the right player.
 - A pairing saves the players, seats and pace that were asked for, and neither player was in a match already. Nobody disables their rival during a match.
 - A player's wins, draws and losses count the saved matches with those results. A win is 2 points, and a draw 1.

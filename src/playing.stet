@@ -31,8 +31,11 @@ export mutation place(
   claim db.games.differs_only_at(old db.games, id)
   claim db.matches.differs_only_at(old db.matches, id)
 
-  // No other table gets a copy of its angle.
+  // No other table gets a copy of its angle, and nor does the match's row, which anyone may see.
   claim identical(db, State { ..old db, games: db.games, matches: db.matches })
+  claim if succeeds and (old db).matches.row(id) is some(earlier) {
+    db.matches.row(id) == Match { ..earlier, changed_at: tx.now, ending: db.ending_of(id) }
+  }
 
   // The sixteenth ends the match, with the light that each player's stack passed as Glow.
   claim if succeeds {
