@@ -15,7 +15,7 @@ Open http://127.0.0.1:8081, and sign in with those to be the host. Players creat
 
 ## What's proved
 About the game, for every input (share/):
-- A stack of up to eight filters passes nothing if two neighbors are crossed. Otherwise it passes 256 units, halved exactly for each pair that's 45° apart.
+- The angles go in steps of 45°. A stack of up to eight filters passes nothing if two neighbors are crossed. Otherwise it passes 256 units, halved exactly for each pair that's 45° apart.
 - A round takes a move exactly when it isn't over, the place exists, and that side hasn't used the filter. Turns alternate, and the other player starts the second round.
 - Each turn's brightness is the light through the stack that the moves have built. A player's finish is that of the round in which they were Glow. The brighter one wins, and equal ones draw.
 - Whoever resigns or is timed out loses, and their rival wins. A match counts for nobody exactly if it was called off, or ended because someone didn't play.

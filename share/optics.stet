@@ -7,6 +7,8 @@ pub table Angle | degrees: Int {
   deg135        | 135
 }
 
+claim every angle: Angle { angle.degrees == 45 * Int(angle) }
+
 pub const full_beam = 256
 
 pub type Brightness = Int where 0 <= it <= full_beam

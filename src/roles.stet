@@ -11,6 +11,9 @@ pub table Role.rank(self) -> Int {
   :admin  => 5
 }
 
+// Everyone joins with rank 0, so the rules about hosts would mean nothing without this.
+claim Role.player.rank() == 0 and 0 < Role.host.rank() < Role.admin.rank()
+
 pub fn with_rank(rank: Int) -> Role {
   Role.all.filter(role => role.rank() <= rank).max_by(role => role.rank()) else :player
 }
