@@ -20,10 +20,12 @@ About the game, for every input (share/):
 - Each turn's brightness is the light through the stack that the moves have built. A player's finish is that of the round in which they were Glow. The brighter one wins, and equal ones draw.
 - Whoever resigns or is timed out loses, and their rival wins. A match counts for nobody exactly if it was called off, or ended because someone didn't play.
 
-About a request (src/playing.stet, hosting.stet, people.stet and standings.stet):
+About a request (src/playing.stet, hosting.stet, lobby.stet, pencil.stet, people.stet and standings.stet):
 - A move is accepted exactly if it's legal, it's the caller's turn in a match that's going on, and their screen is up to date. That very move is saved, in that match's private game alone. The sixteenth ends the match, with the light that the two stacks passed.
-- Resigning, declining and ending an overdue match are each accepted exactly when NOTES.md allows it, and save the right ending for the right player.
+- Resigning, declining, calling off and ending an overdue match are each accepted exactly when NOTES.md allows it, and save the right ending for the right player.
 - A pairing saves the players, seats and pace that were asked for, and neither player was in a match already. Nobody disables their rival during a match.
+- Anyone who isn't playing can get in line, keeps their place if they ask again, and can leave it.
+- A pencil mark is accepted exactly in the caller's own match while it's going on. That mark is set or cleared, and no other.
 - A player's wins, draws and losses count the saved matches with those results. A win is 2 points, and a draw 1.
 
 About every change that the server can save (src/state.stet):
@@ -51,7 +53,7 @@ On every change, the store refuses to put anyone in two matches at once, or to l
 ## What's only tested
 - That the running server gives away no hidden angle, pencil mark or email address by any route. Scenes are played twice with different secrets, and all that the others are sent has to be the same. They cover both sides and both rounds, first and late filters, and matches that are declined, resigned, lost on time or called off.
 - That visitors, players, hosts and people who've been disabled are refused what isn't for them. src/access.tests tries every route, and searches for a request that panics.
-- That a fair pairing, call-off, pencil mark or request for a match is accepted, and that the last two save what was asked for.
+- That a fair pairing is accepted.
 - That a move is saved once, through races, lost replies, crashes and restarts. Each race is tried in only a few orders.
 - Which matches each list has, and putting a match's names, ending and board together for the page.
 - The standings' order, ranks and brightest finishes, the computer's play, accounts, and everything on the page, including the order in which it draws the filters.

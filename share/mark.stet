@@ -10,6 +10,10 @@ pub data Mark { round: RoundNumber, filter: FilterNumber, angle: Angle }
 pub Mark is Json
 
 pub fn set_mark(edit marks: List<Mark>, mark: Mark, is_marked: Bool) {
+  claim every it: Mark {
+    marks.has(it) == (if it == mark { is_marked } else { (old marks).has(it) })
+  }
+
   marks.retain(other => other != mark)
   if is_marked { marks.push(mark) }
 }

@@ -6,6 +6,7 @@ import ../share/terms { Pace }
 import ./access
 import ./account
 import ./match_row { Match }
+import ./roles { Role }
 import ./standings
 import ./state { database, State }
 
@@ -75,6 +76,11 @@ fn check_is_free(db: State, tx: Tx, id: Str) {
 }
 
 export mutation call_off(_: Staff, edit db: State, edit tx: Tx, id: Text) {
+  claim succeeds
+    == ((old tx).role >= Role.host.rank()
+      and (old db).matches.row(id) is some(was)
+      and was.ending is none
+      and was.seat_of((old tx).user_id) is none)
   claim if succeeds { db.ending_of(id) == :called_off }
   claim db.matches.differs_only_at(old db.matches, id)
 

@@ -12,6 +12,13 @@ export query my_status(user: User, db: State) -> Status {
 
 // Asking again, as from a second device, keeps the player's place in line.
 export mutation set_waiting(user: User, edit db: State, edit tx: Tx, is_waiting: Bool) {
+  claim fails == (is_waiting and (old db).current_match(user.id) is not none)
+  claim if succeeds and is_waiting {
+    db.waiting.row(user.id) == ((old db).waiting.row(user.id) else tx.now)
+  }
+
+  claim if not is_waiting { db.waiting.row(user.id) is none }
+
   if not is_waiting {
     db.waiting.remove(user.id)
   } else if db.current_match(user.id) is not none {

@@ -17,6 +17,18 @@ export mutation set(
   is_marked: Bool,
 ) {
   claim identical(db, State { ..old db, marks: db.marks })
+  claim succeeds == ((old db).matches.row(id)?.is_being_played_by(user.id) == true)
+
+  // That mark is set or cleared, and the player's others stay. The server always gives `user` and
+  // `tx` the same id, but the prover doesn't know that.
+  claim every it: Mark {
+    if succeeds and tx.user_id == user.id {
+      access.own_marks(db, user, id).has(it)
+        == (if it == mark { is_marked } else { access.own_marks(old db, user, id).has(it) })
+    }
+  }
+
+  claim db.marks.differs_only_at(old db.marks, (tx.user_id, id))
 
   _ = access.own_match(db, user, id)
   var own = access.own_marks(db, user, id)
