@@ -32,3 +32,22 @@ test "a player can tell what's left in their hand, and where each filter stands"
   expect seen.order(4) == [0, 1, 3, 2]
   expect seen.order(7) == [6, 0, 1, 3, 4, 5, 2]
 }
+
+test "at any turn of any round, the hand and the stack are shown as they are" (
+  picks: [(u8, u8); 8],
+) {
+  var round = Round {}, stacks: List<List<Angle>> = [[]]
+  var hands: List<List<Angle>> = [Angle.all, Angle.all]
+  for turn, pick in picks {
+    expect round_seen_by(round, side_at(turn)).hand(side_at(turn)) == hands[turn % 2]
+    angle = hands[turn % 2].remove(Int(pick.0) % (4 - turn / 2))
+    gap = Int(pick.1) % (turn + 1)
+    round = round.after(Move { angle, gap })
+    stacks.push(stacks[turn][..gap] + [angle] + stacks[turn][gap..])
+  }
+
+  seen = round_seen_by(round, none)
+  for count, stack in stacks {
+    expect seen.order(count).filter_map(turn => seen.turns[turn].angle) == stack
+  }
+}
