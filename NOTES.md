@@ -1,11 +1,15 @@
 # Notes
 
 ## Open questions about the spec
+The first four can cost a player a result or mislead them, so they need the owner's answer before a release.
+- **May a host disable someone in another pair's match?** Yes. The clock keeps running, so that player can lose on time unless a host calls the match off. Disabling could instead call it off, though a cheat would then escape a loss.
+- **Can someone lose on time because the server was down?** Yes. After an outage of 5 minutes, whoever was waiting in a quick match can claim it at once. A restart could instead give each move its full time again.
+- **How far is a host who also plays trusted?** They can't call off their own match or disable their rival. But they can call off one that the leader is about to win, and an admin can make a second account a host and use that on their own match. Hosts could instead be left out of the standings.
+- **Must names be distinct and readable?** No. Two people may share one, and "Admin", "You" and a name of invisible characters are accepted. Nobody can change theirs, and only a host sees the addresses that tell them apart. Joining could instead refuse such names.
 - **Who places first?** The brief doesn't say. Here Shade, who wants the crystal dark, goes first, so that Glow has the last filter. If Shade had it, they could always put it beside their own filter that it crosses, and every round would end at 0.
 - **Which four filters?** Each player holds one each of 0°, 45°, 90° and 135°, and gets them back for the second round. 0° and 135° count as 45° apart, as they do in real polarizers.
 - **What if the finishes are equal?** The match is a draw.
 - **Is a round that's cut short revealed?** No. If a match ends early, the unfinished round's filters stay face down for good.
-- **May a host disable someone in another pair's match?** Yes. The clock keeps running, so that player can lose on time unless a host calls the match off.
 - **Who is the host?** It's a role that an admin gives, and admins have it too. A host may also play.
 
 ## Rules that must always hold
@@ -41,8 +45,10 @@
 ## Other rules that a user would notice
 - A host may pair anyone who is free, whether or not they've asked, but not someone who is disabled or hasn't accepted their invitation. Being paired ends a request for a match.
 - The host chooses who is Shade first, and a pace of 5 minutes or 24 hours for each move. The clock keeps running if the server is down.
+- The clock shows whole minutes, rounded up, so "2 min left" is followed by "Under a minute". From an hour up, it shows whole hours.
 - A player may resign at any time. Until their first filter they may decline instead, which ends the match with no result.
 - When a move is overdue, the player who is waiting may end the match and win it. Until they do, the late move still counts. If the late player never placed a filter, the match ends with no result.
 - A win is worth 2 points and a draw 1. People with equal points share a rank. A match with no result counts for nobody.
+- A player's brightest finish counts only matches that were played to the last filter.
 - "Other tables" lists everyone else's matches that are going on, and then the last eight of theirs to end.
 - Practice games are played in the browser. They aren't saved, and don't count.

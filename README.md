@@ -38,12 +38,15 @@ About secrets (share/board.stet and src/secrecy.stet):
 - The board that's made for a user has a filter's angle exactly when it's their own, or its round is over.
 - If two games differ only in angles that are hidden from you, and gave the same light at each turn, then each query and mutation that can look inside a game gives you the same reply or refusal for both. That's for any role, either side's filters, any turn and any ending. Nor do those replies, or your own pencil marks, depend on anyone else's marks.
 
+About the page (site/src/wording.stet):
+- Once a match has ended, a player's headline is "You won" exactly if the ending and seat that the page was sent make them the winner, whatever anyone is called.
+
 The compiler checks the lists in src/main.stet, of the only code that can look inside a game or pencil marks, add a move, or disable someone. It also checks that no route both makes a move and asks for a match's board from a query, as a preview would, and that none lets a host sign someone out, remove their account, or set their password or address.
 
 ### Where the proofs stop
 - They take the word of Stet's libraries for who is signed in, their role, the time and the store.
 - They're about calls that return or are refused. They say nothing of a panic, or of how long a reply takes.
-- They end at what a query or a mutation returns, and don't cover the page.
+- They end at what a query or a mutation returns, and cover none of the page but that wording.
 - A new route could still compare two saved games with `==`, and one in src/playing.stet could try the last move on a copy of the data and read the finishes. The tests only notice such a leak if a scene calls that route, so heed any note that a route is "not tested".
 - The store's rules are about this build's changes, and not about rows that another release saved.
 
@@ -55,7 +58,8 @@ On every change, the store refuses to put anyone in two matches at once, or to l
 - That visitors, players, hosts and people who've been disabled are refused what isn't for them. src/access.tests tries every route, and searches for a request that panics.
 - That a fair pairing is accepted.
 - That a move is saved once, through races, lost replies, crashes and restarts. Each race is tried in only a few orders.
-- Which matches each list has, and putting a match's names, ending and board together for the page.
+- That every link on each screen leads somewhere, for a visitor, a player and a host, and that the screens fit a phone. The second needs Chromium.
+- Which matches each list has, which is compared with a model, and putting a match's names, ending and board together for the page.
 - The standings' order, ranks and brightest finishes, the computer's play, accounts, and everything on the page, including the order in which it draws the filters.
 
 Random rounds are also compared with Malus's law, in case the claims misstate the light.
