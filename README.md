@@ -41,7 +41,7 @@ About secrets (share/board.stet and src/secrecy.stet):
 About the page (site/src/wording.stet):
 - Once a match has ended, a player's headline is "You won" exactly if the ending and seat that the page was sent make them the winner, whatever anyone is called.
 
-The compiler checks the lists in src/main.stet, of the only code that can look inside a game or pencil marks, add a move, or disable someone. It also checks that no route both makes a move and asks for a match's board from a query, as a preview would, and that none lets a host sign someone out, remove their account, or set their password or address.
+The compiler checks the lists in src/main.stet, of the only code that can look inside a game or pencil marks, add a move, or disable someone. It also checks that no route both makes a move and asks for a match's board from a query, as a preview would. Nor does any use the library's calls for staff to end someone's sessions, remove an account that's in use, or set its password or address.
 
 ### Where the proofs stop
 - They take the word of Stet's libraries for who is signed in, their role, the time and the store.
