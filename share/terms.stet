@@ -1,9 +1,10 @@
 // How fast a match is played, and how it can end.
 import ./game { Finishes, Seat }
 
-pub table Pace | time_to_move: Duration | label: Str {
-  quick        | 5m                     | "5 minutes a move"
-  daily        | 24h                    | "24 hours a move"
+// `grace` is the least time that a move has after the server starts.
+pub table Pace | time_to_move: Duration | grace: Duration | label: Str {
+  quick        | 5m                     | 5m              | "5 minutes a move"
+  daily        | 24h                    | 12h             | "24 hours a move"
 }
 
 // A case's seat is the one that resigned, was late, or never placed a filter.

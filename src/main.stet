@@ -12,6 +12,7 @@ import server/earlier_pages
 import server/http
 import server/members
 import server/private_rows
+import server/rules
 import server/saved_state
 import ./access
 import ./matches
@@ -81,6 +82,9 @@ fn main() {
     // After a deploy, a returning visitor then downloads only what has changed in the scripts.
     earlier_pages.remember(edit page, database.upload_folder().path)
     people.add_first_admin()
+
+    // This comes last, so that a slow start uses up none of the players' grace.
+    database.change(rules.no_caller(), (db, tx) => db.note_start(tx.now))
 
     // Up to four cores serve requests. They share what's provided above, and each has its own
     // copy of anything that's created inside this call (stet doc SERVICE.cores).

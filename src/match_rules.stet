@@ -24,14 +24,15 @@ fn begins_with(moves: [Move], earlier: [Move]) -> Bool {
   earlier.size <= moves.size and moves[..earlier.size] == earlier
 }
 
-pub fn ends_fairly(was: Match, now: Match, game: Game, tx: Tx) -> Bool {
+// `started_at` is when the server started.
+pub fn ends_fairly(was: Match, now: Match, game: Game, started_at: Moment, tx: Tx) -> Bool {
   ending = now.ending else return game.finishes() is none
   match ending {
     :played_out(finishes) => game.finishes() == finishes
     :resigned(seat) => was.player(seat) == tx.user_id
-    :timed_out(seat) => has_played(game, seat) and is_called_late(was, game, seat, tx)
+    :timed_out(seat) => has_played(game, seat) and is_called_late(was, game, seat, started_at, tx)
     :did_not_play(seat) => not has_played(game, seat)
-      and (was.player(seat) == tx.user_id or is_called_late(was, game, seat, tx))
+      and (was.player(seat) == tx.user_id or is_called_late(was, game, seat, started_at, tx))
     :called_off => tx.role >= Role.host.rank() and tx.user_id != was.one and tx.user_id != was.two
   }
 }
@@ -41,8 +42,9 @@ fn has_played(game: Game, seat: Seat) -> Bool {
 }
 
 // It's this seat's turn, their time is up, and their rival is the one who says so.
-fn is_called_late(saved: Match, game: Game, seat: Seat, tx: Tx) -> Bool {
+fn is_called_late(saved: Match, game: Game, seat: Seat, started_at: Moment, tx: Tx) -> Bool {
   seat_after(game.move_count()) == seat
     and tx.now >= saved.changed_at + saved.pace.time_to_move
+    and tx.now >= started_at + saved.pace.grace
     and saved.player(seat.rival()) == tx.user_id
 }

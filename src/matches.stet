@@ -37,6 +37,8 @@ export query lately_ended(user: User, db: State) -> List<MatchView> {
 // The time for the next move, rounded up. It's by the server's clock, since a device's may be
 // wrong.
 export query minutes_left(_: User, now: Now, db: State, id: Text) -> Int {
+  claim if succeeds { (result == 0) == db.time_is_up(id, now) }
+
   max(0, (access.any_match(db, id).move_is_due() - now).ms().ceil_div(60_000))
 }
 

@@ -124,7 +124,5 @@ spec fn has_moved(game: Game, seat: Seat) -> Bool {
 
 // The seat whose turn it is, if its time is up.
 spec fn overdue_seat(db: State, id: Str, now: Moment) -> Seat? {
-  saved = try db.matches.row(id)
-  allowed = if saved.pace == :quick { 5m } else { 24h }
-  if now >= saved.changed_at + allowed { seat_after(db.game(id).moves().size) } else { none }
+  if db.time_is_up(id, now) { seat_after(db.game(id).moves().size) } else { none }
 }

@@ -30,9 +30,27 @@ pub type State {
 
   // By user id and match id.
   pub marks: store.Table<(Text, Text), Private<List<Mark>>> = store.Table(),
+
+  // Its one row is when this server started. It isn't saved, so a start needs no room on the disk.
+  pub this_run: store.Table<Text, Moment, store.Unsaved> = store.Table(),
 }
 
 pub State is store.Tables
+
+const start_key = "start"
+
+pub fn State.note_start(edit self, now: Moment) { @this_run.insert(start_key, now) }
+
+pub fn State.started_at(self) -> Moment {
+  @this_run.get(start_key) else panic("main notes the start before it serves")
+}
+
+// Both the next move's usual deadline and the grace after the server's start have passed.
+pub spec fn State.time_is_up(self, id: Str, now: Moment) -> Bool {
+  saved = @matches.row(id) else return false
+  (usual, grace) = if saved.pace == :quick { (5m, 5m) } else { (24h, 12h) }
+  now >= saved.changed_at + usual and now >= @started_at() + grace
+}
 
 // The id of the match that this player is in now.
 pub fn State.current_match(self, user_id: Str) -> Text? {
@@ -71,7 +89,7 @@ pub State is saved_state.Stored {
   // This runs after every change, whichever mutation, job or sign-up made it. If a rule is broken,
   // nothing is saved. state.tests breaks each one on purpose.
   fn rules(before: State, after: State, edit tx: saved_state.Tx) {
-    State { names, waiting, matches, games, marks } = after
+    State { names, waiting, matches, games, marks, this_run } = after
 
     only_own_name = names.all_changes(before.names, (member_id, _, _) => member_id == tx.user_id)
     tx.guard_rule(
@@ -123,6 +141,12 @@ pub State is saved_state.Stored {
     kept_deadline = tx.keeps_rule("only a move restarts the clock", restarts_by_move)
     proved require kept_deadline
 
+    // Otherwise a route could renew the grace, or cut it short.
+    starts_once =
+      this_run.all_changes(before.this_run, (_, was, now) => was is none and now == tx.now)
+    kept_start = tx.keeps_rule("the server's start is noted once, as it happens", starts_once)
+    proved require kept_start
+
     plays_out = games.all_changes(before.games, (id, _, now) => {
       now is some(stored)
         and stored.read(private_rows.read_as(id)) is some(game)
@@ -136,7 +160,7 @@ pub State is saved_state.Stored {
       (some(earlier), some(later)) = (was, now) else return true
       stored = games.get(id) else Private(id, Game {})
       stored.read(private_rows.read_as(stored.owner)) is some(game)
-        and match_rules.ends_fairly(earlier, later, game, tx)
+        and match_rules.ends_fairly(earlier, later, game, after.started_at(), tx)
     })
 
     kept_endings = tx.keeps_rule("a match only ends in a way that the rules allow", ends_fairly)

@@ -9,15 +9,18 @@ const plays_out = "the last move plays a match out, and no other ends it"
 
 // Returns the first rule that `user_id` breaks by this edit, so that one rule can't cover for
 // another. It starts from a State in which Ann has asked for a match, and Di is playing Ed. They
-// have made `moves`.
+// have made `moves`. `elapsed` and `started` count from the last of those, to this edit and to the
+// server's start.
 fn broken_by(
   user_id: Str,
   role: Int = 0,
   moves: [Move] = rescued[..2],
   elapsed: Duration = 0s,
+  started: Duration = -1h,
   make_edit: fn(edit State),
 ) -> Text? {
   var before = State {}
+  before.note_start(Moment.epoch() + started)
   before.waiting.insert("ann", Moment.epoch())
   before.matches.insert("1", match_of("di", "ed"))
   before.games.insert("1", stored(moves))
@@ -101,6 +104,7 @@ test "a match that's played out ends with the finishes that its filters gave" {
 
 test "a match that has ended never changes" {
   var before = State {}, tx = saved_state.fake_tx("cy", Moment.epoch(), Role.admin.rank())
+  before.note_start(Moment.epoch())
   before.matches.insert("1", match_of("di", "ed"))
   reopened = copy before
   end(edit before, :called_off)
@@ -128,6 +132,25 @@ test "I only lose on time if it's my turn, my time is up, and I've played" {
   expect broken_by("di", moves: opening, elapsed: 5m, db => end(edit db, :timed_out(:two), 5m))
     == fair_ending
   expect broken_by("cy", elapsed: 5m, db => end(edit db, :timed_out(:one), 5m)) == fair_ending
+}
+
+test "nobody calls me late during the grace, whether or not I've played" {
+  (made, ending) = each((2, Ending.timed_out(:one)), (0, Ending.did_not_play(:one)))
+  (moves, elapsed) = (rescued[..made], each(7m, 719s, 12m))
+  broken = broken_by(
+    "ed",
+    moves: moves,
+    elapsed: elapsed,
+    started: 7m,
+    db => end(edit db, ending, elapsed),
+  )
+  expect if elapsed == 12m { broken is none } else { broken == fair_ending }
+}
+
+test "the server's start is noted once, as it happens" {
+  rule = "the server's start is noted once, as it happens"
+  expect broken_by(each("di", ""), db => db.this_run.put(start_key, Moment.epoch())) == rule
+  expect broken_by("ed", db => db.this_run.remove(start_key)) == rule
 }
 
 test "only a host who isn't playing calls off a match" {
