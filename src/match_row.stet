@@ -36,7 +36,10 @@ pub spec fn Match.gives(self, user_id: Str, verdict: Verdict) -> Bool {
   @seat_of(user_id) is some(seat) and @ending?.verdict_for(seat) == verdict
 }
 
-pub fn Match.move_is_due(self) -> Moment { @changed_at + @pace.time_to_move }
+// Nobody can move while the server is down, so a grace runs from when it started.
+pub fn Match.move_is_due(self, started_at: Moment) -> Moment {
+  max(@changed_at + @pace.time_to_move, started_at + @pace.grace)
+}
 
 pub fn Match.ended(self, ending: Ending, at: Moment) -> Match {
   Match { ..self, ending, changed_at: at }

@@ -39,7 +39,8 @@ export query lately_ended(user: User, db: State) -> List<MatchView> {
 export query minutes_left(_: User, now: Now, db: State, id: Text) -> Int {
   claim if succeeds { (result == 0) == db.time_is_up(id, now) }
 
-  max(0, (access.any_match(db, id).move_is_due() - now).ms().ceil_div(60_000))
+  due = access.any_match(db, id).move_is_due(db.started_at())
+  max(0, (due - now).micros().ceil_div(60_000_000))
 }
 
 export query may_call_off(user: User, db: State, id: Text) -> Bool {

@@ -102,7 +102,9 @@ export mutation end_overdue(user: User, edit db: State, edit tx: Tx, id: Text) {
   (saved, seat) = access.own_match(db, user, id)
   (board, rival) = (access.board(db, user, id), seat.rival())
   if board.seat_to_move() != rival { fail calls.invalid("Your rival isn't late. It's your turn.") }
-  if tx.now < saved.move_is_due() { fail calls.invalid("Your rival still has time to move.") }
+  if tx.now < saved.move_is_due(db.started_at()) {
+    fail calls.invalid("Your rival still has time to move.")
+  }
 
   ending: Ending = if board.has_played(rival) { :timed_out(rival) } else { :did_not_play(rival) }
   db.matches.put(id, saved.ended(ending, tx.now))
