@@ -1,10 +1,11 @@
 import test_tabs { BrowserTab, css }
 import server/scenarios { TestClient, wait }
 import ../share/round { blacked_out, brightest, rescued }
-import ./account { joined, signed_in }
+import ./account { joined }
 import ./hosting { pair_by_name, paired, Pairing }
 import ./learn { insert, reading }
 import ./main { play }
+import ./old_names { play_on_old_names, returning }
 import ./playing { make_moves, watched }
 
 with scenarios
@@ -95,9 +96,8 @@ test "each player is told who won, and by how much" with test_tabs {
 }
 
 test "a player who loses to someone called You isn't told that they won" with test_tabs {
-  play(() => {
-    (ann, _) = (joined("ann"), joined("You"))
-    id = pair_by_name(signed_in("admin"), "ann", "You")
+  play_on_old_names(() => {
+    (ann, id) = (returning("ann"), pair_by_name(returning("admin"), "ann", "you"))
     ann.send(Server.playing.resign(id))
     expect news(ann.open_tab("/matches/{id}")) == "Your rival won: You resigned."
   })
