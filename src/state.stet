@@ -9,6 +9,7 @@ import ../share/mark { Mark }
 import ../share/terms { Ending }
 import ./match_row { Match, MatchIndexes }
 import ./match_rules
+import ./names { NameIndexes, fault_in, key_of }
 import ./roles { Role }
 
 // A form shows the message that follows each `where`.
@@ -17,7 +18,7 @@ pub type UserName = Text
 
 pub type State {
   // By user id. Show these to others, and not email addresses.
-  pub names: store.Table<Text, UserName> = store.Table(),
+  pub names: store.Table<Text, UserName, store.InMemory, NameIndexes> = store.Table(),
 
   // When each player asked for a match, by user id.
   pub waiting: store.Table<Text, Moment> = store.Table(),
@@ -51,6 +52,9 @@ pub spec fn State.time_is_up(self, id: Str, now: Moment) -> Bool {
   (usual, grace) = if saved.pace == :quick { (5m, 5m) } else { (24h, 12h) }
   now >= saved.changed_at + usual and now >= @started_at() + grace
 }
+
+// How many people have this name, however it's typed.
+pub fn State.holders_of(self, name: Str) -> Int { @names.count_by(it => it.by_key, key_of(name)) }
 
 // The id of the match that this player is in now.
 pub fn State.current_match(self, user_id: Str) -> Text? {
@@ -96,6 +100,22 @@ pub State is saved_state.Stored {
       "only a host can set someone else's name",
       only_own_name or tx.role >= Role.host.rank(),
     )
+
+    is_sole_holder = names.all_changes(before.names, (_, was, now) => {
+      name = now else return true
+      was == name or after.holders_of(name) == 1
+    })
+
+    kept_apart = tx.keeps_rule("nobody is given a name that someone else holds", is_sole_holder)
+    proved require kept_apart
+
+    is_fit_name = names.all_changes(before.names, (member_id, was, now) => {
+      name = now else return true
+      is_start_up = was is none and member_id == tx.user_id and tx.role >= Role.admin.rank()
+      was == name or fault_in(name) is none or (is_start_up and name == "Admin")
+    })
+
+    tx.guard_rule("nobody is given a name that's unreadable or reserved", is_fit_name)
 
     asks_for_self = waiting.all_changes(before.waiting, (id, _, since) => {
       id == tx.user_id or (since is none and tx.role >= Role.host.rank())
