@@ -1,14 +1,32 @@
 // Joining, signing in, and a user's own account.
-import calls
+import calls { CallError }
+import error
 import server/backend { Password, Session, User }
 import ../share/joining { anyone_may_join }
 import ./account_mail
+import ./names { NameRefusal, fault_in, key_of }
 import ./roles { Role }
 import ./state { database, State }
 
 pub type UserName = state.UserName
 
 pub fn name_of(db: State, user_id: Str) -> Text { db.names.get(user_id) else "" }
+
+// Fails with the reason if this person may not have this name. They may always keep their own, even
+// if it's from before names had rules.
+pub fn give_name(edit db: State, user_id: Str, name: UserName) {
+  own = db.names.get(user_id)
+  if own == name { return }
+  if fault_in(name) is some(fault) { fail at_name_field(fault) }
+
+  is_retyped = own is some(held) and key_of(held) == key_of(name)
+  if db.holders_of(name) > (if is_retyped { 1 } else { 0 }) { fail at_name_field(:taken) }
+  db.names.put(user_id, name)
+}
+
+fn at_name_field(refusal: NameRefusal) -> CallError {
+  calls.invalid(refusal.message, field: "name")
+}
 
 export query my_name(user: User, db: State) -> Text { name_of(db, user.id) }
 
@@ -37,9 +55,15 @@ export mutation join(
 
   if not anyone_may_join { fail calls.forbidden("You need an invitation to join.") }
   account_mail.check_can_send()
+  if fault_in(name) is some(fault) { fail at_name_field(fault) }
   backend.sign_up_with_code(edit session, email, password, code, database, (draft, user) => {
+    // Only a right code gets this far, so nobody else learns that a name is taken.
+    if draft.state.holders_of(name) > 0 { fail error.conflict(code: "name_taken") }
     draft.state.names.insert(user.id, name)
-  })
+  }) catch error.Error(failure) {
+    if failure.client_code() == "name_taken" { fail at_name_field(:taken) }
+    fail failure
+  }
 }
 
 export mutation sign_in(edit session: Session, email: Text, password: Password) by anyone {

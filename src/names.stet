@@ -7,10 +7,10 @@ import ./state { UserName }
 pub fn key_of(name: Str) -> Text { unicode.name_key(unicode.words(name).join(" ")) }
 
 pub table NameRefusal | message: Literal {
-  hidden_character | "A name can't have a line break, or any other control or invisible character."
-  no_letter | "A name needs a letter or a digit."
-  reserved | "That name is reserved. Choose another."
-  taken | "That name is taken. Choose another."
+  hidden_character    | "A name can't have a line break, or any other control or invisible character."
+  no_letter           | "A name needs a letter or a digit."
+  reserved            | "That name is reserved. Choose another."
+  taken               | "That name is taken. Choose another."
 }
 
 // Why nobody may choose this name, whoever holds it. This isn't a `where` on UserName, since saved

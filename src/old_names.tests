@@ -13,7 +13,10 @@ with scenarios
 // Its people, by mailbox, are admin ("Admin"), ann ("ann"), ann2 ("ann") and you ("You"). One more,
 // di ("???"), has been invited. ann2 has resigned a match to ann.
 pub fn play_on_old_names(scene: fn()) {
-  play_on([("data/state.0", state_0), ("data/state.1", state_1), ("data/state.end", state_end)], scene)
+  play_on(
+    [("data/state.0", state_0), ("data/state.1", state_1), ("data/state.end", state_end)],
+    scene,
+  )
 }
 
 const state_0: [u8] = embed "../test/old_names/state.0"
