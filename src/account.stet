@@ -1,5 +1,5 @@
 // Joining, signing in, and a user's own account.
-import calls { CallError }
+import calls { CallError, Edit }
 import error
 import server/backend { Password, Session, User }
 import ../share/joining { anyone_may_join }
@@ -29,6 +29,20 @@ fn at_name_field(refusal: NameRefusal) -> CallError {
 }
 
 export query my_name(user: User, db: State) -> Text { name_of(db, user.id) }
+
+// What the account screen's form edits.
+pub data Naming { name: UserName }
+
+export mutation change_name(user: User, edit db: State, change: Edit<Naming>) -> Naming {
+  claim if succeeds { db.names.row(user.id) == result.name }
+  claim db.names.differs_only_at(old db.names, user.id)
+  claim identical(db, State { ..old db, names: db.names })
+
+  name = db.names.get(user.id) else panic("everyone is given a name as they're added")
+  chosen = change.over(Naming { name })
+  give_name(edit db, user.id, chosen.name)
+  chosen
+}
 
 pub data Profile { name: Text, is_host: Bool }
 

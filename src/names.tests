@@ -1,18 +1,19 @@
+import calls { Edit }
 import tasks
 import test_tabs { open_tab }
 import server/scenarios { TestClient, anonymous, checkpoint, start }
 import server/two_worlds
-import ./account { joined, mailed_code, signed_in }
+import ./account { Naming, joined, mailed_code, signed_in }
 import ./main { play }
 import ./people { id_of }
 
 with scenarios
 
-fn join_as(name: Str, mailbox: Str, code: Text?) {
+pub fn join_as(name: Str, mailbox: Str, code: Text?) {
   anonymous().send(Server.account.join(name, "{mailbox}@example.com", "a-password", code))
 }
 
-fn code_for(mailbox: Str) -> Text {
+pub fn code_for(mailbox: Str) -> Text {
   since = checkpoint()
   join_as("a free name", mailbox, none)
   mailed_code(mailbox, since)
@@ -30,6 +31,16 @@ pub fn invite_as(host: TestClient, name: Str, mailbox: Str) {
   host.send(Server.people.invite(name, "{mailbox}@example.com", :player))
 }
 
+fn name_change(was: Text, now: Text) -> Edit<Naming> {
+  Edit.of(Naming { name: was }, Naming { name: now })
+}
+
+pub fn rename(person: TestClient, name: Text) {
+  change = name_change(person.send(Server.account.my_name()), name)
+  saved = person.send(Server.account.change_name(change))
+  expect saved.name == name
+}
+
 pub fn all_names(host: TestClient) -> List<Text> {
   host.send(Server.people.list()).map(it => it.name).sorted()
 }
@@ -43,7 +54,7 @@ const refused: List<(Text, NameRefusal)> = [
 
 const accepted: List<Text> = ["Anne", "Zoe", "O'Neil", "李", "MaryLee", "٤٢"]
 
-type Way = joining | inviting
+type Way = joining | inviting | renaming
 
 test "the same names are refused, with the same reasons, however they're asked for" {
   way = each(Way.all)
@@ -73,6 +84,7 @@ fn ask(way: Way, host: TestClient, name: Str, mailbox: Str) {
   match way {
     :joining => join_as(name, mailbox, code_for(mailbox))
     :inviting => invite_as(host, name, mailbox)
+    :renaming => rename(host, name)
   }
 }
 
@@ -158,5 +170,39 @@ test "of two newcomers who ask for one name at once, exactly one gets it" {
     })
 
     expect all_names(signed_in("admin")) == ["Admin", "cy"]
+  })
+}
+
+test "a player changes their name on the account screen, which frees the old one" with test_tabs {
+  play(() => {
+    (tab, _) = (joined("ann").open_tab("/account"), joined("bo"))
+    expect tab.value("Name") == "ann"
+    tab.type("Name", "Bo")
+    tab.click("Change name")
+    expect tab.is_visible("That name is taken. Choose another.") and tab.is_focused("Name")
+    expect tab.is_visible("You play as ann.")
+    tab.type("Name", "Ann Ray")
+    tab.click("Change name")
+    expect tab.is_visible("Your name has been saved.") and tab.is_visible("You play as Ann Ray.")
+    join_as("ann", "new", code_for("new"))
+  })
+}
+
+test "of two renamings and an invitation that ask for one name at once, exactly one gets it" {
+  set_time_limit(120s)
+  play(() => {
+    (ann, bo, host) = (joined("ann"), joined("bo"), signed_in("admin"))
+    asking = [
+      ann.new_call(Server.account.change_name(name_change("ann", "cy"))),
+      bo.new_call(Server.account.change_name(name_change("bo", "CY"))),
+      host.new_call(Server.people.invite("Cy", "cy@example.com", :player)),
+    ]
+    simulate(only: [], () => {
+      replies = tasks.map_index(3, i => asking[i].send())
+      expect replies.count(reply => reply.status() == 200) == 1
+      expect replies.count(reply => reply.contains(NameRefusal.taken.message)) == 2
+    })
+
+    expect all_names(host).count(it => it.lower_ascii() == "cy") == 1
   })
 }

@@ -1,12 +1,14 @@
 // Data that the built server saved before names had rules.
-import server/scenarios { TestClient, anonymous, checkpoint }
+import server/scenarios { TestClient, anonymous, checkpoint, start }
 import ../share/round { rescued }
 import ./account { mailed_code, signed_in }
 import ./hosting { pair_by_name }
 import ./main { play_on }
 import ./matches
+import ./names { NameRefusal, all_names, code_for, invite_as, join_as, rename }
 import ./playing
 import ./reset
+import ./standings
 
 with scenarios
 
@@ -42,5 +44,30 @@ test "two people called ann and one called You play under those names" {
       shown = host.send(Server.matches.show(id))
       expect shown.one == "ann" and shown.two == "You"
     }
+  })
+}
+
+test "one ann takes a new name, with her results, and the other may then become Ann" {
+  play_on_old_names(() => {
+    (ann, other, taken) = (returning("ann"), returning("ann2"), NameRefusal.taken.message)
+    code = code_for("new")
+    expect join_as("ann", "new", code) fails e and e.message == taken
+    expect rename(other, "Ann") fails e and e.message == taken
+
+    rename(ann, "Ann Ray")
+    expect join_as("ann", "new", code) fails e and e.message == taken
+    rename(other, "Ann")
+    expect other.send(Server.standings.list()).map(it => "{it.name} {it.record.points}")
+      == ["Ann Ray 2", "Ann 0"]
+    expect other.send(Server.matches.mine(none)).items.map(it => "{it.one} vs {it.two}")
+      == ["Ann Ray vs Ann"]
+  })
+}
+
+test "old names outlast a second invitation, and a start that adds an admin" {
+  play_on_old_names(() => {
+    invite_as(returning("admin"), "???", "di")
+    start(["ADMIN_EMAIL=second@example.com"])
+    expect all_names(signed_in("second")) == ["???", "Admin", "Admin 2", "You", "ann", "ann"]
   })
 }

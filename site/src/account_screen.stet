@@ -1,5 +1,6 @@
 // A user's own account.
-import ../../src/account
+import editing { Draft }
+import ../../src/account { Naming, UserName }
 import ./layout { Field, Narrow }
 
 view AccountScreen() at "/account" in Narrow {
@@ -8,6 +9,7 @@ view AccountScreen() at "/account" in Narrow {
 
   <title>"Your account"</title>
   <hgroup><h1>"Your account"</h1><p>"You play as {@name}."</p></hgroup>
+  <NameForm name={@name}/>
   <form
     class="card"
     on.submit={
@@ -34,6 +36,30 @@ view AccountScreen() at "/account" in Narrow {
     <button class="primary">"Change password"</button>
     <p role="status">
       if @is_changed { "Your password has been changed." }
+    </p>
+  </form>
+}
+
+view NameForm(name: UserName) {
+  var draft = Draft.of(Naming { name })
+  var is_saved = false
+
+  <form
+    class="card"
+    edits={edit @draft}
+    key="name"
+    on.submit={
+      @is_saved = false
+      await Server.account.change_name(form)
+      @is_saved = true
+    }
+  >
+    <div>
+      <label>"Name" <input value={edit @draft.name} required autocomplete="name"/></label>
+    </div>
+    <button>"Change name"</button>
+    <p role="status">
+      if @is_saved { "Your name has been saved." }
     </p>
   </form>
 }
