@@ -4,6 +4,7 @@
 //
 // Nothing here sets a password or an address, since whoever can do that can sign in as anyone, and
 // read what's private to them. People choose their own passwords, by a link that's mailed to them.
+import calls
 import server/backend { After, Staff, Tx }
 import server/members
 import server/password_reset
@@ -93,12 +94,15 @@ export mutation set_role(staff: Staff, edit _db: State, edit tx: Tx, id: Text, r
 }
 
 // For someone who has left. They're signed out and can't sign in, and their rows stay.
+// With `unless_playing`, this refuses someone who is in a match, so that the page can warn the
+// host.
 export mutation set_disabled(
   staff: Staff,
   edit db: State,
   edit tx: Tx,
   id: Text,
   is_disabled: Bool,
+  unless_playing: Bool = false,
 ) {
   // Nobody disables their rival during a match.
   claim before members.disable(_, disabled, _, _) {
@@ -110,8 +114,14 @@ export mutation set_disabled(
     }
   }
 
+  claim if succeeds and is_disabled and unless_playing { db.current_match(id) is none }
+
   if is_disabled {
     access.check_may_disable(db, tx, id)
+    if unless_playing and db.current_match(id) is not none {
+      fail calls.invalid("They're in a match.").with_code("playing")
+    }
+
     members.disable(edit tx, id, members.as_staff(staff), database)
   } else {
     members.enable(edit tx, id, members.as_staff(staff), database)

@@ -1,8 +1,12 @@
-import test_tabs { open_tab }
-import server/scenarios { TestClient, anonymous, checkpoint }
+import test_tabs { css, open_tab }
+import server/scenarios { TestClient, anonymous, checkpoint, wait }
+import ../share/round { rescued }
 import ./account { mailed_code, signed_in }
+import ./hosting { pair_by_name, paired }
 import ./main { play }
+import ./matches
 import ./people
+import ./playing { make_moves }
 import ./reset
 import ./roles { Role }
 
@@ -56,5 +60,41 @@ test "an admin can disable another, even the first, but not themselves" with sce
     ann.send(Server.people.set_disabled(id_of(ann, "admin"), true))
     expect first.send(Server.people.list()) fails e and e.kind is :signed_out
     expect ann.send(Server.people.set_disabled(ann_id, true)) fails e and e.kind is :forbidden
+  })
+}
+
+test "a host is warned before disabling someone in a match, whose clock then runs on"
+    with scenarios, test_tabs {
+  play(() => {
+    pairing = paired()
+    office = pairing.host.open_tab("/people")
+    office.click("Disable ann@example.com")
+    expect office.is_visible("Disable ann?") and office.has_text(css("dialog"), "in a match")
+    expect office.has_text(css("dialog"), "can lose on time unless the match is called off")
+    office.click("Cancel")
+    make_moves(pairing, rescued[..2])
+
+    wait(2m)
+    office.click("Disable ann@example.com")
+    office.click("Disable them")
+    expect pairing.ann.send(Server.account.my_name()) fails e and e.kind is :signed_out
+    expect pairing.bo.send(Server.matches.minutes_left(pairing.id)) == 3
+
+    wait(1s)
+    office.click("Enable ann@example.com")
+    expect office.is_visible("Disable ann@example.com") and not office.is_visible("Cancel")
+  })
+}
+
+test "disabling asks nothing about someone who is free, but does if they've just been paired"
+    with scenarios, test_tabs {
+  is_paired = each(false, true)
+  play(() => {
+    ((cy, _), _, host) = (invited("cy"), invited("di"), signed_in("admin"))
+    office = host.open_tab("/people")
+    if is_paired { _ = pair_by_name(host, "cy", "di") }
+    office.click("Disable cy@example.com")
+    expect office.is_visible("Disable cy?") == is_paired
+    expect cy.post_call(Server.account.my_name()).status() == (if is_paired { 200 } else { 401 })
   })
 }

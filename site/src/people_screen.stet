@@ -1,4 +1,5 @@
 // The hosts' list of accounts. For anyone else the query is refused, and they get the error page.
+import widgets/dialog
 import ../../src/account
 import ../../src/people { Person }
 import ../../src/roles { Role }
@@ -57,10 +58,7 @@ view PersonRow(person: Person, is_admin: Bool) {
         </button>
       }
       verb = if person.is_disabled { "Enable" } else { "Disable" }
-      <button
-        aria-label="{verb} {person.email}"
-        on.click={await Server.people.set_disabled(person.id, not person.is_disabled)}
-      >
+      <button aria-label="{verb} {person.email}" on.click={await toggle_disabled(person)}>
         {verb}
       </button>
       if person.is_invited {
@@ -73,4 +71,23 @@ view PersonRow(person: Person, is_admin: Bool) {
       }
     }
   </li>
+}
+
+// It's the server that says whether they're in a match, since this list may be out of date.
+fn toggle_disabled(person: Person) {
+  await Server.people.set_disabled(
+    person.id,
+    not person.is_disabled,
+    unless_playing: true,
+  ) catch error {
+    if error.code != "playing" { fail error }
+    if await dialog.confirm(
+      "Disable {person.name}?",
+      detail: "They're in a match. Their clock will keep running, so they can lose on time unless the match is called off.",
+      accept: "Disable them",
+      is_destructive: true,
+    ) {
+      await Server.people.set_disabled(person.id, true)
+    }
+  }
 }
