@@ -1,7 +1,8 @@
 // Each scene is played twice, with different hidden angles that pass the same light. Then the
 // outsiders try every route, even one that's added later, and have to be sent the same bytes.
 // access.tests has one more, for Glow's first filter.
-import server/scenarios { anonymous, wait }
+import json
+import server/scenarios { TestClient, anonymous, served_routes, wait }
 import server/two_worlds
 import ../share/game { seat_after, seat_on }
 import ../share/optics { Angle }
@@ -9,7 +10,7 @@ import ../share/round { Side, moves_of, rescued }
 import ./account { joined }
 import ./hosting { pair_by_name, paired, Pairing }
 import ./main { play }
-import ./playing { make_moves }
+import ./playing { make_moves, watched }
 
 with scenarios
 
@@ -42,12 +43,20 @@ const glows_third = Secret {
   other: seven_turns[..5] + moves_of([(135, 0), (135, 6)]),
 }
 
+// Glow's 135° at the crystal's end would finish these at 16 and at 0.
+const shades_first_and_last = Secret {
+  side: :shade,
+  either: moves_of([(45, 0), (0, 1), (0, 2), (45, 3), (90, 4), (90, 5), (135, 6)]),
+  other: moves_of([(135, 0), (0, 1), (0, 2), (45, 3), (90, 4), (90, 5), (45, 6)]),
+}
+
 // What's done next, by or to the player whose turn it is. A match only goes on if that's the
 // secret's owner, since the rival's next filter may fairly tell them something by its light.
-type Sequel = goes_on | declines | resigns | runs_out_of_time | is_called_off
+type Sequel = goes_on | asks_for_preview | declines | resigns | runs_out_of_time | is_called_off
 
 fn check_is_kept(secret: Secret, round_number: game.RoundNumber, sequel: Sequel) {
-  two_worlds.run(play, worlds => {
+  telling: List<Str> = if sequel == :asks_for_preview { ["POST /_calls/playing/place"] } else { [] }
+  two_worlds.run(play, except: telling, worlds => {
     pairing = rematch_after_no_shows()
     (id, host, players) = (pairing.id, pairing.host, [pairing.ann, pairing.bo])
     owners_seat = seat_on(secret.side, round_number)
@@ -85,6 +94,7 @@ fn check_is_kept(secret: Secret, round_number: game.RoundNumber, sequel: Sequel)
     next = seat_after(played) else never
     match sequel {
       :goes_on => {}
+      :asks_for_preview => offer_last_move(players[Int(next)], id)
       :declines => players[Int(next)].send(Server.playing.decline(id))
       :resigns => players[Int(next)].send(Server.playing.resign(id))
       :is_called_off => host.send(Server.hosting.call_off(id))
@@ -94,6 +104,22 @@ fn check_is_kept(secret: Secret, round_number: game.RoundNumber, sequel: Sequel)
       }
     }
   })
+}
+
+// Sends the sixteenth move to every route that doesn't end the match or the session. two_worlds
+// wouldn't make up such a call by itself, since all of its arguments have to agree.
+fn offer_last_move(glow: TestClient, id: Str) {
+  bodies = [
+    json.fill(`{"id": ?, "moves_seen": 15, "move": {"angle": "deg135", "gap": 7}}`, id),
+    json.fill(`{"id": ?, "move": {"angle": "deg135", "gap": 7}}`, id),
+    json.fill(`{"id": ?}`, id),
+  ]
+
+  for (method, path) in served_routes() {
+    is_final = path is "/_calls/playing/place" | "/_calls/playing/resign" | "/_calls/sign_out"
+    if method != "POST" or is_final { continue }
+    for body in bodies { _ = glow.post(path, body) }
+  }
 }
 
 // The earlier matches show two_worlds an `end_overdue` and a `decline` that work, for it to copy.
@@ -133,4 +159,19 @@ test "calling a match off reveals neither side's filters" {
   set_time_limit(10m)
   (secret, round_number) = each((shades_last_two, 1), (glows_third, 2))
   check_is_kept(secret, round_number, :is_called_off)
+}
+
+test "until the last move is saved, nothing tells Glow how it would finish" {
+  set_time_limit(10m)
+  check_is_kept(shades_first_and_last, 2, :asks_for_preview)
+}
+
+test "once it's saved, that move does tell the two rounds apart" {
+  (moves, finish) = each((shades_first_and_last.either, 16), (shades_first_and_last.other, 0))
+  play(() => {
+    pairing = paired()
+    make_moves(pairing, rescued + moves + moves_of([(135, 7)]))
+    expect watched(pairing).board.second.turns.map(it => Int(it.brightness))
+      == [256, 128, 128, 64, 32, 32, 16, finish]
+  })
 }
