@@ -59,7 +59,8 @@ claim never uses private_rows.Private.new except [
 ]
 
 // A route that tried a move on a copy of the data, and then looked at the light, would give away
-// the rival's angles. So no file's routes may do both.
+// the rival's angles. So no file's routes may do both. The first of these has to let off all of
+// playing.stet, whose other exports have claims of their own.
 claim never uses playing.place except [playing.add_routes]
 claim never uses matches.view_of except [matches.add_routes]
 

@@ -1,4 +1,7 @@
 // What a player does in a match.
+//
+// A route that tried a move without saving it could give away the rival's angles by its finishes.
+// So each other export here claims that it never uses `place`, and secrecy.tests fails for a new one.
 import calls
 import server/backend { Tx, User }
 import ../share/game { Finishes, Game, Seat, seat_after }
@@ -65,6 +68,7 @@ export mutation resign(user: User, edit db: State, edit tx: Tx, id: Text) {
   claim succeeds == (own_seat is not none)
   claim if own_seat is some(own) { db.ending_of(id) == :resigned(own) }
   claim db.matches.differs_only_at(old db.matches, id)
+  claim never uses place
 
   (saved, seat) = access.own_match(db, user, id)
   db.matches.put(id, saved.ended(:resigned(seat), tx.now))
@@ -76,6 +80,7 @@ export mutation decline(user: User, edit db: State, edit tx: Tx, id: Text) {
   claim succeeds == (own_seat is some(own) and not has_moved((old db).game(id), own))
   claim if succeeds and own_seat is some(own) { db.ending_of(id) == :did_not_play(own) }
   claim db.matches.differs_only_at(old db.matches, id)
+  claim never uses place
 
   (saved, seat) = access.own_match(db, user, id)
   if access.board(db, user, id).has_played(seat) {
@@ -98,6 +103,7 @@ export mutation end_overdue(user: User, edit db: State, edit tx: Tx, id: Text) {
   }
 
   claim db.matches.differs_only_at(old db.matches, id)
+  claim never uses place
 
   (saved, seat) = access.own_match(db, user, id)
   (board, rival) = (access.board(db, user, id), seat.rival())

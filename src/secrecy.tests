@@ -175,3 +175,13 @@ test "once it's saved, that move does tell the two rounds apart" {
       == [256, 128, 128, 64, 32, 32, 16, finish]
   })
 }
+
+// The compiler can't tell a new route in playing.stet from `place`'s own, so it would let one try a
+// move. If you've added one, give it `claim never uses place` before you list it here.
+test "playing.stet has no new route, which could try a move without saving it" {
+  play(() => {
+    names = served_routes()
+      .filter_map(route => route.1.strip_prefix("/_calls/playing/").map(it => Text(it)))
+    expect names.sorted() == ["decline", "end_overdue", "place", "resign"]
+  })
+}
