@@ -1,7 +1,8 @@
 // What a player does in a match.
 //
 // A route that tried a move without saving it could give away the rival's angles by its finishes.
-// So each other export here claims that it never uses `place`, and secrecy.tests fails for a new one.
+// So each other export here claims that it never uses `place`, and secrecy.tests fails for a new
+// one.
 import calls
 import server/backend { Tx, User }
 import ../share/game { Finishes, Game, Seat, seat_after }

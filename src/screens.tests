@@ -5,6 +5,7 @@ import ../share/round { rescued }
 import ./account { joined, signed_in }
 import ./hosting { pair_by_name, paired }
 import ./main { play }
+import ./matches { open_match }
 import ./people { invited }
 import ./playing { make_moves }
 
@@ -60,5 +61,31 @@ test "a long name doesn't make a screen wider than a phone" with test_tabs {
       tab.visit(address.replace("ID", id))
       expect not tab.overflows_horizontally(css("html"))
     }
+  })
+}
+
+test "on a phone, the crystal's reading is in view wherever a place in the beam is" with test_tabs {
+  set_time_limit(10m)
+  (placed, reading) = each((5, "64"), (7, "32"))
+  play(() => {
+    pairing = paired()
+    make_moves(pairing, rescued[..placed])
+    tab = open_match(pairing.bo, pairing)
+    tab.resize(390, 800)
+    tab.click("135° filter")
+    expect tab.texts(css(".gauge b")) == [reading]
+
+    // The page shows between its two bars.
+    top = tab.bounding_box(css(".shell > header")).height
+    bottom = tab.bounding_box(css(".shell nav")).y
+    for _ in 0..12 {
+      gauge = tab.bounding_box(css(".gauge"))
+      expect top <= gauge.y and gauge.y + gauge.height <= bottom
+      tab.scroll_by(css(".gauge"), 0.0, 80.0)
+    }
+
+    // That scrolled past the first place, and as far as the last.
+    places = tab.bounding_boxes(css(".slot"))
+    expect places[0].y < top and places[placed].y < tab.bounding_box(css(".tray")).y
   })
 }

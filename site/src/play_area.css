@@ -1,7 +1,9 @@
 .play-area { border: 1px solid var(--border); border-radius: var(--radius); background: var(--card); outline: none }
 
 .tray { display: flex; align-items: center; gap: 0.25rem 1.25rem; min-height: 4.5rem; padding: 0.6rem 1.25rem 0.6rem 0.75rem }
-.tray p { margin-block: 0; margin-inline-start: auto }
+.prompt { margin-inline-start: auto }
+.prompt p { margin: 0 }
+.gauge { display: none }
 .tray .primary { min-width: 7rem; min-height: 2.75rem }
 
 .hand { display: flex; gap: 0.25rem }
@@ -18,7 +20,7 @@
 .hand button:hover { background: var(--muted) }
 .hand button[aria-pressed=true] { background: color-mix(in oklab, var(--side) 20%, transparent); box-shadow: inset 0 0 0 2px var(--side) }
 
-/* The bench is tall here, so the hand stays in view while it's scrolled. */
+/* The bench is tall here, so the hand and the crystal's reading stay in view while it's scrolled. */
 @media (width < 62rem) {
   .tray {
     position: sticky;
@@ -30,7 +32,10 @@
     border-radius: 0 0 var(--radius) var(--radius);
     background: var(--card);
   }
-  .tray p { order: -1; width: 100%; font-size: 0.85rem }
+  .prompt { order: -1; display: flex; align-items: center; justify-content: space-between; gap: 0.5rem; width: 100%; font-size: 0.85rem }
+  .gauge { flex: none; display: flex; align-items: center; gap: 0.35rem }
+  .gauge b { font-size: 1.35rem; line-height: 1.2; font-variant-numeric: tabular-nums }
+  .gem { width: 1.1rem; font-size: 4px }  /* The font's size sets the halo's. */
   .tray .primary { min-width: 0; margin-inline-start: auto }
   .hand button { width: 3.4rem; padding: 0.4rem 0.45rem 0.2rem }
 }

@@ -2,7 +2,7 @@
 import ../../share/optics { Angle }
 import ../../share/round { Move, Side }
 import ./bench { Bench, Choice, Piece, Stack }
-import ./drawings { Disc }
+import ./drawings { Crystal, Disc }
 
 pub data Hand { side: Side, angles: List<Angle>, may_move: Bool }
 
@@ -53,7 +53,14 @@ pub view PlayArea(stack: Stack, hand: Hand?, on.place: Move, note: view(Piece)) 
             </button>
           }
         </div>
-        <p class="muted">{next_step(@choice)}</p>
+        <div class="prompt">
+          <p class="muted">{next_step(@choice)}</p>
+          <p class="gauge">
+            <span class="gem"><Crystal brightness={stack.brightness}/></span>
+            <span class="muted">"Crystal "</span>
+            <b>"{stack.brightness}"</b>
+          </p>
+        </div>
         <button
           class="primary"
           disabled={not held.may_move or @angle is none or @gap is none}
