@@ -68,6 +68,22 @@ test "the eighth filter turns them all over, and then the sides swap" with test_
   })
 }
 
+test "each player's card names the round that their finish comes from" with test_tabs {
+  play(() => {
+    pairing = paired()
+    tab = open_match(each(pairing.ann, pairing.host), pairing)
+    expect cards(tab)
+      == "Shade in round 1, –, Finish in round 2, Glow in round 1, –, Finish in round 1"
+    make_moves(pairing, rescued + brightest)
+    wait(2s)
+    tab.click("Round 2")
+    expect cards(tab)
+      == "Glow in round 2, 32, Finish in round 2, Shade in round 2, 16, Finish in round 1"
+  })
+}
+
+fn cards(tab: BrowserTab) -> Text { tab.texts(css(".who small, .score > *")).join(", ") }
+
 test "a player who can no longer win is told what would draw" with test_tabs {
   (first_round, anns_goal, bos_goal) = each(
     (brightest, "Finish with a perfect 32 to draw.", "Hold the finish under 32 to win."),

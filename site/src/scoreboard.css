@@ -11,9 +11,10 @@ hgroup { grid-area: news; text-align: center; overflow-wrap: anywhere }
 
 .player {
   display: flex;
+  flex-wrap: wrap;
   align-items: center;
-  gap: 0.75rem;
-  padding: 0.65rem 1rem;
+  gap: 0.4rem 0.75rem;
+  padding: 0.65rem 1rem 0.4rem;
   border: 1px solid var(--border);
   border-radius: var(--radius);
   background: var(--card);
@@ -23,8 +24,16 @@ hgroup { grid-area: news; text-align: center; overflow-wrap: anywhere }
 .who { flex: 1; min-width: 0 }
 .who b { overflow: hidden; text-overflow: ellipsis; white-space: nowrap }
 .who small { color: var(--side) }
-.score { text-align: end; white-space: nowrap }
-.finish { font-size: 1.5rem; line-height: 1.1 }
+.player .score {
+  display: flex;
+  flex-direction: row-reverse;
+  align-items: baseline;
+  justify-content: space-between;
+  width: 100%;
+  padding-top: 0.3rem;
+  border-top: 1px solid var(--border);
+}
+.finish { font-size: 1.25rem; line-height: 1.1 }
 
 @media (width < 62rem) {
   .scoreboard { grid-template: "news news" "one two" / minmax(0, 1fr) minmax(0, 1fr); column-gap: 0.5rem }

@@ -17,6 +17,7 @@ pub view Scoreboard(shown: MatchView, number: RoundNumber) {
 
 view Player(shown: MatchView, seat: Seat, number: RoundNumber) {
   live side = seat.side_in(number)
+  live round_as_glow = if seat.side_in(1) == :glow { 1 } else { 2 }
 
   <div
     class="player seat-{seat.name} side-{@side.name}"
@@ -33,7 +34,7 @@ view Player(shown: MatchView, seat: Seat, number: RoundNumber) {
       <b class="finish">
         if shown.board.finish_of(seat) is some(finish) { "{finish}" } else { "–" }
       </b>
-      <small class="muted">"as Glow"</small>
+      <small class="muted">"Finish in round {@round_as_glow}"</small>
     </p>
   </div>
 }
