@@ -1,7 +1,8 @@
 # Notes
 
 ## Open questions about the spec
-There are none.
+- **Should more names count as the same?** Only the differences that are listed below are ignored. So full-width "ａｎｎ" is a free name, and so is "ann" with a blank Braille cell (U+2800) after it, which shows nothing but isn't default-ignorable. Case follows Unicode's default pairs, so the Turkish "IŞIK" and "Işık" differ too.
+- **Should a name be allowed a joiner?** U+200C and U+200D are default-ignorable, so they're refused, though some Persian and Indic names are usually typed with one.
 
 ## Rules that must always hold
 
@@ -51,10 +52,10 @@ There are none.
 - "Other tables" lists everyone else's matches that are going on, and then the last eight of theirs to end.
 - A host may disable someone in another pair's match, and the clock keeps running. They're first asked to confirm, and told that this person can lose on time unless the match is called off.
 - Two names are the same if they differ only in case, in spaces at the ends or repeated, or in how an accent was typed.
-- A name needs a letter or a digit, of any script, and has no control or invisible (default-ignorable) character. Nobody may choose "You", "Your rival" or "Admin".
+- A name needs a letter or a digit, of any script, and has no line break, control character or invisible (default-ignorable) one. It's saved as it was typed. Nobody may choose "You", "Your rival" or "Admin".
 - Those rules are the same for joining, inviting and changing one's name. A new name shows everywhere, past matches included, and the old one is free.
 - Deleting an invitation frees its name, and sending one again may keep it.
 - A visitor is told that a name is taken only once they've given the right code, and can then choose another in the same form.
 - An admin who is added at start-up gets the first free name of "Admin", "Admin 2", and so on.
-- A saved name stays until its owner changes it, even if it breaks these rules.
+- A saved name stays until its owner changes it, even if it breaks these rules. Saving it unchanged, or sending its invitation again with it, isn't refused.
 - Practice games are played in the browser. They aren't saved, and don't count.

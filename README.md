@@ -13,6 +13,11 @@ Open http://127.0.0.1:8081, and sign in with those to be the host. Players creat
     stet prove --thorough
     stet test --thorough --scripts
 
+## Limits to know about
+- **Only a restart earns a grace.** Once the server starts, every move has at least 5 more minutes, or 12 hours in a 24-hour match. Trouble that doesn't restart the server, such as a broken network or a full disk, earns none.
+- **Look-alike letters from different alphabets aren't caught.** "ann" with a Cyrillic "а" counts as another name. Names that were saved before there were rules stay, even if two are the same.
+- **A host who plays is trusted.** They see no hidden angle, and can't call off their own match or disable their rival during it. But they choose the pairings, including their own, and can call off anyone else's match, even one that the leader is about to win, or disable a player in it. An admin can also make a second account a host, and use that on their own match.
+
 ## What's proved
 About the game, for every input (share/):
 - The angles go in steps of 45°. A stack of up to eight filters passes nothing if two neighbors are crossed. Otherwise it passes 256 units, halved exactly for each pair that's 45° apart.
@@ -20,18 +25,21 @@ About the game, for every input (share/):
 - Each turn's brightness is the light through the stack that the moves have built. A player's finish is that of the round in which they were Glow. The brighter one wins, and equal ones draw.
 - Whoever resigns or is timed out loses, and their rival wins. A match counts for nobody exactly if it was called off, or ended because someone didn't play.
 
-About a request (src/playing.stet, hosting.stet, lobby.stet, pencil.stet, people.stet and standings.stet):
+About a request (src/playing.stet, hosting.stet, lobby.stet, pencil.stet, people.stet, account.stet, matches.stet and standings.stet):
 - A move is accepted exactly if it's legal, it's the caller's turn in a match that's going on, and their screen is up to date. That very move is saved, in that match's private game alone. The sixteenth ends the match, with the light that the two stacks passed.
 - Resigning, declining, calling off and ending an overdue match are each accepted exactly when NOTES.md allows it, and save the right ending for the right player.
+- The clock has no minutes left exactly when both the usual deadline and the grace have passed.
 - A pairing saves the players, seats and pace that were asked for, and neither player was in a match already. Nobody disables their rival during a match.
 - Anyone who isn't playing can get in line, keeps their place if they ask again, and can leave it.
 - A pencil mark is accepted exactly in the caller's own match while it's going on. That mark is set or cleared, and no other.
+- Changing your name changes nobody else's, and no match or result.
 - A player's wins, draws and losses count the saved matches with those results. A win is 2 points, and a draw 1.
 
 About every change that the server can save (src/state.stet):
 - Only a host starts a match. Its players and pace never change, and nothing in it does once it has ended.
-- A game only grows, by one move of the player whose turn it is. Each move restarts the clock, and nothing else does.
-- The last move ends a match with the finishes that its game gives, and no other move ends it. Nobody resigns for someone else, or loses on time early, out of turn or before they've played. Only a host who isn't playing calls a match off.
+- A game only grows, by one move of the player whose turn it is. Each move restarts the clock. Nothing else puts off a deadline but the server's start, which is noted only once.
+- The last move ends a match with the finishes that its game gives, and no other move ends it. Nobody resigns for someone else, or loses on time out of turn, before they've played, or before both their usual deadline and the grace have passed. Only a host who isn't playing calls a match off.
+- Nobody is given a name that someone else holds. Which spellings count as one name is only tested.
 - Nobody asks for a match in another's name, or changes another's pencil marks.
 
 About secrets (share/board.stet and src/secrecy.stet):
@@ -41,22 +49,25 @@ About secrets (share/board.stet and src/secrecy.stet):
 About the page (site/src/wording.stet):
 - Once a match has ended, a player's headline is "You won" exactly if the ending and seat that the page was sent make them the winner, whatever anyone is called.
 
-The compiler checks the lists in src/main.stet, of the only code that can look inside a game or pencil marks, add a move, or disable someone. It also checks that no route both makes a move and asks for a match's board from a query, as a preview would. Nor does any use the library's calls for staff to end someone's sessions, remove an account that's in use, or set its password or address.
+The compiler checks the lists in src/main.stet, of the only code that can look inside a game or pencil marks, add a move, or disable someone. It also checks that none of today's routes but `place` can try a move, as a preview would, and that no new one outside src/playing.stet can. Nor does any use the library's calls for staff to end someone's sessions, remove an account that's in use, or set its password or address.
 
 ### Where the proofs stop
 - They take the word of Stet's libraries for who is signed in, their role, the time and the store.
 - They're about calls that return or are refused. They say nothing of a panic, or of how long a reply takes.
 - They end at what a query or a mutation returns, and cover none of the page but that wording.
-- A new route could still compare two saved games with `==`, and one in src/playing.stet could try the last move on a copy of the data and read the finishes. The tests only notice such a leak if a scene calls that route, so heed any note that a route is "not tested".
+- A new route could still compare two saved games with `==`. The tests only notice such a leak if a scene calls that route, so heed any note that a route is "not tested".
 - The store's rules are about this build's changes, and not about rows that another release saved.
 
 ## What's checked at run time
-On every change, the store refuses to put anyone in two matches at once, or to let anyone but a host set another's name.
+On every change, the store refuses to put anyone in two matches at once, to let anyone but a host set another's name, or to give anyone a reserved or unreadable one. The exception is "Admin", for an admin who is added at start-up.
 
 ## What's only tested
 - That the running server gives away no hidden angle, pencil mark or email address by any route. Scenes are played twice with different secrets, and all that the others are sent has to be the same. They cover both sides and both rounds, first and late filters, and matches that are declined, resigned, lost on time or called off.
 - That visitors, players, hosts and people who've been disabled are refused what isn't for them. src/access.tests tries every route, and searches for a request that panics.
-- That a fair pairing is accepted.
+- That no new route in src/playing.stet tries a move. One test fails for any route that's added there, and says how to have the compiler check it. Another offers the last move to every route, in two games that it would tell apart.
+- That a fair pairing is accepted, and that the server notes each start.
+- Which names are refused and which are accepted, that one of several who ask for a name at once gets it, and that a visitor without a right code learns nobody's.
+- That data from before names had rules still opens. test/old_names/ is a small store that the server of that time saved.
 - That a move is saved once, through races, lost replies, crashes and restarts. Each race is tried in only a few orders.
 - That every link on each screen leads somewhere, for a visitor, a player and a host, and that the screens fit a phone. The second needs Chromium.
 - Which matches each list has, which is compared with a model, and putting a match's names, ending and board together for the page.
