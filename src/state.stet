@@ -54,7 +54,12 @@ pub spec fn State.time_is_up(self, id: Str, now: Moment) -> Bool {
 }
 
 // How many people have this name, however it's typed.
-pub fn State.holders_of(self, name: Str) -> Int { @names.count_by(it => it.by_key, key_of(name)) }
+pub fn State.holders_of(self, name: Str) -> Int {
+  spec holders = @names.contents().filter((_, held) => key_of(held) == key_of(name))
+  claim result == min(holders.size(), 1 << 50)  // The store counts no further.
+
+  @names.count_by(it => it.by_key, key_of(name))
+}
 
 // The id of the match that this player is in now.
 pub fn State.current_match(self, user_id: Str) -> Text? {
