@@ -8,6 +8,7 @@ import ../share/round { Move, rescued }
 import ./account { joined, signed_in }
 import ./hosting { pair_by_name, paired }
 import ./main { play }
+import ./names { rename_each }
 import ./people { invited }
 import ./playing { make_moves }
 import ./pencil
@@ -64,16 +65,17 @@ test "neither the rival, the host nor anyone else can tell a filter's angle" wit
       (pairing.ann, pairing.bo)
     }
 
-    (id, made) = (pairing.id, first_round.size + 1)
+    (id, made, cy) = (pairing.id, first_round.size + 1, joined("cy"))
     _ = worlds.secretly_either(
       owner: glow,
-      outsiders: [shade, pairing.host, joined("cy"), anonymous()],
+      outsiders: [shade, pairing.host, cy, anonymous()],
       () => glow.post_call(Server.playing.place(id, made, Move { angle: :deg45, gap: 1 })),
       () => glow.post_call(Server.playing.place(id, made, Move { angle: :deg135, gap: 1 })),
     )
 
     // Whether the rival has used an angle makes no difference to playing one's own.
     shade.send(Server.playing.place(id, made + 1, Move { angle: :deg45, gap: 0 }))
+    rename_each([shade, pairing.host, cy])
   })
 }
 
@@ -95,6 +97,8 @@ fn set_up_users(name: Str) -> Customer {
   expect signed_out.post("/_calls/sign_out", "").status() == 204
   ((clerk, _), (leaver, leaver_id)) =
     (invited("clerk-{name}", :host), invited("left-{name}", :host))
+
+  admin.send(Server.people.set_disabled(leaver_id, false, unless_playing: true))
 
   // The test copies the first pairing, so that one is of two people who are then left free.
   admin.send(Server.hosting.call_off(pair_by_name(admin, "clerk-{name}", "old-{name}")))

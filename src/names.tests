@@ -41,6 +41,11 @@ pub fn rename(person: TestClient, name: Text) {
   expect saved.name == name
 }
 
+// two_worlds can't make up a change of name that works, so a scene has its outsiders send one.
+pub fn rename_each(people: [TestClient]) {
+  for i, person in people { rename(person, "outsider {i}") }
+}
+
 pub fn all_names(host: TestClient) -> List<Text> {
   host.send(Server.people.list()).map(it => it.name).sorted()
 }

@@ -5,6 +5,7 @@ import ../share/round { rescued }
 import ./hosting { paired }
 import ./main { play }
 import ./matches { open_match }
+import ./names { rename_each }
 import ./playing { make_moves }
 
 with scenarios
@@ -51,5 +52,6 @@ test "nobody else can tell that a player has made a mark" {
       outsiders: [pairing.bo, pairing.host],
       () => pairing.ann.post_call(Server.pencil.set(pairing.id, guess, true)),
     )
+    rename_each([pairing.bo, pairing.host])
   })
 }

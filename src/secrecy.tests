@@ -10,6 +10,7 @@ import ../share/round { Side, moves_of, rescued }
 import ./account { joined }
 import ./hosting { pair_by_name, paired, Pairing }
 import ./main { play }
+import ./names { rename_each }
 import ./playing { make_moves, watched }
 
 with scenarios
@@ -91,6 +92,7 @@ fn check_is_kept(secret: Secret, round_number: game.RoundNumber, sequel: Sequel)
       }
     }
 
+    rename_each(outsiders[..3])
     next = seat_after(played) else never
     match sequel {
       :goes_on => {}
