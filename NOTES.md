@@ -1,15 +1,14 @@
 # Notes
 
 ## Open questions about the spec
-- **Should more names count as the same?** Only the differences that are listed below are ignored. So full-width "ａｎｎ" is a free name, and so is "ann" with a blank Braille cell (U+2800) after it, which shows nothing but isn't default-ignorable. Case follows Unicode's default pairs, so the Turkish "IŞIK" and "Işık" differ too.
-- **Should a name be allowed a joiner?** U+200C and U+200D are default-ignorable, so they're refused, though some Persian and Indic names are usually typed with one.
+- **Can someone who has withdrawn win a tournament?** The table ranks all entrants and everyone ranked first wins, so today they can. If every fixture is forfeited by both, everyone wins with 0 points.
 
 ## Rules that must always hold
 
 ### Who may see and do what
-- A **visitor** may read the rules, try the lessons, practice against the computer and join. They see no person and no match.
-- A **player** may also ask for a match, play their own, watch anyone's, see the standings, and change their own name.
-- A **host** may also pair players, call off a match, invite and disable players, and see email addresses.
+- A **visitor** may read the rules, try the lessons, practice against the computer and join. They see no person, match or tournament.
+- A **player** may also ask for a match, play their own, watch anyone's, see the standings and every tournament, withdraw from their own, and change their own name.
+- A **host** may also pair players, call off a match, run tournaments, invite and disable players, and see email addresses.
 - An **admin** is a host who may also give roles, including the host's. Hosts and admins may play.
 
 ### Names
@@ -40,6 +39,15 @@
 - A host can't call off a match that they're playing in, or disable their rival during it.
 - A match that has ended never changes.
 
+### A tournament
+- Only a host creates one, starts a heat or stops it. Its title, pace, entrants and schedule never change.
+- I meet each rival for points at most once in a tournament, and exactly once if it finishes, counting forfeits.
+- A decided fixture never changes.
+- A heat's waiting fixtures start together or not at all, and only once every earlier heat is decided.
+- Only I or a host can withdraw me, and that's for good.
+- Once it's finished or stopped, only people's names can change in it.
+- A match that's paired by hand counts in no tournament.
+
 ## Other rules that a user would notice
 - A host may pair anyone who is free, whether or not they've asked, but not someone who is disabled or hasn't accepted their invitation. Being paired ends a request for a match.
 - The host chooses who is Shade first, and a pace of 5 minutes or 24 hours for each move.
@@ -59,3 +67,18 @@
 - An admin who is added at start-up gets the first free name of "Admin", "Admin 2", and so on.
 - A saved name stays until its owner changes it, even if it breaks these rules. Saving it unchanged, or sending its invitation again with it, isn't refused.
 - Practice games are played in the browser. They aren't saved, and don't count.
+
+### Tournaments
+- A host gives a title of up to 60 characters, a pace, and 3 to 16 different entrants, none disabled or still invited. They may be hosts, in a match, or in other tournaments. A title of only spaces or invisible characters is blank, and is refused.
+- "Choose everyone in line" adds them to those already chosen. Creating a tournament starts no match, and takes nobody out of the line.
+- Each pair has one fixture, and nobody has two in a heat. With an even number everyone is in every heat, and with an odd number each sits out one, scoring nothing. Each is Shade first as often as Glow first, give or take one. The schedule follows the order in which the entrants were chosen.
+- One press starts all waiting fixtures of the earliest undecided heat, as ordinary matches at the tournament's pace, which count in the standings. If anyone who would play is in another match, none starts, and the refusal names them all. Someone who sits out, forfeits or is given a forfeit wouldn't play, so they hold nothing up and keep their place in line.
+- A press starts nothing if the screen is out of date: if it would now start other fixtures, forfeit other people, or replace another called-off match than the screen showed.
+- A win is 2 points, and a draw 1. Whoever declines, or is called late without having placed a filter, forfeits: their rival gets 2 points in the tournament, and the standings count that match for nobody. A player is warned of that before they decline.
+- A match that's called off decides nothing. Its fixture waits again, with the same seats, and links to that match until it's started again.
+- Withdrawing is confirmed first. The entrant's results stay, and a match that's going on carries on.
+- Whoever is withdrawn or disabled when their fixture is started forfeits it, and no match is made. If both are, neither scores. Enabling someone undoes no forfeit. Only hosts are told beforehand that a disabled entrant would forfeit.
+- The table ranks all entrants by points, then by points taken from the others on equal points, then by strength: the points taken from each rival times that rival's points, added up. Each step is applied once, and forfeits count. Those still level share a rank, and are listed by name.
+- Once every fixture is decided, the tournament is finished, and everyone ranked first wins it. Before that, a host may stop it, after confirming, if none of its matches is going on. It keeps its table and has no winner.
+- The list has running tournaments first. Those, and then the rest, go from the newest to be created.
+- For each running tournament, an entrant's first screen gives the rival in their earliest undecided fixture, and says so if they sit out a heat first. The host's desk marks them with its title. Both stop once they've withdrawn.

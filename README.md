@@ -16,6 +16,8 @@ Open http://127.0.0.1:8081, and sign in with those to be the host. Players creat
 ## Limits to know about
 - **Only a restart earns a grace.** Once the server starts, every move has at least 5 more minutes, or 12 hours in a 24-hour match. Trouble that doesn't restart the server, such as a broken network or a full disk, earns none.
 - **Look-alike letters from different alphabets aren't caught.** "ann" with a Cyrillic "а" counts as another name. Names that were saved before there were rules stay, even if two are the same.
+- **Nor are some other spellings.** Full-width "ａｎｎ" is a free name, and so is "ann" with a blank Braille cell (U+2800) after it, though that shows nothing. Case follows Unicode's default pairs, so the Turkish "IŞIK" and "Işık" differ too.
+- **A name can't have a joiner** (U+200C or U+200D), though some Persian and Indic names are usually typed with one.
 - **A host who plays is trusted.** They see no hidden angle, and can't call off their own match or disable their rival during it. But they choose the pairings, including their own, and can call off anyone else's match, even one that the leader is about to win, or disable a player in it. An admin can also make a second account a host, and use that on their own match.
 
 ## What's proved
