@@ -10,6 +10,7 @@ import ../share/round { Move }
 import ./match_row { Match }
 import ./roles { Role }
 import ./state { State }
+import ./tournament_row { Tournament }
 
 // Every player may watch every match.
 pub fn any_match(db: State, id: Str) -> Match {
@@ -45,6 +46,11 @@ pub fn check_may_disable(db: State, tx: Tx, player_id: Str) {
   if player_id != tx.user_id and db.current_match(player_id) == own {
     fail calls.forbidden("You can't disable your rival during your match.")
   }
+}
+
+// Every player may look at every tournament.
+pub fn any_tournament(db: State, id: Str) -> Tournament {
+  db.tournaments.get(id) else fail calls.not_found("There's no such tournament.")
 }
 
 // This is the only way for an angle to leave the store.

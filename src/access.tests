@@ -9,7 +9,8 @@ import ./account { joined, signed_in }
 import ./hosting { pair_by_name, paired }
 import ./main { play }
 import ./names { rename_each }
-import ./people { invited }
+import ./organizing
+import ./people { id_of, invited }
 import ./playing { make_moves }
 import ./pencil
 
@@ -23,6 +24,7 @@ test "each route keeps users apart" with scenarios {
     :shared("/_calls/reset/*"),
     :shared("/_calls/matches/*"),  // Every player may watch every match.
     :shared("/_calls/standings/list"),
+    :shared("/_calls/tournaments/show"),
   ])
 }
 
@@ -111,6 +113,9 @@ fn set_up_users(name: Str) -> Customer {
   user.send(Server.playing.place(id, 0, rescued[0]))
   leaver.send(Server.playing.place(id, 1, rescued[1]))
 
+  entrants = [name, "clerk-{name}", "old-{name}"].map(it => id_of(admin, it))
+  _ = admin.send(Server.organizing.create("Cup", :quick, entrants))
+
   // Marks are the only record that's one player's alone, so the leaver has one too.
   angle: Angle = if name == access_test.names[0] { :deg45 } else { :deg135 }
   user.send(Server.pencil.set(id, Mark { round: 1, filter: 2, angle }, true))
@@ -118,7 +123,7 @@ fn set_up_users(name: Str) -> Customer {
   Customer {
     people: [user],
     staff: [copy admin, copy clerk],  // They may see every user's data.
-    staff_only: ["/_calls/people/*", "/_calls/hosting/*"],
+    staff_only: ["/_calls/people/*", "/_calls/hosting/*", "/_calls/organizing/*"],
     refused: [
       (signed_out, "/_calls/account/my_name"),
       (anonymous(), only_for_members),

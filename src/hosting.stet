@@ -65,14 +65,19 @@ export mutation pair(
 }
 
 fn check_is_free(db: State, tx: Tx, id: Str) {
+  check_can_play(db, tx, id)
+  if db.current_match(id) is not none {
+    fail calls.invalid("{account.name_of(db, id)} is already in a match.")
+  }
+}
+
+pub fn check_can_play(db: State, tx: Tx, id: Str) {
   member = tx.members.get(id) else fail calls.not_found("There's no such player.")
   name = account.name_of(db, id)
   if member.disabled { fail calls.invalid("{name}'s account is disabled.") }
   if member.invited {
     fail calls.invalid("{name} hasn't accepted their invitation yet.")
   }
-
-  if db.current_match(id) is not none { fail calls.invalid("{name} is already in a match.") }
 }
 
 export mutation call_off(_: Staff, edit db: State, edit tx: Tx, id: Text) {

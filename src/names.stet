@@ -21,7 +21,7 @@ pub fn fault_in(name: Str) -> NameRefusal? {
   if key_of(name) is "you" | "your rival" | "admin" { :reserved } else { none }
 }
 
-fn is_hidden(c: Char) -> Bool {
+pub fn is_hidden(c: Char) -> Bool {
   unicode.is_default_ignorable(c)
     or unicode.category(c) is :control | :line_separator | :paragraph_separator
 }

@@ -6,12 +6,14 @@ import ./account_mail
 import ./hosting
 import ./lobby
 import ./matches
+import ./organizing
 import ./pencil
 import ./people
 import ./playing
 import ./reset
 import ./standings
 import ./state { database }
+import ./tournaments
 
 // To keep one user from filling the server, add `calls_per_tenant` (`stet doc OVERLOAD`).
 pub fn config() -> http.Config {
@@ -26,11 +28,13 @@ pub fn add(edit router: backend.Router) {
   hosting.add_routes(edit router)
   lobby.add_routes(edit router)
   matches.add_routes(edit router)
+  organizing.add_routes(edit router)
   pencil.add_routes(edit router)
   people.add_routes(edit router)
   playing.add_routes(edit router)
   reset.add_routes(edit router)
   standings.add_routes(edit router)
+  tournaments.add_routes(edit router)
   backend.add_sign_out(edit router, database)
   router.background(() => account_mail.send_codes(database))
   router.background(() => account_mail.send_links(database))

@@ -11,6 +11,8 @@ import ./match_row { Match, MatchIndexes }
 import ./match_rules
 import ./names { NameIndexes, fault_in, key_of }
 import ./roles { Role }
+import ./tournament_row { Tournament }
+import ./tournament_rules
 
 // A form shows the message that follows each `where`.
 pub type UserName = Text
@@ -31,6 +33,9 @@ pub type State {
 
   // By user id and match id.
   pub marks: store.Table<(Text, Text), Private<List<Mark>>> = store.Table(),
+
+  // By id, so the oldest comes first.
+  pub tournaments: store.Table<Text, Tournament> = store.Table(),
 
   // Its one row is when this server started. It isn't saved, so a start needs no room on the disk.
   pub this_run: store.Table<Text, Moment, store.Unsaved> = store.Table(),
@@ -98,7 +103,7 @@ pub State is saved_state.Stored {
   // This runs after every change, whichever mutation, job or sign-up made it. If a rule is broken,
   // nothing is saved. state.tests breaks each one on purpose.
   fn rules(before: State, after: State, edit tx: saved_state.Tx) {
-    State { names, waiting, matches, games, marks, this_run } = after
+    State { names, waiting, matches, games, marks, tournaments, this_run } = after
 
     only_own_name = names.all_changes(before.names, (member_id, _, _) => member_id == tx.user_id)
     tx.guard_rule(
@@ -197,5 +202,16 @@ pub State is saved_state.Stored {
     )
     kept_marks = tx.keeps_rule("only I can change my pencil marks", only_own_marks)
     proved require kept_marks
+
+    is_set_by_host = tournaments.all_changes(before.tournaments, (_, was, now) => tournament_rules.keeps_terms(was, now, tx))
+    kept_terms = tx.keeps_rule("only a host creates a tournament, and its terms stay", is_set_by_host)
+    proved require kept_terms
+
+    meets_once = tournaments.all_changes(before.tournaments, (_, was, now) => {
+      was is not none or (now is some(saved) and tournament_rules.pairs_everyone_once(saved))
+    })
+
+    kept_schedule = tx.keeps_rule("a tournament's schedule is all-play-all", meets_once)
+    proved require kept_schedule
   }
 }

@@ -1,0 +1,50 @@
+// What a host does to run a tournament. `Staff` refuses anyone else.
+import calls
+import unicode
+import server/backend { Staff, Tx }
+import ../share/fixture { EntrantCount, fewest_entrants, most_entrants }
+import ../share/terms { Pace }
+import ./hosting
+import ./names { is_hidden }
+import ./schedule { schedule_for }
+import ./state { State }
+import ./tournament_row { Tournament }
+
+const longest_title = 60
+
+// Returns the new tournament's id.
+export mutation create(
+  _: Staff,
+  edit db: State,
+  edit tx: Tx,
+  title: Text,
+  pace: Pace,
+  entrants: List<Text>,
+) -> Text {
+  claim if succeeds {
+    db.tournaments.row(result) is some(saved)
+      and saved.title == title
+      and saved.pace == pace
+      and saved.entrants == entrants
+  }
+
+  // No match starts, and nobody leaves the line.
+  claim identical(db, State { ..old db, tournaments: db.tournaments })
+
+  if is_blank(title) or title.char_count() > longest_title {
+    fail calls.invalid("Enter a title of up to {longest_title} characters.", field: "title")
+  }
+
+  count = EntrantCount.of(entrants.size)
+    else fail calls.invalid("Choose {fewest_entrants} to {most_entrants} entrants.")
+  if Set.of(entrants).size != count { fail calls.invalid("Nobody can be entered twice.") }
+  for entrant in entrants { hosting.check_can_play(db, tx, entrant) }
+
+  id = tx.new_id()
+  schedule = schedule_for(count)
+  db.tournaments.insert(id, Tournament { title, pace, created_at: tx.now, entrants, schedule })
+  id
+}
+
+// `Str.is_blank` only knows ASCII's spaces.
+fn is_blank(title: Str) -> Bool { unicode.words(title).all(word => word.chars.all(is_hidden)) }

@@ -1,0 +1,97 @@
+import server/scenarios { TestClient, anonymous }
+import ../share/tournament_view { TournamentView }
+import ./account { signed_in }
+import ./hosting { pair_by_name }
+import ./lobby
+import ./main { play }
+import ./matches
+import ./old_names { play_on_old_names, returning }
+import ./people { id_of, invited }
+import ./tournaments
+
+with scenarios
+
+// A tournament, the admin who hosts it, and each entrant by name.
+pub data Evening { id: Text, host: TestClient, people: Map<Text, TestClient> }
+
+pub const three: List<Text> = ["ann", "bo", "cy"]
+pub const four: List<Text> = three + ["di"]
+pub const five: List<Text> = four + ["ed"]
+
+pub fn entered(names: [Text], pace: Pace = :quick) -> Evening {
+  (people, host) = (Map.of(names, name => (copy name, invited(name).0)), signed_in("admin"))
+  Evening { id: create_by_name(host, "Friday", names, pace), host, people }
+}
+
+pub fn create_by_name(host: TestClient, title: Str, names: [Text], pace: Pace = :quick) -> Text {
+  host.send(Server.organizing.create(title, pace, names.map(name => id_of(host, name))))
+}
+
+pub fn Evening.person(self, name: Str) -> TestClient { copy (@people.get(name) else never) }
+pub fn Evening.shown(self) -> TournamentView { @host.send(Server.tournaments.show(@id)) }
+
+test "creating a tournament fixes its schedule, and starts no match" {
+  set_time_limit(2m)
+  (count, fixtures, heats) = each((3, 3, 3), (5, 10, 5), (8, 28, 7), (16, 120, 15))
+  play(() => {
+    names = List.filled_by(count, i => "p{i}")
+    evening = entered(names, :daily)
+    shown = evening.shown()
+    expect shown.title == "Friday" and shown.pace == :daily
+    expect shown.entrants.map(it => it.name) == names
+    expect shown.fixtures.size == fixtures and shown.fixtures.last()?.fixture.heat == heats
+    expect evening.host.send(Server.matches.under_way()).is_empty()
+  })
+}
+
+test "entrants may be hosts, in a match, in line or in another tournament" {
+  play(() => {
+    evening = entered(three)
+    _ = pair_by_name(evening.host, "ann", "bo")
+    evening.person("cy").send(Server.lobby.set_waiting(true))
+    _ = create_by_name(evening.host, "é".repeat(60), three + ["admin"])
+    expect evening.person("cy").send(Server.lobby.my_status()) is :waiting(_)
+  })
+}
+
+test "a host is told why a tournament can't be created" {
+  set_time_limit(2m)
+  play(() => {
+    seventeen = three + List.filled_by(14, i => "p{i}")
+    for name in seventeen { _ = invited(name) }
+    host = signed_in("admin")
+    host.send(Server.people.set_disabled(invited("di").1, true))
+    host.send(Server.people.invite("ed", "ed@example.com", :player))
+    refusals: List<(List<Text>, Text)> = [
+      (["ann", "bo"], "Choose 3 to 16 entrants."),
+      (seventeen, "Choose 3 to 16 entrants."),
+      (three + ["ann"], "Nobody can be entered twice."),
+      (three + ["di"], "di's account is disabled."),
+      (three + ["ed"], "ed hasn't accepted their invitation yet."),
+    ]
+    for (names, reason) in refusals {
+      expect create_by_name(host, "Friday", names) fails e and e.message == reason
+    }
+
+    for title in ["", "  ", "\u{A0}\u{3000}", "\u{200B}", "x".repeat(61)] {
+      expect create_by_name(host, title, three) fails e
+        and e.message == "Enter a title of up to 60 characters."
+    }
+
+    ids = three.map(name => id_of(host, name))
+    expect host.send(Server.organizing.create("Friday", :quick, ids + ["nobody"])) fails e
+      and e.kind is :not_found
+    creating = Server.organizing.create("Friday", :quick, ids)
+    expect signed_in("ann").send(creating) fails e and e.kind is :forbidden
+    expect anonymous().send(creating) fails e and e.kind is :signed_out
+  })
+}
+
+test "data from before there were tournaments can have one" {
+  play_on_old_names(() => {
+    host = returning("admin")
+    id = create_by_name(host, "Friday", ["ann", "ann2", "you"])
+    expect host.send(Server.tournaments.show(id)).entrants.map(it => it.name)
+      == ["ann", "ann", "You"]
+  })
+}
