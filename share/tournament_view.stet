@@ -1,15 +1,28 @@
 // A tournament as one person is shown it.
-import ./fixture { Fixture }
+import ./fixture { Fixture, Progress }
 import ./terms { Pace }
 
-pub data Entrant { key id: Text, name: Text, is_me: Bool }
-pub data FixtureView { key number: Int, fixture: Fixture }
+// `heat` is the earliest that's undecided.
+pub type Stage = running(heat: Int) | finished
+
+// `among_equals` is the points taken from the others who have as many.
+pub data Score { points: Int, among_equals: Int, strength: Int }
+
+pub data Entrant { key id: Text, name: Text, is_me: Bool, rank: Int, score: Score }
+
+// `match_id` is its latest match. If the fixture is waiting, that one was called off.
+pub data FixtureView { key number: Int, fixture: Fixture, progress: Progress, match_id: Text? }
 
 // The entrants are in the order that the fixtures go by.
 pub data TournamentView {
   key id: Text,
   title: Text,
   pace: Pace,
+  stage: Stage,
   entrants: List<Entrant>,
   fixtures: List<FixtureView>,
+}
+
+pub fn TournamentView.winners(self) -> List<Entrant> {
+  if @stage == :finished { @entrants.filter(it => it.rank == 1) } else { [] }
 }

@@ -56,11 +56,15 @@ export mutation pair(
   if one == two { fail calls.invalid("Choose two different players.") }
   check_is_free(db, tx, one)
   check_is_free(db, tx, two)
+  start_match(edit db, edit tx, Match { one, two, pace, changed_at: tx.now })
+}
 
+// Returns the match's id.
+pub fn start_match(edit db: State, edit tx: Tx, paired: Match) -> Text {
   id = tx.new_id()
-  db.matches.insert(id, Match { one, two, pace, changed_at: tx.now })
-  db.waiting.remove(one)
-  db.waiting.remove(two)
+  db.matches.insert(id, paired)
+  db.waiting.remove(paired.one)
+  db.waiting.remove(paired.two)
   id
 }
 

@@ -4,8 +4,15 @@ import ../share/game { Seat }
 import ../share/terms { Ending, Pace, Verdict }
 
 // `one` and `two` are the players' ids. `changed_at` is when the match began, had its latest move,
-// or ended.
-pub data Match { one: Text, two: Text, pace: Pace, changed_at: Moment, ending: Ending? = none }
+// or ended. `fixture` is a tournament's id and the fixture's number, unless it was paired by hand.
+pub data Match {
+  one: Text,
+  two: Text,
+  pace: Pace,
+  changed_at: Moment,
+  ending: Ending? = none,
+  fixture: (Text, Int)? = none,
+}
   where one != two
 
 pub fn Match.player(self, seat: Seat) -> Text {

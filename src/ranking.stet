@@ -1,10 +1,8 @@
 // A tournament's table. Entrants go by their places in its list.
 import ../share/fixture { Fixture, Outcome }
+import ../share/tournament_view { Score }
 
 pub data Decided { fixture: Fixture, outcome: Outcome }
-
-// `among_equals` is the points taken from the others who have as many.
-pub data Score { points: Int, among_equals: Int, strength: Int }
 
 pub fn scores_of(results: [Decided], count: Size) -> List<Score> {
   claim result.size == count
@@ -36,10 +34,10 @@ pub fn rank_of(score: Score, all: [Score]) -> Int {
     every other in all { other.points <= score.points }
   }
 
-  1 + all.count(other => other.in_order() > score.in_order())
+  1 + all.count(other => in_order(other) > in_order(score))
 }
 
-fn Score.in_order(self) -> (Int, Int, Int) { (@points, @among_equals, @strength) }
+fn in_order(score: Score) -> (Int, Int, Int) { (score.points, score.among_equals, score.strength) }
 
 spec fn is_ahead(a: Score, b: Score) -> Bool {
   if a.points != b.points { return a.points > b.points }

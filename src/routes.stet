@@ -3,6 +3,7 @@ import server/backend
 import server/http
 import ./account
 import ./account_mail
+import ./heats
 import ./hosting
 import ./lobby
 import ./matches
@@ -25,6 +26,7 @@ pub fn config() -> http.Config {
 // A file's add_routes serves its queries and mutations.
 pub fn add(edit router: backend.Router) {
   account.add_routes(edit router)
+  heats.add_routes(edit router)
   hosting.add_routes(edit router)
   lobby.add_routes(edit router)
   matches.add_routes(edit router)

@@ -10,8 +10,9 @@ import ../share/terms { Ending }
 import ./match_row { Match, MatchIndexes }
 import ./match_rules
 import ./names { NameIndexes, fault_in, key_of }
+import ./progress
 import ./roles { Role }
-import ./tournament_row { Tournament }
+import ./tournament_row { Start, Tournament }
 import ./tournament_rules
 
 // A form shows the message that follows each `where`.
@@ -36,6 +37,9 @@ pub type State {
 
   // By id, so the oldest comes first.
   pub tournaments: store.Table<Text, Tournament> = store.Table(),
+
+  // By tournament id and the fixture's place in its schedule. There's no row until it's started.
+  pub starts: store.Table<(Text, Int), Start> = store.Table(),
 
   // Its one row is when this server started. It isn't saved, so a start needs no room on the disk.
   pub this_run: store.Table<Text, Moment, store.Unsaved> = store.Table(),
@@ -103,7 +107,7 @@ pub State is saved_state.Stored {
   // This runs after every change, whichever mutation, job or sign-up made it. If a rule is broken,
   // nothing is saved. state.tests breaks each one on purpose.
   fn rules(before: State, after: State, edit tx: saved_state.Tx) {
-    State { names, waiting, matches, games, marks, tournaments, this_run } = after
+    State { names, waiting, matches, games, marks, tournaments, starts, this_run } = after
 
     only_own_name = names.all_changes(before.names, (member_id, _, _) => member_id == tx.user_id)
     tx.guard_rule(
@@ -213,5 +217,27 @@ pub State is saved_state.Stored {
 
     kept_schedule = tx.keeps_rule("a tournament's schedule is all-play-all", meets_once)
     proved require kept_schedule
+
+    only_waiting = starts.all_changes(before.starts, (key, _, _) => {
+      tx.role >= Role.host.rank() and progress.of_fixture(before, key.0, key.1) == :waiting
+    })
+
+    kept_decided = tx.keeps_rule("only a host starts a fixture, and only one that's waiting", only_waiting)
+    proved require kept_decided
+
+    starts_in_order = starts.all_changes(before.starts, (key, _, _) => tournament_rules.starts_with_its_heat(before, after, key.0, key.1))
+    kept_order = tx.keeps_rule("a heat starts together, once every earlier one is decided", starts_in_order)
+    proved require kept_order
+
+    starts_fairly = starts.all_changes(before.starts, (key, _, _) => tournament_rules.starts_fairly(before, after, key.0, key.1, tx))
+    kept_fixtures = tx.keeps_rule("a fixture gets its own new match, unless someone is absent", starts_fairly)
+    proved require kept_fixtures
+
+    is_fixtures_match = matches.all_changes(before.matches, (id, was, now) => {
+      was is not none or (if now?.fixture is some(key) { starts.get(key) == :paired(id) } else { true })
+    })
+
+    kept_links = tx.keeps_rule("a match only names the fixture that it was started for", is_fixtures_match)
+    proved require kept_links
   }
 }

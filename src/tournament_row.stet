@@ -1,5 +1,5 @@
 // A saved tournament. Every player may see all of this.
-import ../share/fixture { Fixture }
+import ../share/fixture { Fixture, Forfeit }
 import ../share/terms { Pace }
 
 // `entrants` are ids, which the schedule gives by their places in that list.
@@ -10,3 +10,11 @@ pub data Tournament {
   entrants: List<Text>,
   schedule: List<Fixture>,
 }
+
+// The ids of a fixture's entrants, with the one who is Shade first in front.
+pub fn Tournament.players(self, number: Int) -> (Text, Text) {
+  (@entrants[@schedule[number].one], @entrants[@schedule[number].two])
+}
+
+// How a fixture was last started.
+pub type Start = paired(match_id: Text) | forfeited(Forfeit)

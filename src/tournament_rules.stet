@@ -1,8 +1,11 @@
 // How a tournament may change. `State.rules` applies these to every change, whichever mutation made
 // it.
 import server/saved_state { Tx }
+import ./match_row { Match }
+import ./progress
 import ./roles { Role }
 import ./schedule { is_all_play_all }
+import ./state { State }
 import ./tournament_row { Tournament }
 
 pub fn keeps_terms(was: Tournament?, now: Tournament?, tx: Tx) -> Bool {
@@ -19,3 +22,32 @@ pub fn pairs_everyone_once(saved: Tournament) -> Bool {
   Set.of(saved.entrants).size == saved.entrants.size
     and is_all_play_all(saved.schedule, saved.entrants.size)
 }
+
+// Every earlier heat was decided already, and nothing in this fixture's heat is left waiting.
+pub fn starts_with_its_heat(before: State, after: State, id: Str, number: Int) -> Bool {
+  saved = before.tournaments.get(id) else return false
+  heat = saved.schedule.get(number)?.heat else return false
+  every other, fixture in saved.schedule {
+    (fixture.heat >= heat or progress.is_decided(before, id, other))
+      and (fixture.heat != heat or progress.of_fixture(after, id, other) != :waiting)
+  }
+}
+
+// Exactly those who are absent forfeit. If neither is, they get a new match, in the fixture's
+// seats.
+pub fn starts_fairly(before: State, after: State, id: Str, number: Int, tx: Tx) -> Bool {
+  saved = before.tournaments.get(id) else return false
+  (one, two) = saved.players(number)
+  absent = (is_absent(one, tx), is_absent(two, tx))
+  start = after.starts.get((id, number)) else return false
+  match start {
+    :forfeited(:by_one(seat)) => absent == (seat == :one, seat == :two)
+    :forfeited(:by_both) => absent == (true, true)
+    :paired(match_id) => absent == (false, false)
+      and not before.matches.has(match_id)
+      and after.matches.get(match_id)
+        == Match { one, two, pace: saved.pace, changed_at: tx.now, fixture: (Text(id), number) }
+  }
+}
+
+fn is_absent(entrant: Str, tx: Tx) -> Bool { tx.members.get(entrant)?.disabled == true }

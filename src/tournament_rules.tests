@@ -1,7 +1,8 @@
 // As state.tests does for the other rules, these break each rule about tournaments on purpose.
 import ../share/fixture { Fixture }
+import ../share/terms { Ending }
 import ./schedule { schedule_for }
-import ./state { State }
+import ./tournament_row { Start }
 
 const host = Role.host.rank()
 
@@ -58,4 +59,71 @@ test "a tournament's schedule is all-play-all" {
   )
   expect broken_by(created(), db => db.tournaments.put("u", unfair))
     == "a tournament's schedule is all-play-all"
+}
+
+fn match_for(number: Int) -> Match {
+  (one, two) = friday.players(number)
+  Match { one, two, pace: :quick, changed_at: Moment.epoch(), fixture: ("t", number) }
+}
+
+// Starts each of these fixtures. Their matches' ids are `prefix` and their numbers.
+fn start(edit db: State, numbers: [Int], prefix: Str = "m") {
+  for number in numbers {
+    db.matches.put("{prefix}{number}", match_for(number))
+    db.starts.put(("t", number), :paired("{prefix}{number}"))
+  }
+}
+
+// Heat 1 has started. di has resigned to ann, and bo's match with cy has this ending.
+fn in_first_heat(ending: Ending?) -> State {
+  var db = created()
+  start(edit db, [0, 1])
+  db.matches.put("m0", match_for(0).ended(:resigned(:two), Moment.epoch()))
+  db.matches.put("m1", Match { ..match_for(1), ending })
+  db
+}
+
+test "only a host starts a fixture, and only one that's waiting" {
+  rule = "only a host starts a fixture, and only one that's waiting"
+  expect broken_by(created(), db => start(edit db, [0, 1])) is none
+  expect broken_by(created(), "ann", 0, db => db.starts.put(("t", 0), :forfeited(:by_both))) == rule
+  expect broken_by(in_first_heat(:called_off), db => start(edit db, [1], "again")) is none
+  expect broken_by(in_first_heat(none), db => start(edit db, [0], "again")) == rule
+  expect broken_by(in_first_heat(none), db => db.starts.remove(("t", each(0, 1)))) == rule
+}
+
+test "a heat starts together, once every earlier one is decided" {
+  rule = "a heat starts together, once every earlier one is decided"
+  expect broken_by(created(), db => start(edit db, [0])) == rule
+  expect broken_by(created(), db => start(edit db, [2, 3])) == rule
+  expect broken_by(in_first_heat(:called_off), db => start(edit db, [2, 3])) == rule
+  expect broken_by(in_first_heat(:did_not_play(:one)), db => start(edit db, [2, 3])) is none
+  expect broken_by(in_first_heat(:did_not_play(:one)), db => start(edit db, [4, 5])) == rule
+}
+
+test "a fixture gets its own new match, unless someone is absent" {
+  rule = "a fixture gets its own new match, unless someone is absent"
+  before = in_first_heat(:called_off)
+  unfair: Start = each(:forfeited(:by_one(:one)), :forfeited(:by_both), :paired("m0"), :paired("x"))
+  expect broken_by(before, db => db.starts.put(("t", 1), unfair)) == rule
+
+  for other in [
+    Match { ..match_for(1), one: "cy", two: "bo" },
+    Match { ..match_for(1), pace: :daily },
+    Match { ..match_for(1), fixture: none },
+  ] {
+    expect broken_by(before, db => {
+      db.matches.put("x", other)
+      db.starts.put(("t", 1), :paired("x"))
+    }) == rule
+  }
+}
+
+test "a match only names the fixture that it was started for" {
+  expect broken_by(created(), db => db.matches.put("x", match_for(0)))
+    == "a match only names the fixture that it was started for"
+  expect broken_by(in_first_heat(none), db => db.matches.put("m1", Match {
+    ..match_for(1),
+    fixture: none,
+  })) == "only a host starts a match, and its players and pace stay"
 }

@@ -3,21 +3,33 @@ import server/backend { User }
 import ../share/tournament_view { Entrant, FixtureView, TournamentView }
 import ./access
 import ./account
+import ./progress
+import ./ranking { Decided, rank_of, scores_of }
 import ./state { State }
 
 export query show(user: User, db: State, id: Text) -> TournamentView {
   saved = access.any_tournament(db, id)
-  TournamentView {
-    id,
-    title: saved.title,
-    pace: saved.pace,
-    entrants: saved.entrants.map(entrant => Entrant {
-      id: entrant,
-      name: account.name_of(db, entrant),
-      is_me: entrant == user.id,
-    }),
-    fixtures: List.filled_by(saved.schedule.size, number => {
-      FixtureView { number, fixture: saved.schedule[number] }
-    }),
-  }
+  fixtures = List.filled_by(saved.schedule.size, number => FixtureView {
+    number,
+    fixture: saved.schedule[number],
+    progress: progress.of_fixture(db, id, number),
+    match_id: progress.match_of(db, id, number),
+  })
+
+  scores = scores_of(fixtures.filter_map(result_of), saved.entrants.size)
+  entrants = List.filled_by(scores.size, place => Entrant {
+    id: saved.entrants[place],
+    name: account.name_of(db, saved.entrants[place]),
+    is_me: saved.entrants[place] == user.id,
+    rank: rank_of(scores[place], scores),
+    score: scores[place],
+  })
+
+  stage = progress.stage_of(db, id, saved)
+  TournamentView { id, title: saved.title, pace: saved.pace, stage, entrants, fixtures }
+}
+
+fn result_of(shown: FixtureView) -> Decided? {
+  :decided(outcome) = shown.progress else return none
+  Decided { fixture: shown.fixture, outcome }
 }

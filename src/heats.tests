@@ -1,0 +1,236 @@
+import tasks
+import server/scenarios { kill, wait }
+import ../share/game { Seat }
+import ../share/round { rescued }
+import ../share/tournament_view { FixtureView }
+import ./hosting { Pairing, pair_by_name }
+import ./lobby
+import ./main { play }
+import ./matches
+import ./organizing { Evening, entered, five, four, three }
+import ./people { id_of, invited }
+import ./playing { make_moves, watched }
+import ./standings
+
+with scenarios
+
+// What the host's screen would send.
+pub fn offered(evening: Evening) -> Seen<Offer> {
+  Seen.of(evening.host.send(Server.heats.next(evening.id)) else panic("there's nothing to start"))
+}
+
+pub fn start_heat(evening: Evening) { evening.host.send(Server.heats.start(offered(evening))) }
+
+// Why a press for this heat is refused, though no screen offers it.
+pub fn refusal_of_heat(evening: Evening, heat: Int) -> Text {
+  size = evening.people.size / 2
+  fixtures =
+    List.filled_by(size, i => Due { number: (heat - 1) * size + i, replaces: none, forfeit: none })
+  refusal_of(evening, Seen.of(Offer { tournament: evening.id, heat, fixtures }))
+}
+
+pub fn refusal_of(evening: Evening, seen: Seen<Offer>) -> Text {
+  evening.host.send(Server.heats.start(seen)) catch e { return e.message }
+  "It was accepted."
+}
+
+pub const out_of_date = "The tournament has changed since you saw it. Take another look."
+
+// The match that this person is in. Its `ann` is whoever is Shade first.
+pub fn table_of(evening: Evening, name: Str) -> Pairing {
+  :playing(id) = evening.person(name).send(Server.lobby.my_status()) else panic("they're free")
+  shown = evening.host.send(Server.matches.show(id))
+  Pairing { id, host: evening.host, ann: evening.person(shown.one), bo: evening.person(shown.two) }
+}
+
+pub fn resign(evening: Evening, name: Str) {
+  evening.person(name).send(Server.playing.resign(table_of(evening, name).id))
+}
+
+pub fn draw(evening: Evening, name: Str) { make_moves(table_of(evening, name), rescued + rescued) }
+
+pub fn under_way(evening: Evening) -> List<Text> {
+  evening.host.send(Server.matches.under_way()).map(it => "{it.one} vs {it.two}").sorted()
+}
+
+// Starts every heat. Each of `wins` is as in "ann beats bo", and the other matches are drawn.
+pub fn play_through(evening: Evening, wins: [Str]) {
+  while evening.shown().stage is :running(_) {
+    start_heat(evening)
+    for it in evening.host.send(Server.matches.under_way()) {
+      if wins.has("{it.one} beats {it.two}") {
+        resign(evening, it.two)
+      } else if wins.has("{it.two} beats {it.one}") {
+        resign(evening, it.one)
+      } else {
+        draw(evening, it.one)
+      }
+    }
+  }
+}
+
+pub fn ranks(evening: Evening) -> List<Text> {
+  evening.shown().entrants.sorted_by(it => it.rank).map(it => {
+    "{it.rank}. {it.name} {it.score.points}, {it.score.among_equals}, {it.score.strength}"
+  })
+}
+
+pub fn points(evening: Evening) -> List<Int> { evening.shown().entrants.map(it => it.score.points) }
+pub fn winners(evening: Evening) -> List<Text> { evening.shown().winners().map(it => it.name) }
+
+// Each player's wins, draws and losses.
+pub fn all_time(evening: Evening) -> List<Text> {
+  evening.host.send(Server.standings.list())
+    .map(it => "{it.name} {it.record.won}-{it.record.drew}-{it.record.lost}")
+}
+
+test "a heat waits for everyone, starts once for two hosts, and holds up the next" {
+  set_time_limit(2m)
+  play(() => {
+    evening = entered(four, :daily)
+    (ann, hosts) = (evening.person("ann"), [evening.host, invited("hal", :host).0])
+    ann.send(Server.lobby.set_waiting(true))
+    _ = pair_by_name(evening.host, "cy", "di")
+    seen = offered(evening)
+    expect refusal_of(evening, seen) == "cy and di are still in another match."
+    expect under_way(evening) == ["cy vs di"] and ann.send(Server.lobby.my_status()) is :waiting(_)
+
+    resign(evening, "di")
+    expect points(evening) == [0, 0, 0, 0]
+    expect ann.send(Server.heats.start(seen)) fails e and e.kind is :forbidden
+    simulate(only: [], () => {
+      replies = tasks.map_index(2, i => hosts[i].post_call(Server.heats.start(seen)))
+      expect replies.count(reply => reply.status() == 200) == 1
+    })
+
+    expect under_way(evening) == ["ann vs di", "bo vs cy"]
+    expect ann.send(Server.matches.minutes_left(table_of(evening, "ann").id)) == 24 * 60
+    for loser in ["di", "cy"] {
+      expect refusal_of_heat(evening, 2) == "Heat 1 is still being played."
+      kill()
+      scenarios.start([])
+      expect refusal_of_heat(evening, 2) == "Heat 1 is still being played."
+      resign(evening, loser)
+    }
+
+    expect ann.send(Server.lobby.my_status()) == :free
+    expect refusal_of(evening, seen) == out_of_date and refusal_of_heat(evening, 3) == out_of_date
+    expect refusal_of_heat(evening, 2) == "It was accepted."
+  })
+}
+
+test "a heat is saved whole and once, even if the server crashes or its disk fails" {
+  set_time_limit(5m)
+  play(() => {
+    evening = entered(four)
+    same_call = evening.host.with_header("idempotency-key", "first-heat")
+    starting = Server.heats.start(offered(evening))
+    _ = simulate(() => same_call.post_call(starting))
+    expect under_way(evening).size is 0 | 2
+    same_call.send(starting)
+    expect under_way(evening) == ["ann vs di", "bo vs cy"]
+  })
+}
+
+test "whoever sits out holds nothing up" {
+  play(() => {
+    evening = entered(three)
+    own = pair_by_name(evening.host, "bo", "admin")
+    expect refusal_of(evening, offered(evening)) == "bo is still in another match."
+    evening.host.send(Server.playing.decline(own))
+    _ = pair_by_name(evening.host, "ann", "admin")
+    start_heat(evening)
+    expect under_way(evening) == ["ann vs Admin", "bo vs cy"]
+  })
+}
+
+pub const close_finish: List<Str> = [
+  "ann beats bo", "ann beats ed", "bo beats cy", "bo beats di", "cy beats ann", "di beats ed",
+  "ed beats bo",
+]
+
+test "five are ranked by points, then among equals, and then by strength" {
+  set_time_limit(2m)
+  play(() => {
+    evening = entered(five)
+    play_through(evening, close_finish)
+    expect ranks(evening)
+      == ["1. ann 5, 0, 18", "2. bo 4, 4, 16", "3. cy 4, 1, 17", "4. di 4, 1, 15", "5. ed 3, 0, 12"]
+    expect winners(evening) == ["ann"]
+    expect all_time(evening) == ["ann 2-1-1", "bo 2-0-2", "cy 1-2-1", "di 1-2-1", "ed 1-1-2"]
+  })
+}
+
+// Bo declines against ann, cy never turns up against her, and cy resigns against bo.
+test "declining or never playing is a forfeit, which the standings don't count" {
+  play(() => {
+    evening = entered(three)
+    start_heat(evening)
+    resign(evening, "cy")
+
+    start_heat(evening)
+    expect under_way(evening) == ["cy vs ann"]
+    wait(5m)
+    evening.person("ann").send(Server.playing.end_overdue(table_of(evening, "ann").id))
+
+    start_heat(evening)
+    evening.person("bo").send(Server.playing.decline(table_of(evening, "bo").id))
+    expect points(evening) == [4, 2, 0] and winners(evening) == ["ann"]
+    expect evening.shown().fixtures.map(it => it.progress) == [
+      :decided(:won(:one)),
+      :decided(:forfeited(:by_one(:one))),
+      :decided(:forfeited(:by_one(:two))),
+    ]
+    expect all_time(evening) == ["bo 1-0-0", "cy 0-0-1"]
+  })
+}
+
+test "a fixture whose match is called off waits for a new one, with the same seats" {
+  play(() => {
+    evening = entered(four)
+    start_heat(evening)
+    first = table_of(evening, "ann")
+    make_moves(first, rescued[..3])
+    evening.host.send(Server.hosting.call_off(first.id))
+    expect points(evening) == [0, 0, 0, 0] and refusal_of_heat(evening, 2) == out_of_date
+
+    start_heat(evening)
+    second = table_of(evening, "ann")
+    expect under_way(evening) == ["ann vs di", "bo vs cy"]
+    expect second.id != first.id and watched(second).board.move_count() == 0
+
+    resign(evening, "ann")
+    expect refusal_of_heat(evening, 2) == "Heat 1 is still being played."
+    resign(evening, "cy")
+    expect points(evening) == [0, 2, 0, 2] and evening.shown().fixtures[0].match_id == second.id
+    expect refusal_of_heat(evening, 2) == "It was accepted."
+    expect watched(first).board.first.turns.map(turn => turn.angle) == [none, none, none]
+  })
+}
+
+test "a late press doesn't restart a match that has been called off since" {
+  play(() => {
+    evening = entered(three)
+    for _ in 0..2 {
+      seen = offered(evening)
+      start_heat(evening)
+      evening.host.send(Server.hosting.call_off(table_of(evening, "bo").id))
+      expect refusal_of(evening, seen) == out_of_date and under_way(evening).is_empty()
+    }
+  })
+}
+
+test "someone who is disabled forfeits, once the host has seen that they will" {
+  play(() => {
+    evening = entered(four)
+    (seen, di) = (offered(evening), id_of(evening.host, "di"))
+    evening.host.send(Server.people.set_disabled(di, true))
+    expect refusal_of(evening, seen) == out_of_date
+
+    // Ann won't be playing, so her other match holds nothing up.
+    _ = pair_by_name(evening.host, "ann", "admin")
+    start_heat(evening)
+    evening.host.send(Server.people.set_disabled(di, false))
+    expect under_way(evening) == ["ann vs Admin", "bo vs cy"] and points(evening) == [2, 0, 0, 0]
+  })
+}

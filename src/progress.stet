@@ -1,0 +1,45 @@
+// How far a tournament has got. A fixture's result is read from its match, so there's no copy of it
+// to go wrong.
+import ../share/fixture { Progress, progress_after }
+import ../share/tournament_view { Stage }
+import ./state { State }
+import ./tournament_row { Tournament }
+
+pub fn of_fixture(db: State, id: Str, number: Int) -> Progress {
+  match db.starts.get((id, number)) {
+    none => :waiting
+    some(:forfeited(forfeit)) => :decided(:forfeited(forfeit))
+    some(:paired(match_id)) => progress_after(db.matches.get(match_id)?.ending)
+  }
+}
+
+pub fn is_decided(db: State, id: Str, number: Int) -> Bool {
+  of_fixture(db, id, number) is :decided(_)
+}
+
+// The fixture's latest match, even if that was called off.
+pub fn match_of(db: State, id: Str, number: Int) -> Text? {
+  if db.starts.get((id, number)) is some(:paired(match_id)) { match_id } else { none }
+}
+
+// The earliest heat that has an undecided fixture. It's none once they're all decided.
+pub fn current_heat(db: State, id: Str, saved: Tournament) -> Int? {
+  claim every number, fixture in saved.schedule {
+    is_decided(db, id, number) or (result is some(heat) and heat <= fixture.heat)
+  }
+
+  claim if result is some(heat) {
+    any number, fixture in saved.schedule { fixture.heat == heat and not is_decided(db, id, number) }
+  }
+
+  var earliest: Int? = none
+  for number, fixture in saved.schedule {
+    if not is_decided(db, id, number) { earliest = min(earliest else fixture.heat, fixture.heat) }
+  }
+
+  earliest
+}
+
+pub fn stage_of(db: State, id: Str, saved: Tournament) -> Stage {
+  if current_heat(db, id, saved) is some(heat) { :running(heat) } else { :finished }
+}
