@@ -3,12 +3,12 @@ import ./fixture { Fixture, Progress }
 import ./terms { Pace }
 
 // `heat` is the earliest that's undecided.
-pub type Stage = running(heat: Int) | finished
+pub type Stage = running(heat: Int) | finished | stopped
 
 // `among_equals` is the points taken from the others who have as many.
 pub data Score { points: Int, among_equals: Int, strength: Int }
 
-pub data Entrant { key id: Text, name: Text, is_me: Bool, rank: Int, score: Score }
+pub data Entrant { key id: Text, name: Text, is_me: Bool, has_withdrawn: Bool, rank: Int, score: Score }
 
 // `match_id` is its latest match. If the fixture is waiting, that one was called off.
 pub data FixtureView { key number: Int, fixture: Fixture, progress: Progress, match_id: Text? }

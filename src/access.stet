@@ -8,6 +8,7 @@ import ../share/game { Finishes, Game, Seat }
 import ../share/mark { Mark }
 import ../share/round { Move }
 import ./match_row { Match }
+import ./progress
 import ./roles { Role }
 import ./state { State }
 import ./tournament_row { Tournament }
@@ -51,6 +52,15 @@ pub fn check_may_disable(db: State, tx: Tx, player_id: Str) {
 // Every player may look at every tournament.
 pub fn any_tournament(db: State, id: Str) -> Tournament {
   db.tournaments.get(id) else fail calls.not_found("There's no such tournament.")
+}
+
+pub fn running_tournament(db: State, id: Str) -> Tournament {
+  saved = any_tournament(db, id)
+  if progress.stage_of(db, id, saved) is not :running(_) {
+    fail calls.invalid("This tournament is over.")
+  }
+
+  saved
 }
 
 // This is the only way for an angle to leave the store.

@@ -123,7 +123,7 @@ fn set_up_users(name: Str) -> Customer {
   Customer {
     people: [user],
     staff: [copy admin, copy clerk],  // They may see every user's data.
-    staff_only: ["/_calls/people/*", "/_calls/hosting/*", "/_calls/organizing/*", "/_calls/heats/*"],
+    staff_only: ["/_calls/people/*", "/_calls/hosting/*", "/_calls/organizing/*", "/_calls/heats/*", "/_calls/withdrawing/entrant"],
     refused: [
       (signed_out, "/_calls/account/my_name"),
       (anonymous(), only_for_members),

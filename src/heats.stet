@@ -21,7 +21,7 @@ pub data Due { key number: Int, replaces: Text?, forfeit: Forfeit? }
 export query next(_: Staff, id: Text) -> Offer? {
   db = database.state()
   saved = access.any_tournament(db, id)
-  heat = try progress.current_heat(db, id, saved)
+  :running(heat) = progress.stage_of(db, id, saved) else return none
   fixtures = due_in(db, database.members(), id, saved, heat)
   if fixtures.is_empty() { none } else { Offer { tournament: id, heat, fixtures } }
 }
@@ -29,7 +29,8 @@ export query next(_: Staff, id: Text) -> Offer? {
 export mutation start(_: Staff, edit db: State, edit tx: Tx, seen: Seen<Offer>) {
   id = seen.value.tournament
   saved = access.any_tournament(db, id)
-  heat = progress.current_heat(db, id, saved) else fail calls.invalid("This tournament is over.")
+  :running(heat) =
+    progress.stage_of(db, id, saved) else fail calls.invalid("This tournament is over.")
   fixtures = due_in(db, tx.members, id, saved, heat)
   if fixtures.is_empty() { fail calls.invalid("Heat {heat} is still being played.") }
   seen.check_unchanged(
@@ -56,14 +57,16 @@ fn due_in(db: State, everyone: Members, id: Str, saved: Tournament, heat: Int) -
   for number, fixture in saved.schedule {
     if fixture.heat != heat or progress.of_fixture(db, id, number) != :waiting { continue }
     (one, two) = saved.players(number)
-    forfeit = forfeit_when(is_absent(everyone, one), is_absent(everyone, two))
+    forfeit = forfeit_when(is_absent(everyone, saved, one), is_absent(everyone, saved, two))
     due.push(Due { number, replaces: progress.match_of(db, id, number), forfeit })
   }
 
   due
 }
 
-fn is_absent(everyone: Members, entrant: Str) -> Bool { everyone.get(entrant)?.disabled == true }
+fn is_absent(everyone: Members, saved: Tournament, entrant: Str) -> Bool {
+  saved.withdrawn.has(entrant) or everyone.get(entrant)?.disabled == true
+}
 
 table forfeit_when(one_is_absent: Bool, two_is_absent: Bool) -> Forfeit? {
   false | false => none

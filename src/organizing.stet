@@ -4,8 +4,10 @@ import unicode
 import server/backend { Staff, Tx }
 import ../share/fixture { EntrantCount, fewest_entrants, most_entrants }
 import ../share/terms { Pace }
+import ./access
 import ./hosting
 import ./names { is_hidden }
+import ./progress
 import ./schedule { schedule_for }
 import ./state { State }
 import ./tournament_row { Tournament }
@@ -48,3 +50,15 @@ export mutation create(
 
 // `Str.is_blank` only knows ASCII's spaces.
 fn is_blank(title: Str) -> Bool { unicode.words(title).all(word => word.chars.all(is_hidden)) }
+
+export mutation stop(_: Staff, edit db: State, id: Text) {
+  // It keeps its table.
+  claim identical(db, State { ..old db, tournaments: db.tournaments })
+
+  saved = access.running_tournament(db, id)
+  if progress.has_match_going_on(db, id, saved) {
+    fail calls.invalid("A tournament can't be stopped while one of its matches is going on.")
+  }
+
+  db.tournaments.put(id, Tournament { ..saved, is_stopped: true })
+}

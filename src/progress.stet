@@ -41,5 +41,10 @@ pub fn current_heat(db: State, id: Str, saved: Tournament) -> Int? {
 }
 
 pub fn stage_of(db: State, id: Str, saved: Tournament) -> Stage {
+  if saved.is_stopped { return :stopped }
   if current_heat(db, id, saved) is some(heat) { :running(heat) } else { :finished }
+}
+
+pub fn has_match_going_on(db: State, id: Str, saved: Tournament) -> Bool {
+  any number in 0..saved.schedule.size { of_fixture(db, id, number) == :playing }
 }

@@ -15,6 +15,7 @@ import ./reset
 import ./standings
 import ./state { database }
 import ./tournaments
+import ./withdrawing
 
 // To keep one user from filling the server, add `calls_per_tenant` (`stet doc OVERLOAD`).
 pub fn config() -> http.Config {
@@ -37,6 +38,7 @@ pub fn add(edit router: backend.Router) {
   reset.add_routes(edit router)
   standings.add_routes(edit router)
   tournaments.add_routes(edit router)
+  withdrawing.add_routes(edit router)
   backend.add_sign_out(edit router, database)
   router.background(() => account_mail.send_codes(database))
   router.background(() => account_mail.send_links(database))

@@ -239,5 +239,28 @@ pub State is saved_state.Stored {
 
     kept_links = tx.keeps_rule("a match only names the fixture that it was started for", is_fixtures_match)
     proved require kept_links
+
+    withdraws_fairly = tournaments.all_changes(before.tournaments, (_, was, now) => {
+      now is some(saved) and tournament_rules.withdraws_fairly(was, saved, tx)
+    })
+
+    kept_withdrawals = tx.keeps_rule("only I or a host can withdraw me, and that's for good", withdraws_fairly)
+    proved require kept_withdrawals
+
+    stays_over = tournaments.all_changes(before.tournaments, (id, was, _) => {
+      earlier = was else return true
+      progress.stage_of(before, id, earlier) is :running(_)
+    }) and starts.all_changes(before.starts, (key, _, _) => tournaments.get(key.0)?.is_stopped == false)
+
+    kept_over = tx.keeps_rule("a tournament that has ended never changes", stays_over)
+    proved require kept_over
+
+    stops_fairly = tournaments.all_changes(before.tournaments, (id, _, now) => {
+      saved = now else return true
+      not saved.is_stopped or (tx.role >= Role.host.rank() and not progress.has_match_going_on(after, id, saved))
+    })
+
+    kept_stops = tx.keeps_rule("only a host stops a tournament, between its matches", stops_fairly)
+    proved require kept_stops
   }
 }

@@ -9,6 +9,8 @@ pub data Tournament {
   created_at: Moment,
   entrants: List<Text>,
   schedule: List<Fixture>,
+  withdrawn: List<Text> = [],
+  is_stopped: Bool = false,
 }
 
 // The ids of a fixture's entrants, with the one who is Shade first in front.

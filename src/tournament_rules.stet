@@ -38,7 +38,7 @@ pub fn starts_with_its_heat(before: State, after: State, id: Str, number: Int) -
 pub fn starts_fairly(before: State, after: State, id: Str, number: Int, tx: Tx) -> Bool {
   saved = before.tournaments.get(id) else return false
   (one, two) = saved.players(number)
-  absent = (is_absent(one, tx), is_absent(two, tx))
+  absent = (is_absent(saved, one, tx), is_absent(saved, two, tx))
   start = after.starts.get((id, number)) else return false
   match start {
     :forfeited(:by_one(seat)) => absent == (seat == :one, seat == :two)
@@ -50,4 +50,13 @@ pub fn starts_fairly(before: State, after: State, id: Str, number: Int, tx: Tx) 
   }
 }
 
-fn is_absent(entrant: Str, tx: Tx) -> Bool { tx.members.get(entrant)?.disabled == true }
+fn is_absent(saved: Tournament, entrant: Str, tx: Tx) -> Bool {
+  saved.withdrawn.has(entrant) or tx.members.get(entrant)?.disabled == true
+}
+
+pub fn withdraws_fairly(was: Tournament?, now: Tournament, tx: Tx) -> Bool {
+  earlier = was else return now.withdrawn.is_empty()
+  earlier.withdrawn.all(entrant => now.withdrawn.has(entrant)) and now.withdrawn.all(entrant => {
+    earlier.withdrawn.has(entrant) or entrant == tx.user_id or tx.role >= Role.host.rank()
+  })
+}

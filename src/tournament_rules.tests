@@ -127,3 +127,47 @@ test "a match only names the fixture that it was started for" {
     fixture: none,
   })) == "only a host starts a match, and its players and pace stay"
 }
+
+fn without(withdrawn: List<Text>) -> Tournament { Tournament { ..friday, withdrawn } }
+
+test "whoever has withdrawn forfeits, and their rival doesn't" {
+  rule = "a fixture gets its own new match, unless someone is absent"
+  var before = in_first_heat(:called_off)
+  before.tournaments.put("t", without(["cy"]))
+  expect broken_by(before, db => db.starts.put(("t", 1), :forfeited(:by_one(:two)))) is none
+  expect broken_by(before, db => db.starts.put(("t", 1), :forfeited(:by_one(:one)))) == rule
+  expect broken_by(before, db => db.starts.put(("t", 1), :forfeited(:by_both))) == rule
+  expect broken_by(before, db => start(edit db, [1], "again")) == rule
+}
+
+test "only I or a host can withdraw me, and that's for good" {
+  rule = "only I or a host can withdraw me, and that's for good"
+  var before = created()
+  expect broken_by(before, "ann", 0, db => db.tournaments.put("t", without(["ann"]))) is none
+  expect broken_by(before, db => db.tournaments.put("t", without(["ann"]))) is none
+  expect broken_by(before, "bo", 0, db => db.tournaments.put("t", without(["ann"]))) == rule
+
+  before.tournaments.put("t", without(["ann"]))
+  expect broken_by(before, each("ann", "hal"), db => db.tournaments.put("t", friday)) == rule
+}
+
+const stopped = Tournament { ..friday, is_stopped: true }
+
+test "a tournament that has ended never changes" {
+  rule = "a tournament that has ended never changes"
+  var before = created()
+  before.tournaments.put("t", stopped)
+  expect broken_by(before, db => db.tournaments.put("t", friday)) == rule
+  expect broken_by(before, db => start(edit db, [0, 1])) == rule
+
+  var finished = created()
+  for number in 0..6 { finished.starts.put(("t", number), :forfeited(:by_both)) }
+  expect broken_by(finished, db => db.tournaments.put("t", each(stopped, without(["ann"])))) == rule
+}
+
+test "only a host stops a tournament, between its matches" {
+  rule = "only a host stops a tournament, between its matches"
+  expect broken_by(in_first_heat(:called_off), db => db.tournaments.put("t", stopped)) is none
+  expect broken_by(in_first_heat(none), db => db.tournaments.put("t", stopped)) == rule
+  expect broken_by(created(), "ann", 0, db => db.tournaments.put("t", stopped)) == rule
+}

@@ -21,6 +21,7 @@ export query show(user: User, db: State, id: Text) -> TournamentView {
     id: saved.entrants[place],
     name: account.name_of(db, saved.entrants[place]),
     is_me: saved.entrants[place] == user.id,
+    has_withdrawn: saved.withdrawn.has(saved.entrants[place]),
     rank: rank_of(scores[place], scores),
     score: scores[place],
   })

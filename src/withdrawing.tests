@@ -1,0 +1,128 @@
+// Withdrawing, and how a tournament ends.
+import tasks
+import server/scenarios { anonymous }
+import ./heats {
+  all_time, draw, offered, out_of_date, play_through, points, ranks, refusal_of, refusal_of_heat,
+  resign, start_heat, table_of, under_way, winners,
+}
+import ./hosting
+import ./main { play }
+import ./names { rename }
+import ./organizing { Evening, entered, four, three }
+import ./people { id_of }
+import ./tournaments
+
+with scenarios
+
+pub fn leave(evening: Evening, name: Str) {
+  evening.person(name).send(Server.withdrawing.myself(evening.id))
+}
+
+pub fn stop(evening: Evening) { evening.host.send(Server.organizing.stop(evening.id)) }
+
+fn check_is_over(evening: Evening) {
+  (over, earlier) = ("This tournament is over.", evening.shown())
+  expect leave(evening, "cy") fails e and e.message == over
+  expect evening.host.send(
+    Server.withdrawing.entrant(evening.id, id_of(evening.host, "cy"))
+  ) fails e and e.message == over
+  expect stop(evening) fails e and e.message == over
+  expect refusal_of_heat(evening, 2) == over
+  expect evening.host.send(Server.heats.next(evening.id)) is none and evening.shown() == earlier
+}
+
+test "three who beat each other all win, and then only their names can change" {
+  play(() => {
+    evening = entered(three)
+    play_through(evening, ["ann beats bo", "bo beats cy", "cy beats ann"])
+    expect ranks(evening) == ["1. ann 2, 2, 4", "1. bo 2, 2, 4", "1. cy 2, 2, 4"]
+    rename(evening.person("bo"), "Bo Ray")
+    expect winners(evening) == ["ann", "Bo Ray", "cy"]
+    check_is_over(evening)
+  })
+}
+
+test "those who have withdrawn or are disabled forfeit, and enabling them undoes nothing" {
+  play(() => {
+    evening = entered(four)
+    (host, ann, di) = (evening.host, id_of(evening.host, "ann"), id_of(evening.host, "di"))
+    leave(evening, "cy")
+    host.send(Server.people.set_disabled(di, true))
+    expect evening.person("bo").send(Server.withdrawing.entrant(evening.id, ann)) fails e
+      and e.kind is :forbidden
+
+    for _ in 0..2 {
+      seen = offered(evening)
+      start_heat(evening)
+      stage = evening.shown().stage
+      expect refusal_of(evening, seen) == out_of_date and evening.shown().stage == stage
+      expect under_way(evening).is_empty()
+    }
+
+    start_heat(evening)
+    expect under_way(evening) == ["ann vs bo"]
+    resign(evening, "bo")
+    expect ranks(evening) == ["1. ann 6, 0, 8", "2. bo 4, 0, 0", "3. cy 0, 0, 0", "3. di 0, 0, 0"]
+    expect all_time(evening) == ["ann 1-0-0", "bo 0-0-1"]
+
+    earlier = evening.shown()
+    expect earlier.entrants.map(it => it.has_withdrawn) == [false, false, true, false]
+    host.send(Server.people.set_disabled(di, false))
+    expect evening.shown() == earlier
+  })
+}
+
+test "a withdrawn entrant plays on, and a host stops the tournament once no match is going on" {
+  play(() => {
+    evening = entered(four)
+    start_heat(evening)
+    leave(evening, "ann")
+    resign(evening, "di")
+    expect points(evening) == [2, 0, 0, 0]
+    expect stop(evening) fails e and e.message.contains("while one of its matches is going on")
+
+    draw(evening, "bo")
+    expect evening.person("bo").send(Server.organizing.stop(evening.id)) fails e
+      and e.kind is :forbidden
+    stop(evening)
+    expect points(evening) == [2, 1, 1, 0] and winners(evening).is_empty()
+    expect evening.shown().stage == :stopped
+    check_is_over(evening)
+    expect anonymous().send(Server.tournaments.show(evening.id)) fails e and e.kind is :signed_out
+  })
+}
+
+test "a host withdraws an entrant once, who then forfeits a fixture that was called off" {
+  play(() => {
+    evening = entered(three)
+    start_heat(evening)
+    removing = Server.withdrawing.entrant(evening.id, id_of(evening.host, "bo"))
+    evening.host.send(removing)
+    expect evening.host.send(removing) fails e and e.message == "bo has already withdrawn."
+    expect evening.host.send(Server.withdrawing.myself(evening.id)) fails e and e.kind is :not_found
+
+    evening.host.send(Server.hosting.call_off(table_of(evening, "bo").id))
+    start_heat(evening)
+    expect under_way(evening).is_empty() and points(evening) == [0, 0, 2]
+  })
+}
+
+test "of a start and a stop that cross, exactly one counts" {
+  play(() => {
+    evening = entered(three)
+    seen = offered(evening)
+    simulate(only: [], () => {
+      statuses = tasks.map_index(2, i => {
+        if i == 0 {
+          return evening.host.post_call(Server.heats.start(seen)).status()
+        }
+
+        evening.host.post_call(Server.organizing.stop(evening.id)).status()
+      })
+
+      expect statuses.count(status => status == 200) == 1
+    })
+
+    expect (evening.shown().stage, under_way(evening).size) is (:stopped, 0) | (:running(1), 1)
+  })
+}
