@@ -43,7 +43,8 @@ pub fn progress_after(ending: Ending?) -> Progress {
   // A match that counts in the standings is worth the same here.
   claim every seat: Seat {
     if ending?.verdict_for(seat) is some(verdict) {
-      result.points_for(seat) == (if verdict == :won { 2 } else if verdict == :drew { 1 } else { 0 })
+      result.points_for(seat)
+        == (if verdict == :won { 2 } else if verdict == :drew { 1 } else { 0 })
     }
   }
 

@@ -1,4 +1,5 @@
 // A tournament as one person is shown it.
+import fields
 import ./fixture { Fixture, Progress }
 import ./terms { Pace }
 
@@ -8,7 +9,17 @@ pub type Stage = running(heat: Int) | finished | stopped
 // `among_equals` is the points taken from the others who have as many.
 pub data Score { points: Int, among_equals: Int, strength: Int }
 
-pub data Entrant { key id: Text, name: Text, is_me: Bool, has_withdrawn: Bool, rank: Int, score: Score }
+pub data Entrant {
+  key id: Text,
+  name: Text,
+  is_me: Bool,
+  has_withdrawn: Bool,
+  rank: Int,
+  score: Score,
+}
+
+pub Score is fields.Fields
+pub Entrant is fields.Fields
 
 // `match_id` is its latest match. If the fixture is waiting, that one was called off.
 pub data FixtureView { key number: Int, fixture: Fixture, progress: Progress, match_id: Text? }
@@ -26,3 +37,5 @@ pub data TournamentView {
 pub fn TournamentView.winners(self) -> List<Entrant> {
   if @stage == :finished { @entrants.filter(it => it.rank == 1) } else { [] }
 }
+
+pub fn TournamentView.heat_count(self) -> Int { @fixtures.map(it => it.fixture.heat).max() else 0 }

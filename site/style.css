@@ -18,6 +18,14 @@
 .flow > section { border-top: 1px solid var(--border) }
 .account-links { flex-wrap: nowrap }
 .account-links a { text-decoration: none }
+
+/* Until it moves to the bottom, the nav shares a row with the brand and the account's links. */
+@media (48rem < width < 66rem) {
+  .shell > header { column-gap: 0.75rem }
+  .shell > header nav a { padding-inline: 0.4rem }
+  .shell > header nav svg, .account-links .wide-only { display: none }
+}
+
 .person { display: inline-flex; align-items: center; gap: 0.6rem }
 .narrow-screen { width: 100%; max-width: 28rem; margin-inline: auto; overflow-wrap: anywhere }
 

@@ -24,6 +24,7 @@ test "each route keeps users apart" with scenarios {
     :shared("/_calls/reset/*"),
     :shared("/_calls/matches/*"),  // Every player may watch every match.
     :shared("/_calls/standings/list"),
+    :shared("/_calls/tournaments/list"),
     :shared("/_calls/tournaments/show"),
   ])
 }
@@ -123,7 +124,10 @@ fn set_up_users(name: Str) -> Customer {
   Customer {
     people: [user],
     staff: [copy admin, copy clerk],  // They may see every user's data.
-    staff_only: ["/_calls/people/*", "/_calls/hosting/*", "/_calls/organizing/*", "/_calls/heats/*", "/_calls/withdrawing/entrant"],
+    staff_only: [
+      "/_calls/people/*", "/_calls/hosting/*", "/_calls/organizing/*", "/_calls/heats/*",
+      "/_calls/withdrawing/entrant",
+    ],
     refused: [
       (signed_out, "/_calls/account/my_name"),
       (anonymous(), only_for_members),

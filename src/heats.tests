@@ -1,8 +1,6 @@
 import tasks
 import server/scenarios { kill, wait }
-import ../share/game { Seat }
 import ../share/round { rescued }
-import ../share/tournament_view { FixtureView }
 import ./hosting { Pairing, pair_by_name }
 import ./lobby
 import ./main { play }

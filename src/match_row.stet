@@ -12,8 +12,7 @@ pub data Match {
   changed_at: Moment,
   ending: Ending? = none,
   fixture: (Text, Int)? = none,
-}
-  where one != two
+} where one != two
 
 pub fn Match.player(self, seat: Seat) -> Text {
   claim @seat_of(result) == seat

@@ -8,7 +8,10 @@ import ./roles { Role }
 pub fn keeps_pairing(was: Match?, now: Match?, tx: Tx) -> Bool {
   saved = now else return false
   earlier = was else return tx.role >= Role.host.rank() and saved.ending is none
-  saved.one == earlier.one and saved.two == earlier.two and saved.pace == earlier.pace and saved.fixture == earlier.fixture
+  saved.one == earlier.one
+    and saved.two == earlier.two
+    and saved.pace == earlier.pace
+    and saved.fixture == earlier.fixture
 }
 
 pub fn adds_own_move(saved: Match, was: Game, now: Game, tx: Tx) -> Bool {

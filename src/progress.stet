@@ -29,7 +29,9 @@ pub fn current_heat(db: State, id: Str, saved: Tournament) -> Int? {
   }
 
   claim if result is some(heat) {
-    any number, fixture in saved.schedule { fixture.heat == heat and not is_decided(db, id, number) }
+    any number, fixture in saved.schedule {
+      fixture.heat == heat and not is_decided(db, id, number)
+    }
   }
 
   var earliest: Int? = none
@@ -47,4 +49,21 @@ pub fn stage_of(db: State, id: Str, saved: Tournament) -> Stage {
 
 pub fn has_match_going_on(db: State, id: Str, saved: Tournament) -> Bool {
   any number in 0..saved.schedule.size { of_fixture(db, id, number) == :playing }
+}
+
+// The ids of the tournaments that are running, with the newest first. No heat starts before the
+// earlier ones are decided, so this only has to look up the matches of each one's last heat.
+pub fn running(db: State) -> List<Text> {
+  var ids = List<Text>()
+  for row in db.tournaments.all().reversed() {
+    id = row.key()
+    if row.read(saved => not saved.is_stopped and is_last_heat_open(db, id, saved)) { ids.push(id) }
+  }
+
+  ids
+}
+
+fn is_last_heat_open(db: State, id: Str, saved: Tournament) -> Bool {
+  last = saved.schedule.max_by(it => it.heat)?.heat
+  any number, fixture in saved.schedule { fixture.heat == last and not is_decided(db, id, number) }
 }

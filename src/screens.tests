@@ -23,7 +23,9 @@ const for_anyone: List<Text> = [
   "/", "/practice", "/learn", "/forgot-password", "/reset", "/nowhere",
 ]
 
-const for_players: List<Text> = for_anyone + ["/matches/ID", "/standings", "/account"]
+const for_players: List<Text> =
+  for_anyone + ["/matches/ID", "/standings", "/account", "/tournaments"]
+
 const for_hosts: List<Text> = for_players + ["/host", "/people"]
 
 test "every link on every screen leads to a screen that its reader may see" with test_tabs {
@@ -87,5 +89,17 @@ test "on a phone, the crystal's reading is in view wherever a place in the beam 
     // That scrolled past the first place, and as far as the last.
     places = tab.bounding_boxes(css(".slot"))
     expect places[0].y < top and places[placed].y < tab.bounding_box(css(".tray")).y
+  })
+}
+
+test "a host's top bar fits on one line on a tablet" with test_tabs {
+  set_time_limit(10m)
+  play(() => {
+    tab = signed_in("admin").open_tab("/")
+    for width in [769, 1057] {
+      tab.resize(width, 400)
+      expect not tab.overflows_horizontally(css("html"))
+      expect tab.bounding_box(css(".brand")).height < 40.0
+    }
   })
 }

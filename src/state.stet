@@ -207,8 +207,12 @@ pub State is saved_state.Stored {
     kept_marks = tx.keeps_rule("only I can change my pencil marks", only_own_marks)
     proved require kept_marks
 
-    is_set_by_host = tournaments.all_changes(before.tournaments, (_, was, now) => tournament_rules.keeps_terms(was, now, tx))
-    kept_terms = tx.keeps_rule("only a host creates a tournament, and its terms stay", is_set_by_host)
+    is_set_by_host = tournaments.all_changes(
+      before.tournaments,
+      (_, was, now) => tournament_rules.keeps_terms(was, now, tx),
+    )
+    kept_terms =
+      tx.keeps_rule("only a host creates a tournament, and its terms stay", is_set_by_host)
     proved require kept_terms
 
     meets_once = tournaments.all_changes(before.tournaments, (_, was, now) => {
@@ -222,42 +226,59 @@ pub State is saved_state.Stored {
       tx.role >= Role.host.rank() and progress.of_fixture(before, key.0, key.1) == :waiting
     })
 
-    kept_decided = tx.keeps_rule("only a host starts a fixture, and only one that's waiting", only_waiting)
+    kept_decided =
+      tx.keeps_rule("only a host starts a fixture, and only one that's waiting", only_waiting)
     proved require kept_decided
 
-    starts_in_order = starts.all_changes(before.starts, (key, _, _) => tournament_rules.starts_with_its_heat(before, after, key.0, key.1))
-    kept_order = tx.keeps_rule("a heat starts together, once every earlier one is decided", starts_in_order)
+    starts_in_order = starts.all_changes(
+      before.starts,
+      (key, _, _) => tournament_rules.starts_with_its_heat(before, after, key.0, key.1),
+    )
+    kept_order =
+      tx.keeps_rule("a heat starts together, once every earlier one is decided", starts_in_order)
     proved require kept_order
 
-    starts_fairly = starts.all_changes(before.starts, (key, _, _) => tournament_rules.starts_fairly(before, after, key.0, key.1, tx))
-    kept_fixtures = tx.keeps_rule("a fixture gets its own new match, unless someone is absent", starts_fairly)
+    starts_fairly = starts.all_changes(
+      before.starts,
+      (key, _, _) => tournament_rules.starts_fairly(before, after, key.0, key.1, tx),
+    )
+    kept_fixtures =
+      tx.keeps_rule("a fixture gets its own new match, unless someone is absent", starts_fairly)
     proved require kept_fixtures
 
     is_fixtures_match = matches.all_changes(before.matches, (id, was, now) => {
-      was is not none or (if now?.fixture is some(key) { starts.get(key) == :paired(id) } else { true })
+      was is not none
+        or (if now?.fixture is some(key) { starts.get(key) == :paired(id) } else { true })
     })
 
-    kept_links = tx.keeps_rule("a match only names the fixture that it was started for", is_fixtures_match)
+    kept_links =
+      tx.keeps_rule("a match only names the fixture that it was started for", is_fixtures_match)
     proved require kept_links
 
     withdraws_fairly = tournaments.all_changes(before.tournaments, (_, was, now) => {
       now is some(saved) and tournament_rules.withdraws_fairly(was, saved, tx)
     })
 
-    kept_withdrawals = tx.keeps_rule("only I or a host can withdraw me, and that's for good", withdraws_fairly)
+    kept_withdrawals =
+      tx.keeps_rule("only I or a host can withdraw me, and that's for good", withdraws_fairly)
     proved require kept_withdrawals
 
     stays_over = tournaments.all_changes(before.tournaments, (id, was, _) => {
       earlier = was else return true
       progress.stage_of(before, id, earlier) is :running(_)
-    }) and starts.all_changes(before.starts, (key, _, _) => tournaments.get(key.0)?.is_stopped == false)
+    })
+      and starts.all_changes(
+        before.starts,
+        (key, _, _) => tournaments.get(key.0)?.is_stopped == false,
+      )
 
     kept_over = tx.keeps_rule("a tournament that has ended never changes", stays_over)
     proved require kept_over
 
     stops_fairly = tournaments.all_changes(before.tournaments, (id, _, now) => {
       saved = now else return true
-      not saved.is_stopped or (tx.role >= Role.host.rank() and not progress.has_match_going_on(after, id, saved))
+      not saved.is_stopped
+        or (tx.role >= Role.host.rank() and not progress.has_match_going_on(after, id, saved))
     })
 
     kept_stops = tx.keeps_rule("only a host stops a tournament, between its matches", stops_fairly)

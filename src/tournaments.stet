@@ -1,11 +1,35 @@
 // Looking at tournaments.
+import fields
 import server/backend { User }
-import ../share/tournament_view { Entrant, FixtureView, TournamentView }
+import ../share/tournament_view { Entrant, FixtureView, Stage, TournamentView }
 import ./access
 import ./account
 import ./progress
 import ./ranking { Decided, rank_of, scores_of }
 import ./state { State }
+
+pub data Listed { key id: Text, title: Text, stage: Stage, entrants: Int, created_at: Moment }
+
+pub Listed is fields.Fields
+
+// Those that are running come first, and then the newest.
+export query list(_: User, db: State) -> List<Listed> {
+  running = progress.running(db)
+  all = db.tournaments.all().reversed().map(row => {
+    (id, saved) = (row.key(), row.value())
+    ended: Stage = if saved.is_stopped { :stopped } else { :finished }
+    stage = if running.has(id) { progress.stage_of(db, id, saved) } else { ended }
+    Listed {
+      id,
+      title: saved.title,
+      stage,
+      entrants: saved.entrants.size,
+      created_at: saved.created_at,
+    }
+  })
+
+  all.sorted_by(it => it.stage is not :running(_))
+}
 
 export query show(user: User, db: State, id: Text) -> TournamentView {
   saved = access.any_tournament(db, id)

@@ -12,6 +12,8 @@ import ./people_screen
 import ./practice_screen
 import ./reset_screens
 import ./standings_screen
+import ./tournament_screen
+import ./tournaments_screen
 import ./welcome { Welcome }
 
 // The page's settings, which an ordinary app leaves as they are.

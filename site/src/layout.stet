@@ -34,6 +34,7 @@ pub view Shell(children: view()) in Layout {
         <NavLink section="practice" label="Practice"><Icon name={icons.bot}/></NavLink>
         <NavLink section="learn" label="Learn"><Icon name={icons.lightbulb}/></NavLink>
         if @profile is not none {
+          <NavLink section="tournaments" label="Tournaments"><Icon name={icons.medal}/></NavLink>
           <NavLink section="standings" label="Standings"><Icon name={icons.trophy}/></NavLink>
         }
         if @profile?.is_host == true {

@@ -1,0 +1,1 @@
+hgroup, .conclusion { min-width: 0; overflow-wrap: anywhere }

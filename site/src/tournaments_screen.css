@@ -1,0 +1,1 @@
+.title { font-weight: 600; overflow-wrap: anywhere }

@@ -1,0 +1,148 @@
+import test_tabs { BrowserTab, css }
+import server/scenarios { TestClient, anonymous, wait }
+import ./account { joined }
+import ./heats { close_finish, draw, play_through, resign, start_heat, table_of }
+import ./hosting
+import ./main { play }
+import ./names { rename }
+import ./organizing { Evening, create_by_name, entered, five, four, three }
+import ./withdrawing { leave, stop }
+
+with scenarios
+
+pub fn open_tournament(person: TestClient, evening: Evening) -> BrowserTab {
+  person.open_tab("/tournaments/{evening.id}")
+}
+
+// Each row of the table that has this label.
+fn rows(tab: BrowserTab, label: Str) -> List<Text> {
+  body = "table[aria-label='{label}'] tbody"
+  List.filled_by(tab.count(css("{body} tr")), i => {
+    tab.texts(css("{body} tr:nth-child({i + 1}) > *")).join(" | ")
+  })
+}
+
+pub fn heat(tab: BrowserTab, number: Int) -> Text {
+  tab.texts(css("[aria-label='Heat {number}'] :is(.name, .points, .state)")).join(" ")
+}
+
+test "the table, the grid and the heats fill in without a reload" with test_tabs {
+  set_time_limit(2m)
+  play(() => {
+    evening = entered(five)
+    tab = open_tournament(joined("flo"), evening)
+    expect rows(tab, "Table")[4] == "1 | ed | 0 | 0 | 0" and tab.is_visible("Running, heat 1")
+    expect heat(tab, 1) == "bo · ed · Waiting di · cy · Waiting"
+    expect tab.texts(css(".sitting-out")) == five.map(name => "{name} sits out.")
+
+    play_through(evening, close_finish)
+    wait(2s)
+    expect rows(tab, "Table") == [
+      "1 | ann | 5 | 0 | 18",
+      "2 | bo | 4 | 4 | 16",
+      "3 | cy | 4 | 1 | 17",
+      "4 | di | 4 | 1 | 15",
+      "5 | ed | 3 | 0 | 12",
+    ]
+    expect rows(tab, "Results") == [
+      "1. ann | – | 2 | 0 | 1 | 2",
+      "2. bo | 0 | – | 2 | 2 | 0",
+      "3. cy | 2 | 0 | – | 1 | 1",
+      "4. di | 1 | 0 | 1 | – | 2",
+      "5. ed | 0 | 2 | 1 | 0 | –",
+    ]
+    expect heat(tab, 1) == "bo 0 ed 2 Played di 1 cy 1 Drawn" and tab.is_visible("ann won.")
+
+    tab.click("di vs cy: Drawn")
+    expect tab.is_visible("It's a draw")
+  })
+}
+
+test "forfeits look different from wins, and whoever has withdrawn is marked" with test_tabs {
+  play(() => {
+    evening = entered(four)
+    tab = open_tournament(evening.person("bo"), evening)
+    leave(evening, "ann")
+    start_heat(evening)
+    evening.host.send(Server.hosting.call_off(table_of(evening, "bo").id))
+    wait(2s)
+    expect heat(tab, 1) == "ann 0 F di 2 F Forfeit bo · cy · Called off"
+
+    start_heat(evening)
+    wait(2s)
+    expect heat(tab, 1).ends_with("bo · cy · Playing")
+    resign(evening, "cy")
+    stop(evening)
+    wait(2s)
+    expect tab.texts(css(".entrant > *")) == ["bo", "You", "di", "ann", "Withdrawn", "cy"]
+    expect rows(tab, "Results")[1] == "2. bo | · | – | 2 | ·"
+    expect rows(tab, "Results")[3] == "4. di | 2 F | · | · | –"
+    expect tab.texts(css("table .won")) == ["2"] and heat(tab, 2).ends_with("Not played")
+    expect tab.texts(css(".conclusion")) == ["A host stopped this tournament, so it has no winner."]
+  })
+}
+
+test "a finished tournament names all its winners as they're called now" with test_tabs {
+  play(() => {
+    evening = entered(three)
+    play_through(evening, ["ann beats bo", "bo beats cy", "cy beats ann"])
+    rename(evening.person("bo"), "Bo Ray")
+    expect open_tournament(evening.host, evening).is_visible("Bo Ray, ann and cy won.")
+  })
+}
+
+test "the list has running tournaments first, and then the newest" with test_tabs {
+  play(() => {
+    tab = joined("flo").open_tab("/")
+    tab.click("Tournaments")
+    expect tab.is_visible("There hasn't been a tournament yet.")
+
+    first = entered(three)
+    later = ["Finished", "Newer", "Stopped"].map(title => Evening {
+      ..first,
+      id: create_by_name(first.host, title, three),
+    })
+
+    play_through(later[0], ["ann beats bo", "bo beats cy", "cy beats ann"])
+    stop(later[2])
+    start_heat(first)
+    resign(first, "cy")
+    wait(2s)
+    expect tab.texts(css("tbody :is(a, .badge)")).join(" | ")
+      == "Newer | Running, heat 1 | Friday | Running, heat 2 | Stopped | Stopped | Finished | Finished"
+    tab.click("Friday")
+    expect tab.address() == "/tournaments/{first.id}"
+  })
+}
+
+test "a visitor is refused both the list and a tournament" with test_tabs {
+  play(() => {
+    evening = entered(three)
+    expect anonymous().send(Server.tournaments.list()) fails e and e.kind is :signed_out
+    tab = anonymous().open_tab(each("/tournaments", "/tournaments/ID").replace("ID", evening.id))
+    expect not tab.screen().contains("Friday") and not tab.is_visible("Tournaments")
+  })
+}
+
+test "sixteen with long names don't make the page wider than a phone" with test_tabs {
+  set_time_limit(10m)
+  play(() => {
+    names = List.filled_by(16, i => "{i}{"w".repeat(58)}")
+    first = entered(names)
+    evening = Evening { ..first, id: create_by_name(first.host, "W".repeat(60), names) }
+    leave(evening, names[1])
+    start_heat(evening)
+    resign(evening, names[0])
+
+    tab = each(evening.host, evening.person(names[2])).open_tab("/")
+    tab.resize(390, 800)
+    for address in ["/", "/tournaments", "/tournaments/{evening.id}"] {
+      tab.visit(address)
+      expect not tab.overflows_horizontally(css("html"))
+    }
+
+    // The grid scrolls in its own box, but all three of the table's numbers are in view.
+    strength = tab.bounding_box(css("table[aria-label='Table'] th:last-child"))
+    expect strength.x + strength.width <= 390.0
+  })
+}
