@@ -1,4 +1,5 @@
 import tasks
+import test_tabs { css }
 import server/scenarios { kill, wait }
 import ../share/round { rescued }
 import ./hosting { Pairing, pair_by_name }
@@ -9,6 +10,8 @@ import ./organizing { Evening, entered, five, four, three }
 import ./people { id_of, invited }
 import ./playing { make_moves, watched }
 import ./standings
+import ./tournaments { open_tournament }
+import ./withdrawing { leave }
 
 with scenarios
 
@@ -230,5 +233,56 @@ test "someone who is disabled forfeits, once the host has seen that they will" {
     start_heat(evening)
     evening.host.send(Server.people.set_disabled(di, false))
     expect under_way(evening) == ["ann vs Admin", "bo vs cy"] and points(evening) == [2, 0, 0, 0]
+  })
+}
+
+test "a host starts each heat with one press, and is told why one can't start" with test_tabs {
+  play(() => {
+    evening = entered(four)
+    _ = pair_by_name(evening.host, "cy", "di")
+    (desk, ann) =
+      (open_tournament(evening.host, evening), open_tournament(evening.person("ann"), evening))
+    expect desk.is_visible("This starts 2 matches.") and ann.count(css(".host-actions")) == 0
+    desk.click("Start heat 1")
+    expect desk.screen().contains("cy and di are still in another match.")
+
+    resign(evening, "di")
+    desk.click("Start heat 1")
+    expect desk.is_visible("Heat 1 is being played.") and desk.is_disabled("Stop the tournament")
+
+    evening.host.send(Server.hosting.call_off(table_of(evening, "ann").id))
+    wait(2s)
+    expect desk.is_visible("This starts 1 match.")
+    desk.click("Resume heat 1")
+    expect under_way(evening) == ["ann vs di", "bo vs cy"]
+
+    for loser in ["di", "cy"] { resign(evening, loser) }
+    wait(2s)
+    desk.click("Start heat 2")
+    expect under_way(evening) == ["cy vs ann", "di vs bo"]
+  })
+}
+
+test "a press that was meant for a heat of forfeits doesn't start the next" with test_tabs {
+  play(() => {
+    evening = entered(four)
+    for name in ["cy", "di"] { leave(evening, name) }
+    (first, second) =
+      (open_tournament(evening.host, evening), open_tournament(invited("hal", :host).0, evening))
+    expect first.is_visible("This starts 0 matches. di and cy will forfeit.")
+
+    // The second press is either slow to arrive, or is made just after its button has changed.
+    if each(true, false) {
+      second.set_network(:late_request(5s))
+      second.click("Start heat 1")
+      first.click("Start heat 1")
+    } else {
+      first.click("Start heat 1")
+      wait(2s)
+      second.click("Start heat 2")
+    }
+
+    wait(10s)
+    expect evening.shown().stage == :running(2)
   })
 }

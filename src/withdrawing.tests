@@ -1,5 +1,6 @@
 // Withdrawing, and how a tournament ends.
 import tasks
+import test_tabs { css }
 import server/scenarios { anonymous }
 import ./heats {
   all_time, draw, offered, out_of_date, play_through, points, ranks, refusal_of, refusal_of_heat,
@@ -10,7 +11,7 @@ import ./main { play }
 import ./names { rename }
 import ./organizing { Evening, entered, four, three }
 import ./people { id_of }
-import ./tournaments
+import ./tournaments { open_tournament }
 
 with scenarios
 
@@ -124,5 +125,33 @@ test "of a start and a stop that cross, exactly one counts" {
     })
 
     expect (evening.shown().stage, under_way(evening).size) is (:stopped, 0) | (:running(1), 1)
+  })
+}
+
+fn withdrawn(evening: Evening) -> List<Text> {
+  evening.shown().entrants.filter(it => it.has_withdrawn).map(it => it.name)
+}
+
+test "withdrawing and stopping are each confirmed first" with test_tabs {
+  play(() => {
+    evening = entered(three)
+    (desk, ann) =
+      (open_tournament(evening.host, evening), open_tournament(evening.person("ann"), evening))
+    ann.click("Withdraw from the tournament")
+    expect withdrawn(evening).is_empty()
+    ann.click("Withdraw me")
+    expect withdrawn(evening) == ["ann"] and not ann.is_visible("Withdraw from the tournament")
+
+    expect desk.is_disabled("Withdraw") and not desk.is_visible("Withdraw from the tournament")
+    desk.type("Entrant to withdraw", "cy")
+    desk.click("Withdraw")
+    expect desk.is_visible("Withdraw cy?") and withdrawn(evening) == ["ann"]
+    desk.click("Withdraw them")
+    expect withdrawn(evening) == ["ann", "cy"]
+
+    desk.click("Stop the tournament")
+    expect evening.shown().stage == :running(1)
+    desk.click("Stop it")
+    expect evening.shown().stage == :stopped and desk.count(css(".host-actions")) == 0
   })
 }

@@ -1,10 +1,10 @@
 // One tournament, as an entrant or anyone else sees it.
 import icons { Icon }
 import ../../share/phrases { listed }
-import ../../share/tournament_view { TournamentView }
 import ../../src/tournaments
 import ./heat_list { HeatList }
 import ./layout { Shell }
+import ./tournament_actions { TournamentActions }
 import ./tournament_tables { RankTable, ResultGrid }
 import ./tournaments_screen { StageBadge }
 
@@ -21,22 +21,17 @@ view TournamentScreen(id: Text) at "/tournaments/{id}" in Shell {
       </p>
     </hgroup>
   </header>
-  <Conclusion shown={@shown}/>
-  <section><h2>"Table"</h2><RankTable shown={@shown}/></section>
-  <section><h2>"Results"</h2><ResultGrid shown={@shown}/></section>
-  <section><h2>"Heats"</h2><HeatList shown={@shown}/></section>
-}
-
-view Conclusion(shown: TournamentView) {
-  live winners = shown.winners().map(it => it.name).sorted()
-
-  match shown.stage {
-    :running(_) => {}
+  match @shown.stage {
+    :running(heat) => <TournamentActions shown={@shown} heat={heat}/>
     :finished => <p class="alert success conclusion" role="status">
-      <Icon name={icons.trophy}/><span>"{listed(@winners)} won."</span>
+      <Icon name={icons.trophy}/>
+      <span>"{listed(@shown.winners().map(it => it.name).sorted())} won."</span>
     </p>
     :stopped => <p class="alert conclusion" role="status">
       "A host stopped this tournament, so it has no winner."
     </p>
   }
+  <section><h2>"Table"</h2><RankTable shown={@shown}/></section>
+  <section><h2>"Results"</h2><ResultGrid shown={@shown}/></section>
+  <section><h2>"Heats"</h2><HeatList shown={@shown}/></section>
 }
