@@ -5,12 +5,28 @@ import server/backend { Staff, Tx }
 import ../share/fixture { EntrantCount, fewest_entrants, most_entrants }
 import ../share/terms { Pace }
 import ./access
+import ./account
 import ./hosting
 import ./names { is_hidden }
 import ./progress
 import ./schedule { schedule_for }
-import ./state { State }
+import ./state { database, State }
 import ./tournament_row { Tournament }
+
+pub data Candidate { key id: Text, name: Text, email: Text, is_in_line: Bool }
+
+// Everyone who could be entered.
+export query candidates(_: Staff) -> List<Candidate> {
+  db = database.state()
+  able =
+    database.members().list().items.filter(member => not member.disabled and not member.invited)
+  able.map(member => Candidate {
+    id: member.id,
+    name: account.name_of(db, member.id),
+    email: member.name,
+    is_in_line: db.waiting.has(member.id),
+  })
+}
 
 const longest_title = 60
 

@@ -1,3 +1,4 @@
+import test_tabs { css }
 import server/scenarios { TestClient, anonymous }
 import ../share/tournament_view { TournamentView }
 import ./account { signed_in }
@@ -93,5 +94,40 @@ test "data from before there were tournaments can have one" {
     id = create_by_name(host, "Friday", ["ann", "ann2", "you"])
     expect host.send(Server.tournaments.show(id)).entrants.map(it => it.name)
       == ["ann", "ann", "You"]
+  })
+}
+
+test "one press chooses everyone in line, and the host adds someone else" with test_tabs {
+  play(() => {
+    for name in ["ann", "bo", "cy"] { invited(name).0.send(Server.lobby.set_waiting(true)) }
+    _ = invited("di")
+    host = signed_in("admin")
+    host.send(Server.people.set_disabled(id_of(host, "cy"), true))
+    host.send(Server.people.invite("ed", "ed@example.com", :player))
+    expect host.send(Server.organizing.candidates()).map(it => it.name)
+      == ["Admin", "ann", "bo", "di"]
+
+    tab = host.open_tab(each("/host", "/tournaments"))
+    tab.click("New tournament")
+    tab.type("Title", "Friday")
+    tab.type("Pace", "daily")
+    tab.click("Choose everyone in line (2)")
+    expect tab.is_visible("2 chosen, of 3 to 16.")
+    tab.click("Create the tournament")
+    expect tab.screen().contains("Choose 3 to 16 entrants.")
+
+    tab.type("Entrants", "di")
+    tab.click(css("[role=option]"))
+    tab.click("Create the tournament")
+    expect tab.texts(css("h1")) == ["Friday"]
+      and tab.texts(css(".entrant b")) == ["ann", "bo", "di"]
+    expect tab.screen().contains("3 entrants · 3 heats · 24 hours a move")
+  })
+}
+
+test "a player isn't offered a new tournament" with test_tabs {
+  play(() => {
+    tab = invited("ann").0.open_tab(each("/tournaments", "/tournaments/new"))
+    expect not tab.is_visible("New tournament")
   })
 }

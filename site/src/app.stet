@@ -8,6 +8,7 @@ import ./home_screen
 import ./host_screen
 import ./learn_screen
 import ./match_screen
+import ./new_tournament_screen
 import ./people_screen
 import ./practice_screen
 import ./reset_screens

@@ -29,7 +29,10 @@ view HostDesk() at "/host" in Shell {
     <hgroup>
       <h1>"Host's desk"</h1><p>"Choose two players. Those who have waited longest come first."</p>
     </hgroup>
-    <a class="button" href="/people"><Icon name={icons.users}/>"People"</a>
+    <div class="row">
+      <a class="button" href="/tournaments/new"><Icon name={icons.medal}/>"New tournament"</a>
+      <a class="button" href="/people"><Icon name={icons.users}/>"People"</a>
+    </div>
   </header>
   <PairForm chosen={@chosen} on.swap={@chosen_ids.reverse()} on.paired={@chosen_ids = []}/>
   <FreePlayers free={@free} chosen={@chosen} on.toggle={toggle(value)}/>

@@ -2,11 +2,13 @@
 import extra/data_table { column }
 import widgets/relative_time { RelativeTime }
 import ../../share/tournament_view { Stage }
+import ../../src/account
 import ../../src/tournaments
 import ./layout { Shell }
 
 view Tournaments() at "/tournaments" in Shell {
   live all = await Server.tournaments.list()
+  live profile = await Server.account.profile()
   live columns = [
     column("title", "Title", sortable: false, cell_class: "wrap"),
     column("status", "Status", has_data: false),
@@ -18,6 +20,9 @@ view Tournaments() at "/tournaments" in Shell {
   <title>"Tournaments"</title>
   <header>
     <hgroup><h1>"Tournaments"</h1><p>"Each entrant plays every other once."</p></hgroup>
+    if @profile?.is_host == true {
+      <a class="button primary" href="/tournaments/new">"New tournament"</a>
+    }
   </header>
   <data_table.Table table={@table} label="Tournaments" empty="There hasn't been a tournament yet.">
     view cell(listed, field) {
