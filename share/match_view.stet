@@ -12,7 +12,11 @@ pub data MatchView {
   changed_at: Moment,
   ending: Ending?,
   board: Board,
+  tournament: TournamentLink? = none,
 }
+
+// The tournament that a match is in, and its heat there.
+pub data TournamentLink { id: Text, title: Text, heat: Int }
 
 pub fn MatchView.name(self, seat: Seat) -> Text {
   if seat == :one { @one } else { @two }

@@ -5,7 +5,7 @@ import ../share/round { rescued }
 import ./hosting { Pairing, pair_by_name }
 import ./lobby
 import ./main { play }
-import ./matches
+import ./matches { open_match }
 import ./organizing { Evening, entered, five, four, three }
 import ./people { id_of, invited }
 import ./playing { make_moves, watched }
@@ -162,8 +162,7 @@ test "five are ranked by points, then among equals, and then by strength" {
   })
 }
 
-// Bo declines against ann, cy never turns up against her, and cy resigns against bo.
-test "declining or never playing is a forfeit, which the standings don't count" {
+test "declining or never playing is a forfeit, which the standings don't count" with test_tabs {
   play(() => {
     evening = entered(three)
     start_heat(evening)
@@ -172,10 +171,19 @@ test "declining or never playing is a forfeit, which the standings don't count" 
     start_heat(evening)
     expect under_way(evening) == ["cy vs ann"]
     wait(5m)
-    evening.person("ann").send(Server.playing.end_overdue(table_of(evening, "ann").id))
+    ann = open_match(evening.person("ann"), table_of(evening, "ann"))
+    ann.click("Claim the forfeit")
+    expect ann.texts(css(".tournament"))
+      == ["Friday, heat 2. Your rival forfeited. You took 2 points in the tournament."]
 
     start_heat(evening)
-    evening.person("bo").send(Server.playing.decline(table_of(evening, "bo").id))
+    bo = open_match(evening.person("bo"), table_of(evening, "bo"))
+    bo.click("Decline")
+    expect bo.screen().contains("You'll forfeit, and your rival will get 2 points in Friday.")
+    expect points(evening) == [2, 2, 0]
+    bo.click("Decline the match")
+    bo.click("Friday")
+    expect bo.texts(css("table tr:first-child .forfeit")) == ["2 F", "2 F"]
     expect points(evening) == [4, 2, 0] and winners(evening) == ["ann"]
     expect evening.shown().fixtures.map(it => it.progress) == [
       :decided(:won(:one)),
@@ -284,5 +292,18 @@ test "a press that was meant for a heat of forfeits doesn't start the next" with
 
     wait(10s)
     expect evening.shown().stage == :running(2)
+  })
+}
+
+test "a match that's paired by hand is in no tournament, even between a fixture's entrants"
+    with test_tabs {
+  play(() => {
+    evening = entered(three)
+    _ = pair_by_name(evening.host, "bo", "cy")
+    bo = open_match(evening.person("bo"), table_of(evening, "bo"))
+    bo.click("Decline")
+    expect bo.is_visible("It won't count for either of you.") and not bo.is_visible("Friday")
+    bo.click("Decline the match")
+    expect evening.shown().fixtures.all(it => it.progress == :waiting)
   })
 }

@@ -1,6 +1,6 @@
 // Looking at matches.
 import server/backend { Now, User }
-import ../share/match_view { MatchView }
+import ../share/match_view { MatchView, TournamentLink }
 import ./access
 import ./account
 import ./state { State }
@@ -57,5 +57,11 @@ fn view_of(db: State, user: User, id: Str) -> MatchView {
     changed_at: saved.changed_at,
     ending: saved.ending,
     board: access.board(db, user, id),
+    tournament: saved.fixture.map(key => link_to(db, key.0, key.1)),
   }
+}
+
+fn link_to(db: State, id: Str, number: Int) -> TournamentLink {
+  saved = db.tournaments.get(id) else panic("a tournament is never removed")
+  TournamentLink { id, title: saved.title, heat: saved.schedule[number].heat }
 }

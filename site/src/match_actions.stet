@@ -18,7 +18,13 @@ pub view MatchActions(shown: MatchView) {
   if shown.my_seat is some(seat) {
     if @minutes_left == 0 and not shown.is_my_turn() {
       <button class="small" on.click={await Server.playing.end_overdue(shown.id)}>
-        if shown.board.has_played(seat.rival()) { "Claim the win" } else { "Stop waiting" }
+        if shown.board.has_played(seat.rival()) {
+          "Claim the win"
+        } else if shown.tournament is not none {
+          "Claim the forfeit"
+        } else {
+          "Stop waiting"
+        }
       </button>
     }
     if shown.board.has_played(seat) {
@@ -30,7 +36,7 @@ pub view MatchActions(shown: MatchView) {
     } else {
       <EndButton
         verb="Decline"
-        effect="It won't count for either of you."
+        effect={cost_of_declining(shown)}
         on.confirm={await Server.playing.decline(shown.id)}
       />
     }
@@ -38,10 +44,21 @@ pub view MatchActions(shown: MatchView) {
   if @may_call_off == true {
     <EndButton
       verb="Call off"
-      effect="It won't count for either player."
+      effect={
+        if shown.tournament is none {
+          "It won't count for either player."
+        } else {
+          "It won't count for either player. Their fixture in the tournament will wait for a new match."
+        }
+      }
       on.confirm={await Server.hosting.call_off(shown.id)}
     />
   }
+}
+
+fn cost_of_declining(shown: MatchView) -> Text {
+  link = shown.tournament else return "It won't count for either of you."
+  "You'll forfeit, and your rival will get 2 points in {link.title}. It won't count in the standings."
 }
 
 view EndButton(verb: Str, effect: Str, on.confirm) {

@@ -25,6 +25,7 @@ view MatchRow(shown: MatchView) {
       <small>
         <span class="progress">{progress(shown)}</span>
         " · "
+        if shown.tournament is some(link) { <span class="tournament">"{link.title} · "</span> }
         <RelativeTime at={shown.changed_at} is_past={true}/>
       </small>
     </div>

@@ -37,6 +37,12 @@ view MatchScreen(id: Text) at "/matches/{id}" in Shell {
   }
 
   <title>"{wording.headline(@shown)} · {@shown.one} vs {@shown.two}"</title>
+  if @shown.tournament is some(link) {
+    <p class="tournament">
+      <a href="/tournaments/{link.id}">{link.title}</a>
+      ", heat {link.heat}. {wording.in_tournament(@shown)}"
+    </p>
+  }
   <MatchArea
     key={id}
     shown={@shown}

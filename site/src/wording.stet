@@ -51,6 +51,16 @@ pub fn how_it_ended(shown: MatchView, ending: Ending) -> Text {
   }
 }
 
+// What a tournament makes of a match that has no result in the standings.
+pub fn in_tournament(shown: MatchView) -> Text {
+  match shown.ending {
+    some(:did_not_play(seat)) =>
+      "{who(shown, seat)} forfeited. {who(shown, seat.rival())} took 2 points in the tournament."
+    some(:called_off) => "This match decided nothing."
+    else => ""
+  }
+}
+
 fn stakes(shown: MatchView) -> Text {
   match (shown.board.first.finish(), shown.my_seat) {
     (none, some(seat)) => "You're {seat.side_in(1).title}. {seat.side_in(1).aim}."

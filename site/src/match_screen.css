@@ -1,0 +1,1 @@
+.tournament { max-width: none; overflow-wrap: anywhere }
