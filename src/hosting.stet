@@ -6,17 +6,27 @@ import ../share/terms { Pace }
 import ./access
 import ./account
 import ./match_row { Match }
+import ./progress
 import ./roles { Role }
 import ./standings
 import ./state { database, State }
 
-pub data FreePlayer { key id: Text, name: Text, email: Text, points: Int, waiting_since: Moment? }
+// `tournaments` has the titles of the running ones that they're in.
+pub data FreePlayer {
+  key id: Text,
+  name: Text,
+  email: Text,
+  points: Int,
+  waiting_since: Moment?,
+  tournaments: List<Text>,
+}
 
 pub FreePlayer is fields.Fields
 
 // Everyone who could be paired now.
 export query free_players(_: Staff) -> List<FreePlayer> {
   db = database.state()
+  running = progress.running(db).map(id => access.any_tournament(db, id))
   var free = List<FreePlayer>()
   for member in database.members().list().items {
     if member.disabled or member.invited or db.current_match(member.id) is not none { continue }
@@ -26,6 +36,7 @@ export query free_players(_: Staff) -> List<FreePlayer> {
       email: member.name,
       points: standings.record_of(db, member.id).points,
       waiting_since: db.waiting.get(member.id),
+      tournaments: running.filter(it => it.is_still_in(member.id)).map(it => it.title),
     })
   }
 

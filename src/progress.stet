@@ -64,6 +64,6 @@ pub fn running(db: State) -> List<Text> {
 }
 
 fn is_last_heat_open(db: State, id: Str, saved: Tournament) -> Bool {
-  last = saved.schedule.max_by(it => it.heat)?.heat
+  last = saved.heat_count()
   any number, fixture in saved.schedule { fixture.heat == last and not is_decided(db, id, number) }
 }

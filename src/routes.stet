@@ -11,6 +11,7 @@ import ./organizing
 import ./pencil
 import ./people
 import ./playing
+import ./prospects
 import ./reset
 import ./standings
 import ./state { database }
@@ -35,6 +36,7 @@ pub fn add(edit router: backend.Router) {
   pencil.add_routes(edit router)
   people.add_routes(edit router)
   playing.add_routes(edit router)
+  prospects.add_routes(edit router)
   reset.add_routes(edit router)
   standings.add_routes(edit router)
   tournaments.add_routes(edit router)

@@ -18,5 +18,11 @@ pub fn Tournament.players(self, number: Int) -> (Text, Text) {
   (@entrants[@schedule[number].one], @entrants[@schedule[number].two])
 }
 
+pub fn Tournament.heat_count(self) -> Int { @schedule.max_by(it => it.heat)?.heat else 0 }
+
+pub fn Tournament.is_still_in(self, user_id: Str) -> Bool {
+  @entrants.has(user_id) and not @withdrawn.has(user_id)
+}
+
 // How a fixture was last started.
 pub type Start = paired(match_id: Text) | forfeited(Forfeit)

@@ -133,10 +133,17 @@ test "sixteen with long names don't make the page wider than a phone" with test_
     leave(evening, names[1])
     start_heat(evening)
     resign(evening, names[0])
+    match_id = table_of(evening, names[2]).id
 
     tab = each(evening.host, evening.person(names[2])).open_tab("/")
     tab.resize(390, 800)
-    for address in ["/", "/tournaments", "/tournaments/{evening.id}"] {
+    for address in [
+      "/",
+      "/host",
+      "/matches/{match_id}",
+      "/tournaments",
+      "/tournaments/{evening.id}",
+    ] {
       tab.visit(address)
       expect not tab.overflows_horizontally(css("html"))
     }

@@ -12,3 +12,6 @@
 .emblem { flex: none; width: clamp(3rem, 9vw, 6rem) }
 .columns { --column-width: 22rem }
 .columns section { border-top: 0 }
+.prospects { overflow-wrap: anywhere }
+.prospects a { font-weight: 600 }
+.prospects p { margin: 0 }

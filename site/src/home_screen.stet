@@ -2,6 +2,7 @@
 import widgets/relative_time { RelativeTime }
 import ../../src/lobby { Status }
 import ../../src/matches
+import ../../src/prospects { Prospect }
 import ./drawings { Crystal }
 import ./layout { Shell }
 import ./match_list { MatchList }
@@ -10,6 +11,7 @@ import ./wording
 view Home(before: Text? = none) at "/" in Shell {
   live status = await Server.lobby.my_status()
   live mine = await Server.matches.mine(before)
+  live entered = await Server.prospects.mine()
   live under_way = await Server.matches.under_way()
   live ended = await Server.matches.lately_ended()
 
@@ -19,6 +21,17 @@ view Home(before: Text? = none) at "/" in Shell {
       <Crystal brightness={if @status is :free { 16 } else { 256 }}/>
     </div>
   </div>
+  if not @entered.is_empty() {
+    <ul class="list prospects" aria-label="Your tournaments">
+      for prospect in @entered {
+        <li>
+          <div>
+            <a href="/tournaments/{prospect.id}">{prospect.title}</a><p>{outlook(prospect)}</p>
+          </div>
+        </li>
+      }
+    </ul>
+  }
   <div class="columns">
     <section>
       <h2>"Your matches"</h2>
@@ -77,4 +90,12 @@ view CurrentMatch(id: Text) {
     if @found is some(shown) { <p>"{wording.headline(shown)}. {wording.detail(shown)}"</p> }
   </hgroup>
   <div class="row"><a class="button primary" href="/matches/{id}">"Go to your match"</a></div>
+}
+
+fn outlook(prospect: Prospect) -> Text {
+  rest = if prospect.sits_out is some(heat) { "You sit out heat {heat}. " } else { "" }
+  next = prospect.next else return "{rest}You have no fixtures left."
+  if next.is_playing { return "You're playing {next.rival} in heat {next.heat}." }
+  aside = if next.has_rival_withdrawn { " They've withdrawn." } else { "" }
+  "{rest}Your next rival is {next.rival}, in heat {next.heat}.{aside}"
 }

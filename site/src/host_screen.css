@@ -9,3 +9,6 @@
 .vacant { border-style: dashed; color: var(--muted-foreground) }
 
 button[aria-pressed=true] { background: var(--primary); color: var(--primary-foreground) }
+
+.named { display: grid }
+.entered { max-width: min(14rem, 45vw); overflow: hidden; color: var(--primary-text); font-weight: 400; text-overflow: ellipsis; white-space: nowrap }

@@ -93,7 +93,15 @@ view FreePlayers(free: List<FreePlayer>, chosen: [FreePlayer], on.toggle: Text) 
     view cell(player, field) {
       is_chosen = chosen.any(other => other.id == player.id)
       match field {
-        "name" => <span class="person"><Avatar name={player.name}/><b>{player.name}</b></span>
+        "name" => <span class="person">
+          <Avatar name={player.name}/>
+          <span class="named">
+            <b>{player.name}</b>
+            for i, title in player.tournaments key i {
+              <small class="entered" title={title}>"In {title}"</small>
+            }
+          </span>
+        </span>
         "waiting_since" => if player.waiting_since is some(since) {
           <span class="badge primary"><RelativeTime at={since} is_past={true}/></span>
         } else {

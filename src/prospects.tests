@@ -1,0 +1,71 @@
+import test_tabs { BrowserTab, css }
+import server/scenarios { wait }
+import ./heats { resign, start_heat }
+import ./main { play }
+import ./organizing { Evening, create_by_name, entered, four, three }
+import ./withdrawing { leave, stop }
+
+with scenarios
+
+fn outlook(tab: BrowserTab) -> Text {
+  wait(2s)
+  tab.texts(css(".prospects :is(a, p)")).join(": ")
+}
+
+test "an entrant's first screen gives their next rival, or says that they sit out" with test_tabs {
+  play(() => {
+    evening = entered(three)
+    (ann, cy) = (evening.person("ann").open_tab("/"), evening.person("cy").open_tab("/"))
+    expect outlook(ann) == "Friday: You sit out heat 1. Your next rival is cy, in heat 2."
+    expect outlook(cy) == "Friday: Your next rival is bo, in heat 1."
+    expect outlook(evening.host.open_tab("/")) == ""
+
+    start_heat(evening)
+    expect outlook(cy) == "Friday: You're playing bo in heat 1."
+    resign(evening, "cy")
+    expect outlook(ann) == "Friday: Your next rival is cy, in heat 2."
+    start_heat(evening)
+    resign(evening, "cy")
+    expect outlook(cy) == "Friday: You sit out heat 3. You have no fixtures left."
+
+    start_heat(evening)
+    resign(evening, "bo")
+    expect outlook(ann) == "" and outlook(cy) == ""
+  })
+}
+
+test "it looks past a decided fixture, and leaves out whoever has withdrawn" with test_tabs {
+  play(() => {
+    evening = entered(four)
+    (ann, cy) = (evening.person("ann").open_tab("/"), evening.person("cy").open_tab("/"))
+    start_heat(evening)
+    resign(evening, "di")
+    leave(evening, "cy")
+    expect outlook(ann) == "Friday: Your next rival is cy, in heat 2. They've withdrawn."
+    expect outlook(cy) == ""
+    ann.click("Friday")
+    expect ann.address() == "/tournaments/{evening.id}"
+  })
+}
+
+fn marked(desk: BrowserTab) -> Text {
+  wait(2s)
+  desk.texts(css(".named > *")).join(", ")
+}
+
+test "the host's desk marks the entrants of running tournaments" with test_tabs {
+  play(() => {
+    friday = entered(three)
+    cup = Evening { ..friday, id: create_by_name(friday.host, "Cup", ["admin", "ann", "bo"]) }
+    desk = friday.host.open_tab("/host")
+    expect marked(desk)
+      == "Admin, In Cup, ann, In Cup, In Friday, bo, In Cup, In Friday, cy, In Friday"
+    stop(cup)
+    leave(friday, "bo")
+    expect marked(desk) == "Admin, ann, In Friday, bo, cy, In Friday"
+
+    leave(friday, "cy")
+    for _ in 0..3 { start_heat(friday) }
+    expect marked(desk) == "Admin, ann, bo, cy"
+  })
+}
