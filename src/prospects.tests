@@ -22,6 +22,7 @@ test "an entrant's first screen gives their next rival, or says that they sit ou
 
     start_heat(evening)
     expect outlook(cy) == "Friday: You're playing bo in heat 1."
+    expect cy.texts(css("[aria-label='Your matches'] small"))[0].ends_with(" · Friday")
     resign(evening, "cy")
     expect outlook(ann) == "Friday: Your next rival is cy, in heat 2."
     start_heat(evening)

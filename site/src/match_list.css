@@ -5,4 +5,3 @@ li { position: relative; align-items: center }
 a { color: inherit; font-weight: 600; text-decoration: none; overflow-wrap: anywhere }
 a::after { content: ""; position: absolute; inset: 0 }
 a:hover { color: var(--primary-text) }
-.tournament { overflow-wrap: anywhere }

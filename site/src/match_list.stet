@@ -25,8 +25,8 @@ view MatchRow(shown: MatchView) {
       <small>
         <span class="progress">{progress(shown)}</span>
         " · "
-        if shown.tournament is some(link) { <span class="tournament">"{link.title} · "</span> }
         <RelativeTime at={shown.changed_at} is_past={true}/>
+        if shown.tournament is some(link) { " · {link.title}" }
       </small>
     </div>
     <span class="badge" class.success={@is_my_win} class.primary={shown.is_my_turn()}>
