@@ -1,18 +1,21 @@
+import calls { Seen }
 import server/access_test { Customer }
 import server/request_search
-import server/scenarios { anonymous, wait }
+import server/scenarios { TestClient, anonymous, wait }
 import server/two_worlds
 import ../share/mark { Mark }
 import ../share/optics { Angle }
 import ../share/round { Move, rescued }
 import ./account { joined, signed_in }
+import ./heats
 import ./hosting { pair_by_name, paired }
 import ./main { play }
 import ./names { rename_each }
-import ./organizing
+import ./organizing { create_by_name }
 import ./people { id_of, invited }
 import ./playing { make_moves }
 import ./pencil
+import ./withdrawing
 
 // This fails if a user can see or change what's another's, or use what's only for staff. It finds
 // each export by itself, so keep it when you replace the example. If the app is meant to share
@@ -52,6 +55,9 @@ test "only a host can tell what a member's email address is" with scenarios {
       () => admin.post_call(Server.people.invite("Ann", "ann@example.com", :player)),
       () => admin.post_call(Server.people.invite("Ann", "amy@example.com", :player)),
     )
+
+    _ = invited("cy")
+    _ = create_by_name(admin, "Friday", ["admin", "bo", "cy"])
   })
 }
 
@@ -79,6 +85,7 @@ test "neither the rival, the host nor anyone else can tell a filter's angle" wit
     // Whether the rival has used an angle makes no difference to playing one's own.
     shade.send(Server.playing.place(id, made + 1, Move { angle: :deg45, gap: 0 }))
     rename_each([shade, pairing.host, cy])
+    _ = create_by_name(pairing.host, "Friday", ["ann", "bo", "cy"])
   })
 }
 
@@ -114,8 +121,7 @@ fn set_up_users(name: Str) -> Customer {
   user.send(Server.playing.place(id, 0, rescued[0]))
   leaver.send(Server.playing.place(id, 1, rescued[1]))
 
-  entrants = [name, "clerk-{name}", "old-{name}"].map(it => id_of(admin, it))
-  _ = admin.send(Server.organizing.create("Cup", :quick, entrants))
+  set_up_tournaments(name, admin, user)
 
   // Marks are the only record that's one player's alone, so the leaver has one too.
   angle: Angle = if name == access_test.names[0] { :deg45 } else { :deg135 }
@@ -135,4 +141,15 @@ fn set_up_users(name: Str) -> Customer {
     ],
     leavers: [(leaver, admin.new_call(Server.people.set_disabled(leaver_id, true)))],
   }
+}
+
+// The first is left as it was created. The second's first heat is a forfeit, so it needs nobody
+// free.
+fn set_up_tournaments(name: Str, admin: TestClient, user: TestClient) {
+  entrants: List<Text> = [name, "clerk-{name}", "old-{name}"]
+  _ = create_by_name(admin, "Cup", entrants)
+  id = create_by_name(admin, "Plate", entrants, :daily)
+  user.send(Server.withdrawing.myself(id))
+  admin.send(Server.withdrawing.entrant(id, id_of(admin, "old-{name}")))
+  admin.send(Server.heats.start(Seen.of(admin.send(Server.heats.next(id)) else never)))
 }

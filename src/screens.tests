@@ -6,6 +6,7 @@ import ./account { joined, signed_in }
 import ./hosting { pair_by_name, paired }
 import ./main { play }
 import ./matches { open_match }
+import ./organizing { create_by_name }
 import ./people { invited }
 import ./playing { make_moves }
 
@@ -24,7 +25,7 @@ const for_anyone: List<Text> = [
 ]
 
 const for_players: List<Text> =
-  for_anyone + ["/matches/ID", "/standings", "/account", "/tournaments"]
+  for_anyone + ["/matches/ID", "/standings", "/account", "/tournaments", "/tournaments/CUP"]
 
 const for_hosts: List<Text> = for_players + ["/host", "/people", "/tournaments/new"]
 
@@ -34,8 +35,9 @@ test "every link on every screen leads to a screen that its reader may see" with
   play(() => {
     pairing = paired()
     make_moves(pairing, rescued[..2])
+    cup = create_by_name(pairing.host, "Friday", ["admin", "ann", "bo"])
     tab = [anonymous(), pairing.ann, pairing.host][who].open_tab("/")
-    for address in addresses.map(it => it.replace("ID", pairing.id)) {
+    for address in addresses.map(it => it.replace("ID", pairing.id).replace("CUP", cup)) {
       tab.visit(address)
       for label in tab.texts(css("a")) {
         link = css("a", text: label)
@@ -57,10 +59,11 @@ test "a long name doesn't make a screen wider than a phone" with test_tabs {
     ((host, _), ann) = (invited(name, :admin), joined("ann"))
     id = pair_by_name(host, "ann", name)
     ann.send(Server.playing.resign(id))
+    cup = create_by_name(host, name, ["admin", "ann", name])
     tab = each(host, signed_in("admin")).open_tab("/")
     tab.resize(360, 700)
     for address in for_hosts {
-      tab.visit(address.replace("ID", id))
+      tab.visit(address.replace("ID", id).replace("CUP", cup))
       expect not tab.overflows_horizontally(css("html"))
     }
   })

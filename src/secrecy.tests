@@ -5,12 +5,17 @@ import json
 import server/scenarios { TestClient, anonymous, served_routes, wait }
 import server/two_worlds
 import ../share/game { seat_after, seat_on }
+import ../share/mark { Mark }
 import ../share/optics { Angle }
 import ../share/round { Side, moves_of, rescued }
 import ./account { joined }
+import ./heats { start_heat }
 import ./hosting { pair_by_name, paired, Pairing }
+import ./lobby
 import ./main { play }
 import ./names { rename_each }
+import ./organizing { Evening, create_by_name }
+import ./pencil
 import ./playing { make_moves, watched }
 
 with scenarios
@@ -55,10 +60,15 @@ const shades_first_and_last = Secret {
 // secret's owner, since the rival's next filter may fairly tell them something by its light.
 type Sequel = goes_on | asks_for_preview | declines | resigns | runs_out_of_time | is_called_off
 
-fn check_is_kept(secret: Secret, round_number: game.RoundNumber, sequel: Sequel) {
+fn check_is_kept(
+  secret: Secret,
+  round_number: game.RoundNumber,
+  sequel: Sequel,
+  is_in_tournament: Bool = false,
+) {
   telling: List<Str> = if sequel == :asks_for_preview { ["POST /_calls/playing/place"] } else { [] }
   two_worlds.run(play, except: telling, worlds => {
-    pairing = rematch_after_no_shows()
+    pairing = rematch_after_no_shows(is_in_tournament)
     (id, host, players) = (pairing.id, pairing.host, [pairing.ann, pairing.bo])
     owners_seat = seat_on(secret.side, round_number)
     outsiders = [players[Int(owners_seat.rival())], host, joined("cy"), anonymous()]
@@ -92,7 +102,10 @@ fn check_is_kept(secret: Secret, round_number: game.RoundNumber, sequel: Sequel)
       }
     }
 
+    // two_worlds can't make up these calls, so they're sent for it to copy.
     rename_each(outsiders[..3])
+    outsiders[0].send(Server.pencil.set(id, Mark { round: 1, filter: 1, angle: :deg0 }, true))
+    _ = create_by_name(host, "Friday", ["ann", "bo", "cy"])
     next = seat_after(played) else never
     match sequel {
       :goes_on => {}
@@ -125,12 +138,19 @@ fn offer_last_move(glow: TestClient, id: Str) {
 }
 
 // The earlier matches show two_worlds an `end_overdue` and a `decline` that work, for it to copy.
-fn rematch_after_no_shows() -> Pairing {
+fn rematch_after_no_shows(is_in_tournament: Bool) -> Pairing {
   first = paired()
   wait(5m)
   first.bo.send(Server.playing.end_overdue(first.id))
   first.bo.send(Server.playing.decline(pair_by_name(first.host, "ann", "bo")))
-  Pairing { ..first, id: pair_by_name(first.host, "ann", "bo") }
+  if not is_in_tournament {
+    return Pairing { ..first, id: pair_by_name(first.host, "ann", "bo") }
+  }
+
+  cup = create_by_name(first.host, "Cup", ["admin", "ann", "bo"])
+  start_heat(Evening { id: cup, host: first.host, people: Map() })
+  :playing(id) = first.ann.send(Server.lobby.my_status()) else never
+  Pairing { ..first, id }
 }
 
 test "nobody else can tell Shade's first filter, even if Glow then declines" {
@@ -161,6 +181,12 @@ test "calling a match off reveals neither side's filters" {
   set_time_limit(10m)
   (secret, round_number) = each((shades_last_two, 1), (glows_third, 2))
   check_is_kept(secret, round_number, :is_called_off)
+}
+
+test "a tournament reveals no filter of a match that's going on or was called off" {
+  set_time_limit(10m)
+  (secret, sequel) = each((glows_third, Sequel.goes_on), (shades_last_two, Sequel.is_called_off))
+  check_is_kept(secret, 1, sequel, is_in_tournament: true)
 }
 
 test "until the last move is saved, nothing tells Glow how it would finish" {
