@@ -37,15 +37,20 @@ pub fn refusal_of(evening: Evening, seen: Seen<Offer>) -> Text {
 
 pub const out_of_date = "The tournament has changed since you saw it. Take another look."
 
+fn match_id_of(evening: Evening, name: Str) -> Text {
+  :playing(id) = evening.person(name).send(Server.lobby.my_status()) else panic("they're free")
+  id
+}
+
 // The match that this person is in. Its `ann` is whoever is Shade first.
 pub fn table_of(evening: Evening, name: Str) -> Pairing {
-  :playing(id) = evening.person(name).send(Server.lobby.my_status()) else panic("they're free")
+  id = match_id_of(evening, name)
   shown = evening.host.send(Server.matches.show(id))
   Pairing { id, host: evening.host, ann: evening.person(shown.one), bo: evening.person(shown.two) }
 }
 
 pub fn resign(evening: Evening, name: Str) {
-  evening.person(name).send(Server.playing.resign(table_of(evening, name).id))
+  evening.person(name).send(Server.playing.resign(match_id_of(evening, name)))
 }
 
 pub fn draw(evening: Evening, name: Str) { make_moves(table_of(evening, name), rescued + rescued) }
