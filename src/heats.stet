@@ -39,7 +39,21 @@ export mutation start(_: Staff, edit db: State, edit tx: Tx, seen: Seen<Offer>) 
   )
   check_are_free(db, saved, fixtures)
 
-  for due in fixtures {
+  for done, due in fixtures {
+    invariant tx.now == (old tx).now and identical(tx.members, (old tx).members)
+    invariant every match_id: Text {
+      if (old db).matches.row(match_id) is some(other) { db.matches.row(match_id) == other }
+    }
+
+    invariant every match_id: Text { db.ending_of(match_id) == (old db).ending_of(match_id) }
+
+    invariant every key: (Text, Int) {
+      db.starts.row(key) == (old db).starts.row(key)
+        or (key.0 == id and any i in 0..done { fixtures[i].number == key.1 })
+    }
+
+    invariant every i in 0..done { is_started(old db, db, id, saved, fixtures[i], tx.now) }
+
     key = (copy id, due.number)
     if due.forfeit is some(forfeit) {
       db.starts.put(key, :forfeited(forfeit))
@@ -52,9 +66,57 @@ export mutation start(_: Staff, edit db: State, edit tx: Tx, seen: Seen<Offer>) 
   }
 }
 
+// The fixture is forfeited as the offer said, or else it has a new match.
+spec fn is_started(
+  before: State,
+  after: State,
+  id: Text,
+  saved: Tournament,
+  due: Due,
+  now: Moment,
+) -> Bool {
+  key = (id, due.number)
+  if due.forfeit is some(forfeit) { return after.starts.row(key) == :forfeited(forfeit) }
+  (one, two) = saved.players(due.number)
+  after.starts.row(key) is some(:paired(match_id))
+    and before.matches.row(match_id) is none
+    and after.matches.row(match_id)
+      == Match { one, two, pace: saved.pace, changed_at: now, fixture: key }
+}
+
 fn due_in(db: State, everyone: Members, id: Str, saved: Tournament, heat: Int) -> List<Due> {
+  // It has each waiting fixture of the heat once, and no other.
+  claim every it in result { is_due(db, everyone, id, saved, heat, it) }
+  claim every i, a in result {
+    every j, b in result {
+      if i < j { a.number < b.number }
+    }
+  }
+
+  claim every number, fixture in saved.schedule {
+    if fixture.heat == heat and progress.of_fixture(db, id, number) == :waiting {
+      result.any(it => it.number == number)
+    }
+  }
+
   var due = List<Due>()
   for number, fixture in saved.schedule {
+    invariant every it in due {
+      it.number < number and is_due(db, everyone, id, saved, heat, it)
+    }
+
+    invariant every i, a in due {
+      every j, b in due {
+        if i < j { a.number < b.number }
+      }
+    }
+
+    invariant every earlier in 0..number {
+      if saved.schedule[earlier].heat == heat and progress.of_fixture(db, id, earlier) == :waiting {
+        due.any(it => it.number == earlier)
+      }
+    }
+
     if fixture.heat != heat or progress.of_fixture(db, id, number) != :waiting { continue }
     (one, two) = saved.players(number)
     forfeit = forfeit_when(is_absent(everyone, saved, one), is_absent(everyone, saved, two))
@@ -62,6 +124,21 @@ fn due_in(db: State, everyone: Members, id: Str, saved: Tournament, heat: Int) -
   }
 
   due
+}
+
+spec fn is_due(
+  db: State,
+  everyone: Members,
+  id: Str,
+  saved: Tournament,
+  heat: Int,
+  due: Due,
+) -> Bool {
+  if saved.schedule.get(due.number)?.heat != heat { return false }
+  (one, two) = saved.players(due.number)
+  progress.of_fixture(db, id, due.number) == :waiting
+    and due.forfeit
+      == forfeit_when(is_absent(everyone, saved, one), is_absent(everyone, saved, two))
 }
 
 fn is_absent(everyone: Members, saved: Tournament, entrant: Str) -> Bool {

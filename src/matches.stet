@@ -1,4 +1,5 @@
 // Looking at matches.
+import calls
 import server/backend { Now, User }
 import ../share/match_view { MatchView, TournamentLink }
 import ./access
@@ -57,11 +58,13 @@ fn view_of(db: State, user: User, id: Str) -> MatchView {
     changed_at: saved.changed_at,
     ending: saved.ending,
     board: access.board(db, user, id),
-    tournament: saved.fixture.map(key => link_to(db, key.0, key.1)),
+    tournament: link_to(db, saved.fixture),
   }
 }
 
-fn link_to(db: State, id: Str, number: Int) -> TournamentLink {
-  saved = db.tournaments.get(id) else panic("a tournament is never removed")
-  TournamentLink { id, title: saved.title, heat: saved.schedule[number].heat }
+fn link_to(db: State, fixture: (Text, Int)?) -> TournamentLink? {
+  (id, number) = try fixture
+  saved = access.any_tournament(db, id)
+  heat = saved.schedule.get(number)?.heat else fail calls.not_found("There's no such fixture.")
+  TournamentLink { id, title: saved.title, heat }
 }

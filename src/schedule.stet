@@ -24,7 +24,7 @@ fn seated(heat: Int, one: Int, two: Int, turn: Int) -> Fixture {
 }
 
 // What a schedule has to be, however it's made.
-pub fn is_all_play_all(fixtures: [Fixture], count: Int) -> Bool {
+fn is_all_play_all(fixtures: [Fixture], count: Int) -> Bool {
   heats = if count % 2 == 0 { count - 1 } else { count }
   fixtures.all(it => 1 <= it.heat <= heats and 0 <= it.one < count and 0 <= it.two < count)
     and fixtures.all(it => it.one != it.two)

@@ -1,10 +1,11 @@
 // How a tournament may change. `State.rules` applies these to every change, whichever mutation made
 // it.
 import server/saved_state { Tx }
+import ../share/fixture { EntrantCount }
 import ./match_row { Match }
 import ./progress
 import ./roles { Role }
-import ./schedule { is_all_play_all }
+import ./schedule { schedule_for }
 import ./state { State }
 import ./tournament_row { Tournament }
 
@@ -18,9 +19,10 @@ pub fn keeps_terms(was: Tournament?, now: Tournament?, tx: Tx) -> Bool {
     and saved.schedule == earlier.schedule
 }
 
+// schedule.stet shows that each of its schedules is all-play-all.
 pub fn pairs_everyone_once(saved: Tournament) -> Bool {
-  Set.of(saved.entrants).size == saved.entrants.size
-    and is_all_play_all(saved.schedule, saved.entrants.size)
+  count = EntrantCount.of(saved.entrants.size) else return false
+  Set.of(saved.entrants).size == count and saved.schedule == schedule_for(count)
 }
 
 // Every earlier heat was decided already, and nothing in this fixture's heat is left waiting.

@@ -1,7 +1,6 @@
 // As state.tests does for the other rules, these break each rule about tournaments on purpose.
 import ../share/fixture { Fixture }
 import ../share/terms { Ending }
-import ./schedule { schedule_for }
 import ./tournament_row { Start }
 
 const host = Role.host.rank()
