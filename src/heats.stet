@@ -27,6 +27,19 @@ export query next(_: Staff, id: Text) -> Offer? {
 }
 
 export mutation start(_: Staff, edit db: State, edit tx: Tx, seen: Seen<Offer>) {
+  // A press does just what its screen offered, or else nothing.
+  spec offer = seen.value
+  claim if fails { identical(db, old db) }
+  claim if succeeds {
+    (old db).tournaments.row(offer.tournament) is some(row)
+      and every due in offer.fixtures { is_started(old db, db, offer.tournament, row, due, tx.now) }
+  }
+
+  claim every key: (Text, Int) {
+    db.starts.row(key) == (old db).starts.row(key)
+      or (key.0 == offer.tournament and offer.fixtures.any(due => due.number == key.1))
+  }
+
   id = seen.value.tournament
   saved = access.any_tournament(db, id)
   :running(heat) =

@@ -43,6 +43,10 @@ pub fn current_heat(db: State, id: Str, saved: Tournament) -> Int? {
 }
 
 pub fn stage_of(db: State, id: Str, saved: Tournament) -> Stage {
+  claim (result == :finished)
+    == (not saved.is_stopped
+      and every number in 0..saved.schedule.size { is_decided(db, id, number) })
+
   if saved.is_stopped { return :stopped }
   if current_heat(db, id, saved) is some(heat) { :running(heat) } else { :finished }
 }

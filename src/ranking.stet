@@ -6,10 +6,16 @@ pub data Decided { fixture: Fixture, outcome: Outcome }
 
 pub fn scores_of(results: [Decided], count: Size) -> List<Score> {
   claim result.size == count
+  claim every entrant, score in result { score.points == results.sum(it => points_in(it, entrant)) }
 
   // `taken[a][b]` is the points that a took from b.
   var taken = List.filled(count, List.filled(count, 0))
-  for Decided { fixture, outcome } in results {
+  for done, Decided { fixture, outcome } in results {
+    invariant taken.size == count
+    invariant every entrant, row in taken {
+      row.sum() == results[..done].sum(it => points_in(it, entrant))
+    }
+
     taken[fixture.one][fixture.two] += outcome.points_for(:one)
     taken[fixture.two][fixture.one] += outcome.points_for(:two)
   }
@@ -24,6 +30,11 @@ pub fn scores_of(results: [Decided], count: Size) -> List<Score> {
 
     score
   })
+}
+
+spec fn points_in(decided: Decided, entrant: Int) -> Int {
+  (if decided.fixture.one == entrant { decided.outcome.points_for(:one) } else { 0 })
+    + (if decided.fixture.two == entrant { decided.outcome.points_for(:two) } else { 0 })
 }
 
 pub fn rank_of(score: Score, all: [Score]) -> Int {

@@ -283,5 +283,16 @@ pub State is saved_state.Stored {
 
     kept_stops = tx.keeps_rule("only a host stops a tournament, between its matches", stops_fairly)
     proved require kept_stops
+
+    // What the rules above are for. No change to any table takes a result away, or alters it.
+    if not tx.skips_proof {
+      proved require every id: Text {
+        every number: Int {
+          if progress.of_fixture(before, id, number) is :decided(outcome) {
+            progress.of_fixture(after, id, number) == :decided(outcome)
+          }
+        }
+      }
+    }
   }
 }
