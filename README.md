@@ -2,13 +2,13 @@
 
 A deduction game for two, written in Stet. Glow wants a crystal bright and Shade wants it dark. They take turns slipping face-down filters into a beam of light, where one more filter can relight a stack that had gone dark. Then they swap sides, and the brighter finish wins.
 
-A host pairs the players. There are pencil marks for your guesses, a replay of each round, matches to watch, standings, four short lessons, and a computer to practice against. NOTES.md has the rules, and the choices that SPEC.md left open.
+A host pairs the players, or runs an all-play-all tournament for up to sixteen. There are pencil marks for your guesses, a replay of each round, matches to watch, standings, four short lessons, and a computer to practice against. NOTES.md has the rules, and the choices that SPEC.md left open.
 
 ## Starting it
 
     ADMIN_EMAIL=you@example.com ADMIN_PASSWORD=choose-a-password stet run --watch
 
-Open http://127.0.0.1:8081, and sign in with those to be the host. Players create their own accounts, with a code that's printed in the terminal until mail is set up. Pair them under **Host**, and make more hosts under **Host → People**. The server also starts with no settings, but then there's no host. It needs Node 22.15 or later.
+Open http://127.0.0.1:8081, and sign in with those to be the host. Players create their own accounts, with a code that's printed in the terminal until mail is set up. Pair them under **Host**, create a tournament under **Tournaments**, and make more hosts under **Host → People**. The server also starts with no settings, but then there's no host. It needs Node 22.15 or later.
 
     stet prove --thorough
     stet test --thorough --scripts
@@ -18,7 +18,8 @@ Open http://127.0.0.1:8081, and sign in with those to be the host. Players creat
 - **Look-alike letters from different alphabets aren't caught.** "ann" with a Cyrillic "а" counts as another name. Names that were saved before there were rules stay, even if two are the same.
 - **Nor are some other spellings.** Full-width "ａｎｎ" is a free name, and so is "ann" with a blank Braille cell (U+2800) after it, though that shows nothing. Case follows Unicode's default pairs, so the Turkish "IŞIK" and "Işık" differ too.
 - **A name can't have a joiner** (U+200C or U+200D), though some Persian and Indic names are usually typed with one.
-- **A host who plays is trusted.** They see no hidden angle, and can't call off their own match or disable their rival during it. But they choose the pairings, including their own, and can call off anyone else's match, even one that the leader is about to win, or disable a player in it. An admin can also make a second account a host, and use that on their own match.
+- **A host who plays is trusted.** They see no hidden angle, and can't call off their own match or disable their rival during it. But they choose the pairings, including their own, and can call off anyone else's match, even one that the leader is about to win, or disable a player in it. An admin can also make a second account a host, and use that on their own match. In a tournament that they've entered, they can also withdraw or disable a rival to be given a forfeit, or stop it.
+- **A release from before tournaments won't start** on data that has one. To go back, restore a backup.
 
 ## What's proved
 About the game, for every input (share/):
@@ -37,12 +38,26 @@ About a request (src/playing.stet, hosting.stet, lobby.stet, pencil.stet, people
 - Changing your name changes nobody else's, and no match or result.
 - A player's wins, draws and losses count the saved matches with those results. A win is 2 points, and a draw 1.
 
+About a tournament (share/fixture.stet, and src/schedule.stet, ranking.stet, progress.stet, organizing.stet, heats.stet and withdrawing.stet):
+- For every size from 3 to 16, each pair has one fixture, nobody has two in a heat, and there are no more heats than that needs. Each entrant is Shade first as often as Glow first, give or take one.
+- A win is 2 points and a draw 1. Whoever didn't play gets 0, and their rival 2. A fixture whose match was called off waits again.
+- An entrant's points add up the results that they're given. Their rank counts those who are ahead by points, then among equals, and then by strength. Gathering the results, and working out those last two numbers, are only tested.
+- A tournament is finished exactly when it wasn't stopped and every fixture is decided.
+- Creating one saves the title, pace and entrants that were asked for. Creating, withdrawing and stopping change no match, result or place in line.
+- A press starts just the fixtures that its screen offered, with the forfeits that it offered, or else changes nothing.
+- An entrant's withdrawal is accepted exactly if the tournament is running and they're still in it.
+
 About every change that the server can save (src/state.stet):
 - Only a host starts a match. Its players and pace never change, and nothing in it does once it has ended.
 - A game only grows, by one move of the player whose turn it is. Each move restarts the clock. Nothing else puts off a deadline but the server's start, which is noted only once.
 - The last move ends a match with the finishes that its game gives, and no other move ends it. Nobody resigns for someone else, or loses on time out of turn, before they've played, or before both their usual deadline and the grace have passed. Only a host who isn't playing calls a match off.
 - Nobody is given a name that someone else holds. Which spellings count as one name is only tested.
 - Nobody asks for a match in another's name, or changes another's pencil marks.
+- Only a host creates a tournament. Its entrants are all different, it gets the schedule above, and neither those nor its title or pace ever change.
+- A decided fixture never changes. Only a host starts a fixture, and only one that's waiting, so each pair meets for points at most once, and exactly once in a finished tournament.
+- A heat's waiting fixtures start together or not at all, and only once every earlier heat is decided.
+- When a fixture is started, exactly those who are withdrawn or disabled forfeit. If neither is, it gets a new match, in its seats and at the tournament's pace, so no match that was paired by hand can count.
+- Only an entrant or a host withdraws that entrant, and it's never undone. Only a host stops a tournament, while none of its matches is going on. Nothing in a finished or stopped one changes.
 
 About secrets (share/board.stet and src/secrecy.stet):
 - The board that's made for a user has a filter's angle exactly when it's their own, or its round is over.
@@ -64,13 +79,15 @@ The compiler checks the lists in src/main.stet, of the only code that can look i
 On every change, the store refuses to put anyone in two matches at once, to let anyone but a host set another's name, or to give anyone a reserved or unreadable one. The exception is "Admin", for an admin who is added at start-up.
 
 ## What's only tested
-- That the running server gives away no hidden angle, pencil mark or email address by any route. Scenes are played twice with different secrets, and all that the others are sent has to be the same. They cover both sides and both rounds, first and late filters, and matches that are declined, resigned, lost on time or called off.
+- That the running server gives away no hidden angle, pencil mark or email address by any route. Scenes are played twice with different secrets, and all that the others are sent has to be the same. They cover both sides and both rounds, first and late filters, a tournament's matches, and matches that are declined, resigned, lost on time or called off.
 - That visitors, players, hosts and people who've been disabled are refused what isn't for them. src/access.tests tries every route, and searches for a request that panics.
 - That no new route in src/playing.stet tries a move. One test fails for any route that's added there, and says how to have the compiler check it. Another offers the last move to every route, in two games that it would tell apart.
 - That a fair pairing is accepted, and that the server notes each start.
+- Which titles and entrants are refused, that a fair tournament, press or stop is accepted, and whom a refused heat names. Random tournaments are compared with a plain model after every step.
+- The list of tournaments, who has won, an entrant's next rival, and the marks on the host's desk.
 - Which names are refused and which are accepted, that one of several who ask for a name at once gets it, and that a visitor without a right code learns nobody's.
 - That data from before names had rules still opens. test/old_names/ is a small store that the server of that time saved.
-- That a move is saved once, through races, lost replies, crashes and restarts. Each race is tried in only a few orders.
+- That a move or a heat's start is saved once, through races, lost replies, crashes and restarts. Each race is tried in only a few orders.
 - That every link on each screen leads somewhere, for a visitor, a player and a host, and that the screens fit a phone. The second needs Chromium.
 - Which matches each list has, which is compared with a model, and putting a match's names, ending and board together for the page.
 - The standings' order, ranks and brightest finishes, the computer's play, accounts, and everything on the page, including the order in which it draws the filters.
@@ -79,10 +96,10 @@ Random rounds are also compared with Malus's law, in case the claims misstate th
 
 ## Finding your way
 - share/ is the game, as pure functions: optics, round, game, and then board, which decides what each person sees.
-- src/ is the server. Start with state.stet for the data and its rules, and access.stet for who may do what.
+- src/ is the server. Start with state.stet for the data and its rules, and access.stet for who may do what. A tournament saves only its schedule and how each fixture was started, and progress.stet reads the rest from its matches.
 - site/src/ is the page. match_area.stet draws a match, whether it's real or for practice.
 
-The page uses Stet's look, data_table, tabs, menus, dialog, toasts, avatars, icons and relative times. Three parts that might have fitted were left out. extra/sortable lets every row be moved and acts at the drop, while here a placed filter is fixed and a move is confirmed first. A combobox would hide the waiting times and points that a host compares when pairing. And there are no shortcuts, since a move is three ordinary buttons.
+The page uses Stet's look, data_table, MultiSelect, tabs, menus, dialog, toasts, avatars, icons and relative times. Three parts that might have fitted were left out. extra/sortable lets every row be moved and acts at the drop, while here a placed filter is fixed and a move is confirmed first. A combobox would hide the waiting times and points that a host compares when pairing, so only a tournament's entrants are chosen with one. And there are no shortcuts, since a move is three ordinary buttons.
 
 ## Putting it online
 Stet's pages are experimental, and `stet doc KNOWN.pages` lists their known bugs.

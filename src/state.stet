@@ -105,7 +105,7 @@ pub State is saved_state.Stored {
   staff_role = Role.host.rank()  // The lowest rank for an export that takes `Staff`.
 
   // This runs after every change, whichever mutation, job or sign-up made it. If a rule is broken,
-  // nothing is saved. state.tests breaks each one on purpose.
+  // nothing is saved. state.tests and tournament_rules.tests break each one on purpose.
   fn rules(before: State, after: State, edit tx: saved_state.Tx) {
     State { names, waiting, matches, games, marks, tournaments, starts, this_run } = after
 
