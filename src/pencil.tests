@@ -6,6 +6,7 @@ import ./hosting { paired }
 import ./main { play }
 import ./matches { open_match }
 import ./names { rename_each }
+import ./organizing { create_by_name }
 import ./playing { make_moves }
 
 with scenarios
@@ -53,5 +54,6 @@ test "nobody else can tell that a player has made a mark" {
       () => pairing.ann.post_call(Server.pencil.set(pairing.id, guess, true)),
     )
     rename_each([pairing.bo, pairing.host])
+    _ = create_by_name(pairing.host, "Friday", ["admin", "ann", "bo"])
   })
 }
