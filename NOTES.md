@@ -1,7 +1,8 @@
 # Notes
 
 ## Open questions about the spec
-- **Can someone who has withdrawn win a tournament?** The table ranks all entrants and everyone ranked first wins, so today they can. If every fixture is forfeited by both, everyone wins with 0 points.
+- **May a host stop a tournament while they're playing one of its matches?** The stop would call off their own match, which a rule below forbids, so today it's refused. Another host can stop it, or they can once their own match has ended.
+- **Should a match that both starts and ends while the confirmation is open refuse the stop?** One that ends lets it go ahead, but one that wasn't named refuses it. Today it's refused, since a stop can't be undone and the host need only press again.
 
 ## Rules that must always hold
 
@@ -36,7 +37,7 @@
 - Whoever finished brighter as Glow wins, and equal finishes draw.
 - Nobody resigns for me.
 - I never lose on time before both my usual deadline and the grace have passed. Only a move or the server starting puts off a deadline.
-- A host can't call off a match that they're playing in, or disable their rival during it.
+- A host can't call off a match that they're playing in, even by stopping its tournament, or disable their rival during it.
 - A match that has ended never changes.
 
 ### A tournament
@@ -45,6 +46,8 @@
 - A decided fixture never changes.
 - A heat's waiting fixtures start together or not at all, and only once every earlier heat is decided.
 - Only I or a host can withdraw me, and that's for good.
+- A stop happens whole or not at all. A stopped tournament has no match going on.
+- Stopping changes no decided fixture, and no match outside that tournament.
 - Once it's finished or stopped, only people's names can change in it.
 - A match that's paired by hand counts in no tournament.
 
@@ -75,10 +78,14 @@
 - One press starts all waiting fixtures of the earliest undecided heat, as ordinary matches at the tournament's pace, which count in the standings. If anyone who would play is in another match, none starts, and the refusal names them all. Someone who sits out, forfeits or is given a forfeit wouldn't play, so they hold nothing up and keep their place in line.
 - A press starts nothing if the screen is out of date: if it would now start other fixtures, forfeit other people, or replace another called-off match than the screen showed.
 - A win is 2 points, and a draw 1. Whoever declines, or is called late without having placed a filter, forfeits: their rival gets 2 points in the tournament, and the standings count that match for nobody. A player is warned of that before they decline.
-- A match that's called off decides nothing. Its fixture waits again, with the same seats, and links to that match until it's started again.
+- A match that's called off decides nothing. Unless the tournament is stopped, its fixture waits again, with the same seats, and links to that match until it's started again.
 - Withdrawing is confirmed first. The entrant's results stay, and a match that's going on carries on.
 - Whoever is withdrawn or disabled when their fixture is started forfeits it, and no match is made. If both are, neither scores. Enabling someone undoes no forfeit. Only hosts are told beforehand that a disabled entrant would forfeit.
 - The table ranks all entrants by points, then by points taken from the others on equal points, then by strength: the points taken from each rival times that rival's points, added up. Each step is applied once, and forfeits count. Those still level share a rank, and are listed by name.
-- Once every fixture is decided, the tournament is finished, and everyone ranked first wins it. Before that, a host may stop it, after confirming, if none of its matches is going on. It keeps its table and has no winner.
+- The grid's rows and columns are in the table's order, and are numbered from 1 in that order.
+- Once every fixture is decided, the tournament is finished, and everyone ranked first wins it, even if they've withdrawn or have 0 points.
+- Before that, a host may stop it. The confirmation says how many of its matches are going on, and names their players. Accepting calls those off, and the tournament keeps its table and has no winner. Their players are free, and nobody is put in line.
+- If a match ends while the confirmation is open, its result stands and the stop goes ahead, unless that finished the tournament. If one has started since the confirmation opened, the stop is refused, even if that match has ended too. The host is told why a stop is refused, and one who is playing is told beforehand.
+- After a tournament's match, its screen leads a player back to the tournament for as long as that's running and they haven't withdrawn, even if they're in line or in another match. Otherwise it offers another match to a player who is free.
 - The list has running tournaments first. Those, and then the rest, go from the newest to be created.
 - For each running tournament, an entrant's first screen gives the rival in their earliest undecided fixture, and says so if they sit out a heat first. The host's desk marks them with its title. Both stop once they've withdrawn.
