@@ -38,4 +38,6 @@ pub fn TournamentView.winners(self) -> List<Entrant> {
   if @stage == :finished { @entrants.filter(it => it.rank == 1) } else { [] }
 }
 
+pub fn TournamentView.latest_matches(self) -> List<Text> { @fixtures.filter_map(it => it.match_id) }
+
 pub fn TournamentView.heat_count(self) -> Int { @fixtures.map(it => it.fixture.heat).max() else 0 }

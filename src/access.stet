@@ -41,6 +41,14 @@ pub fn match_to_call_off(db: State, tx: Tx, id: Str) -> Match {
   saved
 }
 
+// Nor may they do that by stopping its tournament.
+pub fn check_may_cut_short(db: State, tx: Tx, match_id: Str) {
+  saved = any_match(db, match_id)
+  if saved.ending is none and not may_call_off(saved, tx.user_id, tx.role) {
+    fail calls.forbidden("You can't stop a tournament while you're playing one of its matches.")
+  }
+}
+
 // Nor may a host lock their rival out, and then win on time.
 pub fn check_may_disable(db: State, tx: Tx, player_id: Str) {
   own = db.current_match(tx.user_id) else return

@@ -261,7 +261,8 @@ test "a host starts each heat with one press, and is told why one can't start" w
 
     resign(evening, "di")
     desk.click("Start heat 1")
-    expect desk.is_visible("Heat 1 is being played.") and desk.is_disabled("Stop the tournament")
+    expect desk.is_visible("Heat 1 is being played.")
+      and not desk.is_disabled("Stop the tournament")
 
     evening.host.send(Server.hosting.call_off(table_of(evening, "ann").id))
     wait(2s)

@@ -67,13 +67,22 @@ export mutation create(
 // `Str.is_blank` only knows ASCII's spaces.
 fn is_blank(title: Str) -> Bool { unicode.words(title).all(word => word.chars.all(is_hidden)) }
 
-export mutation stop(_: Staff, edit db: State, id: Text) {
-  // It keeps its table.
-  claim identical(db, State { ..old db, tournaments: db.tournaments })
+// Calls off the tournament's matches that are going on. `seen_matches` is each fixture's latest
+// match as it was when the host was asked to confirm, so any of them may have ended since.
+export mutation stop(_: Staff, edit db: State, edit tx: Tx, id: Text, seen_matches: List<Text>) {
+  // It keeps its table, and nobody is put in line.
+  claim identical(db, State { ..old db, tournaments: db.tournaments, matches: db.matches })
 
   saved = access.running_tournament(db, id)
-  if progress.has_match_going_on(db, id, saved) {
-    fail calls.invalid("A tournament can't be stopped while one of its matches is going on.")
+  match_ids = progress.latest_matches(db, id, saved)
+  if not match_ids.all(match_id => seen_matches.has(match_id)) {
+    fail calls.invalid("A match has started since you were asked, so nothing was stopped.")
+  }
+
+  for match_id in match_ids { access.check_may_cut_short(db, tx, match_id) }
+  for match_id in match_ids {
+    latest = access.any_match(db, match_id)
+    if latest.ending is none { db.matches.put(match_id, latest.ended(:called_off, tx.now)) }
   }
 
   db.tournaments.put(id, Tournament { ..saved, is_stopped: true })

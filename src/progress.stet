@@ -22,6 +22,10 @@ pub fn match_of(db: State, id: Str, number: Int) -> Text? {
   if db.starts.get((id, number)) is some(:paired(match_id)) { match_id } else { none }
 }
 
+pub fn latest_matches(db: State, id: Str, saved: Tournament) -> List<Text> {
+  List.filled_by(saved.schedule.size, number => match_of(db, id, number)).filter_map(it => it)
+}
+
 // The earliest heat that has an undecided fixture. It's none once they're all decided.
 pub fn current_heat(db: State, id: Str, saved: Tournament) -> Int? {
   claim every number, fixture in saved.schedule {

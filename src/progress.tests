@@ -11,8 +11,9 @@ import ./people { id_of }
 import ./playing
 import ./ranking { plain_table }
 import ./schedule { schedule_for }
+import ./stopping { stop }
 import ./tournaments
-import ./withdrawing { stop }
+import ./withdrawing
 
 with scenarios
 
@@ -126,9 +127,10 @@ fn take_step(edit model: Model, edit evening: Evening, step: Step, who: Int) {
       model.with_admin = who
     }
     :stops => if who == 0 {
-      may = model.heat() is not none and not model.meetings.any(it => it.is_playing)
+      may = model.heat() is not none
       expect is_accepted(() => stop(evening)) == may
       if may { model.is_stopped = true }
+      for edit it in model.meetings { it.is_playing = false }
     }
     :restarts => {
       kill()
@@ -156,6 +158,8 @@ fn check_agrees(model: Model, evening: Evening) {
 
   playing = model.meetings.filter(it => it.is_playing).map(it => "{five[it.one]} vs {five[it.two]}")
   expect under_way(evening).filter(it => not it.ends_with("Admin")) == playing.sorted()
+  expect under_way(evening).filter(it => it.ends_with("Admin")).first()
+    == model.with_admin.map(who => "{five[who]} vs Admin")
 }
 
 test "a tournament agrees with a plain model" (seed: u64) {

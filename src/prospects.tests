@@ -3,7 +3,8 @@ import server/scenarios { wait }
 import ./heats { resign, start_heat }
 import ./main { play }
 import ./organizing { Evening, create_by_name, entered, four, three }
-import ./withdrawing { leave, stop }
+import ./stopping { stop }
+import ./withdrawing { leave }
 
 with scenarios
 

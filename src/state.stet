@@ -281,7 +281,8 @@ pub State is saved_state.Stored {
         or (tx.role >= Role.host.rank() and not progress.has_match_going_on(after, id, saved))
     })
 
-    kept_stops = tx.keeps_rule("only a host stops a tournament, between its matches", stops_fairly)
+    kept_stops =
+      tx.keeps_rule("only a host stops a tournament, and no match of it goes on", stops_fairly)
     proved require kept_stops
 
     // What the rules above are for. No change to any table takes a result away, or alters it.

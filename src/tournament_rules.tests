@@ -164,9 +164,22 @@ test "a tournament that has ended never changes" {
   expect broken_by(finished, db => db.tournaments.put("t", each(stopped, without(["ann"])))) == rule
 }
 
-test "only a host stops a tournament, between its matches" {
-  rule = "only a host stops a tournament, between its matches"
+test "only a host stops a tournament, and no match of it goes on" {
+  rule = "only a host stops a tournament, and no match of it goes on"
   expect broken_by(in_first_heat(:called_off), db => db.tournaments.put("t", stopped)) is none
   expect broken_by(in_first_heat(none), db => db.tournaments.put("t", stopped)) == rule
   expect broken_by(created(), "ann", 0, db => db.tournaments.put("t", stopped)) == rule
+}
+
+test "a stop has to call off the matches, and can't if one is the host's own" {
+  stopping = in_first_heat(none)
+  for user_id in ["hal", "ann", "bo"] {
+    broken = broken_by(stopping, user_id, db => {
+      db.matches.put("m1", match_for(1).ended(:called_off, Moment.epoch()))
+      db.tournaments.put("t", stopped)
+    })
+
+    expect broken
+      == (if user_id == "bo" { "a match only ends in a way that the rules allow" } else { none })
+  }
 }

@@ -6,7 +6,8 @@ import ./hosting
 import ./main { play }
 import ./names { rename }
 import ./organizing { Evening, create_by_name, entered, five, four, three }
-import ./withdrawing { leave, stop }
+import ./stopping { stop }
+import ./withdrawing { leave }
 
 with scenarios
 

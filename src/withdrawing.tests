@@ -11,6 +11,7 @@ import ./main { play }
 import ./names { rename }
 import ./organizing { Evening, entered, four, three }
 import ./people { id_of }
+import ./stopping { stop }
 import ./tournaments { open_tournament }
 
 with scenarios
@@ -18,8 +19,6 @@ with scenarios
 pub fn leave(evening: Evening, name: Str) {
   evening.person(name).send(Server.withdrawing.myself(evening.id))
 }
-
-pub fn stop(evening: Evening) { evening.host.send(Server.organizing.stop(evening.id)) }
 
 fn check_is_over(evening: Evening) {
   (over, earlier) = ("This tournament is over.", evening.shown())
@@ -73,17 +72,17 @@ test "those who have withdrawn or are disabled forfeit, and enabling them undoes
   })
 }
 
-test "a withdrawn entrant plays on, and a host stops the tournament once no match is going on" {
+test "a withdrawn entrant plays on, and a host stops the tournament between its heats" {
   play(() => {
     evening = entered(four)
     start_heat(evening)
     leave(evening, "ann")
     resign(evening, "di")
     expect points(evening) == [2, 0, 0, 0]
-    expect stop(evening) fails e and e.message.contains("while one of its matches is going on")
 
     draw(evening, "bo")
-    expect evening.person("bo").send(Server.organizing.stop(evening.id)) fails e
+    expect evening.person("bo")
+        .send(Server.organizing.stop(evening.id, evening.shown().latest_matches())) fails e
       and e.kind is :forbidden
     stop(evening)
     expect points(evening) == [2, 1, 1, 0] and winners(evening).is_empty()
@@ -118,7 +117,7 @@ test "of a start and a stop that cross, exactly one counts" {
           return evening.host.post_call(Server.heats.start(seen)).status()
         }
 
-        evening.host.post_call(Server.organizing.stop(evening.id)).status()
+        evening.host.post_call(Server.organizing.stop(evening.id, [])).status()
       })
 
       expect statuses.count(status => status == 200) == 1

@@ -43,15 +43,16 @@ view HostActions(shown: TournamentView, heat: Int) {
       <WithdrawEntrant shown={shown}/>
       <button
         class="ghost small end"
-        disabled={@is_playing}
         on.click={
+          // `shown` follows the tournament while the question is open.
+          asked_about = copy shown
           if await dialog.confirm(
             "Stop this tournament?",
-            detail: "It will keep its table, and have no winner. It can't be started again.",
+            detail: "{calling_off(asked_about)} The tournament will keep its table, and have no winner. It can't be started again.",
             accept: "Stop it",
             is_destructive: true,
           ) {
-            await Server.organizing.stop(shown.id)
+            await Server.organizing.stop(asked_about.id, asked_about.latest_matches())
           }
         }
       >
@@ -59,6 +60,15 @@ view HostActions(shown: TournamentView, heat: Int) {
       </button>
     </div>
   </div>
+}
+
+fn calling_off(shown: TournamentView) -> Text {
+  pairs = shown.fixtures.filter(it => it.progress == :playing).map(it => {
+    "{shown.entrants[it.fixture.one].name} vs {shown.entrants[it.fixture.two].name}"
+  })
+
+  if pairs.is_empty() { return "No match is going on." }
+  "{pairs.size.with_noun("match is", "matches are")} going on, and will be called off: {listed(pairs)}."
 }
 
 view StartHeat(shown: TournamentView, offer: Offer) {
