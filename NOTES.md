@@ -85,7 +85,7 @@
 - The grid's rows and columns are in the table's order, and are numbered from 1 in that order.
 - Once every fixture is decided, the tournament is finished, and everyone ranked first wins it, even if they've withdrawn or have 0 points.
 - Before that, a host may stop it. The confirmation says how many of its matches are going on, and names their players. Accepting calls those off, and the tournament keeps its table and has no winner. Their players are free, and nobody is put in line.
-- If a match ends while the confirmation is open, its result stands and the stop goes ahead, unless that finished the tournament. If one has started since the confirmation opened, the stop is refused, even if that match has ended too. The host is told why a stop is refused, and one who is playing is told beforehand.
+- If a match ends while the confirmation is open, its result stands and the stop goes ahead, unless that finished the tournament. Then the confirmation closes by itself, and the screen says who won. If a match has started since the confirmation opened, the stop is refused, even if that match has ended too. The host is told why a stop is refused, and one who is playing is told beforehand.
 - After a tournament's match, its screen leads a player back to the tournament for as long as that's running and they haven't withdrawn, even if they're in line or in another match. Otherwise it offers another match to a player who is free.
 - The list has running tournaments first. Those, and then the rest, go from the newest to be created.
 - For each running tournament, an entrant's first screen gives the rival in their earliest undecided fixture, and says so if they sit out a heat first. The host's desk marks them with its title. Both stop once they've withdrawn.

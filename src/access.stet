@@ -6,6 +6,7 @@ import server/private_rows { Private }
 import ../share/board { Board, seen_by }
 import ../share/game { Finishes, Game, Seat }
 import ../share/mark { Mark }
+import ../share/phrases { stopping_own_match }
 import ../share/round { Move }
 import ./match_row { Match }
 import ./progress
@@ -45,7 +46,7 @@ pub fn match_to_call_off(db: State, tx: Tx, id: Str) -> Match {
 pub fn check_may_cut_short(db: State, tx: Tx, match_id: Str) {
   saved = any_match(db, match_id)
   if saved.ending is none and not may_call_off(saved, tx.user_id, tx.role) {
-    fail calls.forbidden("You can't stop a tournament while you're playing one of its matches.")
+    fail calls.forbidden(stopping_own_match)
   }
 }
 

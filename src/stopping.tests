@@ -1,4 +1,5 @@
 // Stopping a tournament, which calls off its matches.
+import tasks
 import test_tabs { BrowserTab, css }
 import server/scenarios { kill, start, wait }
 import ../share/round { rescued }
@@ -11,6 +12,7 @@ import ./organizing { Evening, create_by_name, entered, five, four, three }
 import ./people { invited }
 import ./playing { make_moves, watched }
 import ./tournaments { open_tournament }
+import ./withdrawing { leave }
 
 with scenarios
 
@@ -92,5 +94,183 @@ test "a stop leaves alone a match by hand, and another tournament's" with test_t
     resign(cup, "ivy")
     expect points(friday) == [0, 0, 0, 0, 0] and points(cup) == [0, 2, 0]
     expect all_time(friday) == ["flo 1-0-0", "hal 1-0-0", "ann 0-0-1", "ivy 0-0-1"]
+  })
+}
+
+const both_of_heat_1 = "2 matches are going on, and will be called off: ann vs di and bo vs cy."
+const unseen = "A match has started since you were asked, so nothing was stopped."
+
+test "a match that ends while the confirmation is open keeps its result" with test_tabs {
+  play(() => {
+    evening = entered(four)
+    start_heat(evening)
+    (desk, other) = (open_tournament(evening.host, evening), table_of(evening, "bo"))
+    expect ask_to_stop(desk) == both_of_heat_1
+    draw(evening, "ann")
+    wait(each(0s, 2s))
+    desk.click("Stop it")
+    expect evening.shown().stage == :stopped and watched(other).ending == :called_off
+    expect desk.texts(css("[aria-label='Table'] tbody td:nth-child(3)")) == ["1", "1", "0", "0"]
+  })
+}
+
+test "a stop goes ahead if the whole heat ends while the confirmation is open" with test_tabs {
+  play(() => {
+    evening = entered(four)
+    start_heat(evening)
+    desk = open_tournament(evening.host, evening)
+    expect ask_to_stop(desk) == both_of_heat_1
+    for loser in ["di", "cy"] { resign(evening, loser) }
+    wait(2s)
+    desk.click("Stop it")
+    expect evening.shown().stage == :stopped and points(evening) == [2, 2, 0, 0]
+  })
+}
+
+test "a stop is refused if a heat has started since its confirmation opened" with test_tabs {
+  play(() => {
+    evening = entered(four)
+    desk = open_tournament(evening.host, evening)
+    expect ask_to_stop(desk) == "No match is going on."
+    start_heat(Evening { ..evening, host: invited("hal", :host).0 })
+
+    // The screen behind the confirmation may or may not have caught up.
+    wait(each(0s, 2s))
+    earlier = evening.shown()
+    desk.click("Stop it")
+    expect desk.screen().contains(unseen) and evening.shown() == earlier
+    expect under_way(evening) == ["ann vs di", "bo vs cy"]
+
+    expect ask_to_stop(desk) == both_of_heat_1
+    desk.click("Stop it")
+    expect evening.shown().stage == :stopped and under_way(evening).is_empty()
+  })
+}
+
+test "a new match for a pair that was named refuses the stop, even once it has ended" {
+  play(() => {
+    evening = entered(four)
+    start_heat(evening)
+    stopping = Server.organizing.stop(evening.id, evening.shown().latest_matches())
+    evening.host.send(Server.hosting.call_off(table_of(evening, "bo").id))
+    start_heat(evening)
+    if each(true, false) { resign(evening, "bo") }
+    earlier = evening.shown()
+    expect evening.host.send(stopping) fails e and e.message == unseen
+    expect evening.shown() == earlier
+  })
+}
+
+test "forfeits start no match, so they don't refuse a stop" {
+  play(() => {
+    evening = entered(four)
+    stopping = Server.organizing.stop(evening.id, evening.shown().latest_matches())
+    for name in ["cy", "di"] { leave(evening, name) }
+    start_heat(evening)
+    evening.host.send(stopping)
+    expect evening.shown().stage == :stopped and points(evening) == [2, 2, 0, 0]
+  })
+}
+
+// ann and bo have each beaten cy, and are one filter from drawing the last fixture.
+fn at_last_filter() -> Evening {
+  evening = entered(three)
+  for _ in 0..2 {
+    start_heat(evening)
+    resign(evening, "cy")
+  }
+
+  start_heat(evening)
+  make_moves(table_of(evening, "ann"), rescued + rescued[..7])
+  evening
+}
+
+test "of the last filter and a stop that cross, exactly one counts" {
+  set_time_limit(2m)
+  play(() => {
+    evening = at_last_filter()
+    (table, seen) = (table_of(evening, "ann"), evening.shown().latest_matches())
+    statuses = simulate(only: [], () => tasks.map_index(2, i => {
+      if i == 0 {
+        return table.ann.post_call(Server.playing.place(table.id, 15, rescued[7])).status()
+      }
+
+      evening.host.post_call(Server.organizing.stop(evening.id, seen)).status()
+    }))
+
+    if statuses == [200, 400] {
+      expect watched(table).ending is some(:played_out(_)) and evening.shown().stage == :finished
+      expect winners(evening) == ["ann", "bo"]
+    } else {
+      expect statuses == [400, 200] and evening.shown().stage == :stopped
+      expect watched(table).ending == :called_off and watched(table).board.move_count() == 15
+    }
+  })
+}
+
+test "the host is told if the tournament finishes while the confirmation is open" with test_tabs {
+  play(() => {
+    evening = at_last_filter()
+    desk = open_tournament(evening.host, evening)
+    _ = ask_to_stop(desk)
+    make_moves(table_of(evening, "ann"), rescued[7..])
+
+    // Once the screen has caught up, there's no question left to answer.
+    accepts_at_once = each(true, false)
+    if accepts_at_once { desk.click("Stop it") }
+    wait(2s)
+    expect desk.screen().contains("This tournament is over.") == accepts_at_once
+    expect desk.is_visible("ann and bo won.") and not desk.is_visible("Stop it")
+  })
+}
+
+test "a stop is saved whole or not at all, even if the server crashes or its disk fails" {
+  set_time_limit(5m)
+  play(() => {
+    evening = entered(four)
+    start_heat(evening)
+    same_call = evening.host.with_header("idempotency-key", "closing-time")
+    stopping = Server.organizing.stop(evening.id, evening.shown().latest_matches())
+    _ = simulate(() => same_call.post_call(stopping))
+    expect (evening.shown().stage, under_way(evening).size) is (:stopped, 0) | (:running(1), 2)
+    same_call.send(stopping)
+    expect evening.shown().stage == :stopped and under_way(evening).is_empty()
+  })
+}
+
+test "a host can't call off their own match by stopping its tournament" with test_tabs {
+  play(() => {
+    players = entered(three)
+    evening = Evening {
+      ..players,
+      id: create_by_name(players.host, "Cup", ["ann", "bo", "admin", "cy"]),
+    }
+
+    desk = open_tournament(evening.host, evening)
+    _ = ask_to_stop(desk)
+    start_heat(evening)
+    earlier = evening.shown()
+    wait(2s)
+    desk.click("Stop it")
+    expect desk.screen().contains(unseen)
+
+    reason = "You can't stop a tournament while you're playing one of its matches."
+    expect desk.is_disabled("Stop the tournament") and desk.is_visible(reason)
+    expect stop(evening) fails e and e.kind is :forbidden and e.message == reason
+    expect evening.shown() == earlier and under_way(evening) == ["ann vs cy", "bo vs Admin"]
+
+    if each(true, false) {
+      stop(Evening { ..evening, host: invited("hal", :host).0 })
+      expect evening.shown().stage == :stopped and under_way(evening).is_empty()
+      return
+    }
+
+    // Neither a match that has ended nor one that was paired by hand is in their way.
+    resign(evening, "bo")
+    _ = pair_by_name(evening.host, "bo", "admin")
+    wait(2s)
+    expect ask_to_stop(desk) == "1 match is going on, and will be called off: ann vs cy."
+    desk.click("Stop it")
+    expect points(evening) == [0, 0, 2, 0] and under_way(evening) == ["bo vs Admin"]
   })
 }

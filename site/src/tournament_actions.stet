@@ -2,7 +2,7 @@
 import calls
 import widgets/dialog
 import ../../share/game { Seat }
-import ../../share/phrases { listed }
+import ../../share/phrases { listed, stopping_own_match }
 import ../../share/tournament_view { TournamentView }
 import ../../src/account
 import ../../src/heats { Offer }
@@ -32,6 +32,9 @@ pub view TournamentActions(shown: TournamentView, heat: Int) {
 view HostActions(shown: TournamentView, heat: Int) {
   live offer = Server.heats.next(shown.id)
   live is_playing = shown.fixtures.any(it => it.progress == :playing)
+  live own_place = shown.entrants.find_where(it => it.is_me)
+  live has_own_match = @own_place is some(place)
+    and shown.fixtures.any(it => it.progress == :playing and it.fixture.has(place))
 
   <div class="card stack host-actions">
     if @offer is some(some(offered)) {
@@ -43,6 +46,7 @@ view HostActions(shown: TournamentView, heat: Int) {
       <WithdrawEntrant shown={shown}/>
       <button
         class="ghost small end"
+        disabled={@has_own_match}
         on.click={
           // `shown` follows the tournament while the question is open.
           asked_about = copy shown
@@ -59,6 +63,7 @@ view HostActions(shown: TournamentView, heat: Int) {
         "Stop the tournament"
       </button>
     </div>
+    if @has_own_match { <p class="muted">{stopping_own_match}</p> }
   </div>
 }
 
