@@ -27,6 +27,14 @@ pub fn heat(tab: BrowserTab, number: Int) -> Text {
   tab.texts(css("[aria-label='Heat {number}'] :is(.name, .points, .state)")).join(" ")
 }
 
+const close_finish_grid: List<Text> = [
+  "1. ann | – | 2 | 0 | 1 | 2",
+  "2. bo | 0 | – | 2 | 2 | 0",
+  "3. cy | 2 | 0 | – | 1 | 1",
+  "4. di | 1 | 0 | 1 | – | 2",
+  "5. ed | 0 | 2 | 1 | 0 | –",
+]
+
 test "the table, the grid and the heats fill in without a reload" with test_tabs {
   set_time_limit(2m)
   play(() => {
@@ -45,17 +53,31 @@ test "the table, the grid and the heats fill in without a reload" with test_tabs
       "4 | di | 4 | 1 | 15",
       "5 | ed | 3 | 0 | 12",
     ]
-    expect rows(tab, "Results") == [
-      "1. ann | – | 2 | 0 | 1 | 2",
-      "2. bo | 0 | – | 2 | 2 | 0",
-      "3. cy | 2 | 0 | – | 1 | 1",
-      "4. di | 1 | 0 | 1 | – | 2",
-      "5. ed | 0 | 2 | 1 | 0 | –",
-    ]
+    expect rows(tab, "Results") == close_finish_grid
     expect heat(tab, 1) == "bo 0 ed 2 Played di 1 cy 1 Drawn" and tab.is_visible("ann won.")
 
     tab.click("di vs cy: Drawn")
     expect tab.is_visible("It's a draw")
+  })
+}
+
+test "the grid follows the table's order, and not the order of entry" with test_tabs {
+  set_time_limit(2m)
+  play(() => {
+    evening = entered(five.reversed())
+    tab = open_tournament(evening.host, evening)
+    expect rows(tab, "Results")[0] == "1. ann | – | · | · | · | ·"
+
+    // A name moves an entrant among those who share a rank.
+    rename(evening.person("ann"), "zoe")
+    wait(2s)
+    expect tab.texts(css(".row-name")) == ["1. bo", "2. cy", "3. di", "4. ed", "5. zoe"]
+    expect tab.texts(css(".grid thead th")) == ["Entrant", "1", "2", "3", "4", "5"]
+    rename(evening.person("ann"), "ann")
+
+    play_through(evening, close_finish)
+    wait(2s)
+    expect rows(tab, "Results") == close_finish_grid
   })
 }
 
@@ -76,8 +98,12 @@ test "forfeits look different from wins, and whoever has withdrawn is marked" wi
     stop(evening)
     wait(2s)
     expect tab.texts(css(".entrant > *")) == ["bo", "You", "di", "ann", "Withdrawn", "cy"]
-    expect rows(tab, "Results")[1] == "2. bo | · | – | 2 | ·"
-    expect rows(tab, "Results")[3] == "4. di | 2 F | · | · | –"
+    expect rows(tab, "Results") == [
+      "1. bo | – | · | · | 2",
+      "2. di | · | – | 2 F | ·",
+      "3. ann | · | 0 F | – | ·",
+      "4. cy | 0 | · | · | –",
+    ]
     expect tab.texts(css("table .won")) == ["2"] and heat(tab, 2).ends_with("Not played")
     expect tab.texts(css(".conclusion")) == ["A host stopped this tournament, so it has no winner."]
   })

@@ -4,8 +4,12 @@ import ../../share/fixture { Progress }
 import ../../share/game { Seat }
 import ../../share/tournament_view { Entrant, TournamentView }
 
+fn in_table_order(shown: TournamentView) -> List<Entrant> {
+  shown.entrants.sorted_by(it => (it.rank, it.name[..]))
+}
+
 pub view RankTable(shown: TournamentView) {
-  live ranked = shown.entrants.sorted_by(it => (it.rank, it.name[..]))
+  live ranked = in_table_order(shown)
   live columns = [
     column("rank", "Rank", sortable: false),
     column("name", "Entrant", sortable: false, cell_class: "wrap"),
@@ -42,14 +46,12 @@ pub view RankTable(shown: TournamentView) {
   </ul>
 }
 
-// Its rows are in the order of entry, so that they don't move as results come in.
 pub view ResultGrid(shown: TournamentView) {
+  live ranked = in_table_order(shown)
   live columns: List<Column> = [column("name", "Entrant", sortable: false)]
-    + List.filled_by(shown.entrants.size, place => {
-      column(shown.entrants[place].id, "{place + 1}", has_data: false)
-    })
+    + List.filled_by(@ranked.size, row => column(@ranked[row].id, "{row + 1}", has_data: false))
 
-  live table = data_table.table(shown.entrants, entrant => entrant.id, @columns)
+  live table = data_table.table(@ranked, entrant => entrant.id, @columns)
 
   <div class="grid" style.max-width="{17 + 3 * shown.entrants.size}rem">
     <data_table.Table table={@table} label="Results" cards={false} class="pin-first">
@@ -57,9 +59,9 @@ pub view ResultGrid(shown: TournamentView) {
         own = place_of(shown, entrant.id) else return
         if place_of(shown, field) is some(rival) {
           <GridCell shown={shown} own={own} rival={rival}/>
-        } else {
+        } else if @ranked.find_where(it => it.id == entrant.id) is some(row) {
           <span class="row-name" title={entrant.name}>
-            <span class="muted">"{own + 1}. "</span>{entrant.name}
+            <span class="muted">"{row + 1}. "</span>{entrant.name}
           </span>
         }
       }
