@@ -1,7 +1,9 @@
 import test_tabs { BrowserTab, css }
 import server/scenarios { wait }
-import ./heats { resign, start_heat }
+import ./heats { resign, start_heat, table_of }
+import ./hosting { pair_by_name }
 import ./main { play }
+import ./matches { open_match }
 import ./organizing { Evening, create_by_name, entered, four, three }
 import ./stopping { stop }
 import ./withdrawing { leave }
@@ -47,6 +49,56 @@ test "it looks past a decided fixture, and leaves out whoever has withdrawn" wit
     expect outlook(cy) == ""
     ann.click("Friday")
     expect ann.address() == "/tournaments/{evening.id}"
+  })
+}
+
+fn way_on(tab: BrowserTab) -> Text {
+  wait(2s)
+  tab.texts(css(".round-bar .primary")).join(", ")
+}
+
+test "a tournament's match leads back to it, until the player is done with it" with test_tabs {
+  play(() => {
+    evening = entered(four)
+    _ = create_by_name(evening.host, "Cup", three)
+    start_heat(evening)
+    table = table_of(evening, "ann")
+    (ann, watcher) = (open_match(table.ann, table), open_match(evening.person("bo"), table))
+    expect way_on(ann) == ""
+    resign(evening, "di")
+    expect way_on(ann) == "Back to the tournament" and way_on(watcher) == ""
+    ann.click("Back to the tournament")
+    expect ann.address() == "/tournaments/{evening.id}"
+    ann.back()
+
+    if each(true, false) { leave(evening, "ann") } else { stop(evening) }
+    expect way_on(ann) == "Ask for another match"
+  })
+}
+
+test "it leads back during later heats, and not once the tournament has finished" with test_tabs {
+  play(() => {
+    evening = entered(three)
+    start_heat(evening)
+    bo = open_match(evening.person("bo"), table_of(evening, "bo"))
+    resign(evening, "cy")
+    for loser in ["cy", "bo"] {
+      start_heat(evening)
+      expect way_on(bo) == "Back to the tournament"
+      resign(evening, loser)
+    }
+
+    expect way_on(bo) == "Ask for another match"
+  })
+}
+
+test "an entrant's match that was paired by hand offers another" with test_tabs {
+  play(() => {
+    evening = entered(three)
+    _ = pair_by_name(evening.host, "ann", "bo")
+    ann = open_match(evening.person("ann"), table_of(evening, "ann"))
+    resign(evening, "bo")
+    expect way_on(ann) == "Ask for another match"
   })
 }
 

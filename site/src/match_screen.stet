@@ -6,6 +6,7 @@ import ../../src/lobby
 import ../../src/matches
 import ../../src/pencil
 import ../../src/playing
+import ../../src/prospects
 import ./layout { Shell }
 import ./match_actions { MatchActions }
 import ./match_area { MatchArea }
@@ -54,10 +55,23 @@ view MatchScreen(id: Text) at "/matches/{id}" in Shell {
       if @shown.ending is none {
         <MatchActions shown={@shown}/>
       } else if @shown.my_seat is not none {
-        <PlayAgain/>
+        if @shown.tournament is some(link) { <BackToTournament id={link.id}/> } else { <PlayAgain/> }
       }
     }
   </MatchArea>
+}
+
+// A match that's paired by hand would hold up the next heat, so one is only offered to a player who
+// is done with this tournament.
+view BackToTournament(id: Text) {
+  live entered = Server.prospects.mine()
+
+  still_in = @entered else return
+  if still_in.any(it => it.id == id) {
+    <a class="button primary small" href="/tournaments/{id}">"Back to the tournament"</a>
+  } else {
+    <PlayAgain/>
+  }
 }
 
 view PlayAgain() {
