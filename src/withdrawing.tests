@@ -72,6 +72,15 @@ test "those who have withdrawn or are disabled forfeit, and enabling them undoes
   })
 }
 
+test "everyone ranked first wins, even if they've withdrawn or have no points" {
+  play(() => {
+    evening = entered(three)
+    for name in three { leave(evening, name) }
+    play_through(evening, [])
+    expect points(evening) == [0, 0, 0] and winners(evening) == three
+  })
+}
+
 test "a withdrawn entrant plays on, and a host stops the tournament between its heats" {
   play(() => {
     evening = entered(four)
