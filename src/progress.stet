@@ -23,7 +23,13 @@ pub fn match_of(db: State, id: Str, number: Int) -> Text? {
 }
 
 pub fn latest_matches(db: State, id: Str, saved: Tournament) -> List<Text> {
+  claim every match_id: Text { result.has(match_id) == is_latest_match(db, id, saved, match_id) }
+
   List.filled_by(saved.schedule.size, number => match_of(db, id, number)).filter_map(it => it)
+}
+
+pub spec fn is_latest_match(db: State, id: Str, saved: Tournament, match_id: Text) -> Bool {
+  any number in 0..saved.schedule.size { db.starts.row((id, number)) == :paired(match_id) }
 }
 
 // The earliest heat that has an undecided fixture. It's none once they're all decided.
@@ -57,6 +63,11 @@ pub fn stage_of(db: State, id: Str, saved: Tournament) -> Stage {
 
 pub fn has_match_going_on(db: State, id: Str, saved: Tournament) -> Bool {
   any number in 0..saved.schedule.size { of_fixture(db, id, number) == :playing }
+}
+
+pub spec fn is_quiet_if_stopped(db: State, id: Str) -> Bool {
+  saved = db.tournaments.row(id) else return true
+  not (saved.is_stopped and has_match_going_on(db, id, saved))
 }
 
 // The ids of the tournaments that are running, with the newest first. No heat starts before the

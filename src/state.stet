@@ -294,6 +294,11 @@ pub State is saved_state.Stored {
           }
         }
       }
+
+      // Nor does any leave a stopped tournament with a match going on.
+      proved require every id: Text {
+        if progress.is_quiet_if_stopped(before, id) { progress.is_quiet_if_stopped(after, id) }
+      }
     }
   }
 }
