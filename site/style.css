@@ -16,6 +16,7 @@
 .side-shade { --side: #a99bff }
 
 .flow > section { border-top: 1px solid var(--border) }
+dialog { overflow-wrap: anywhere }
 .account-links { flex-wrap: nowrap }
 .account-links a { text-decoration: none }
 

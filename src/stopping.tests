@@ -274,3 +274,20 @@ test "a host can't call off their own match by stopping its tournament" with tes
     expect points(evening) == [0, 0, 2, 0] and under_way(evening) == ["bo vs Admin"]
   })
 }
+
+test "a confirmation that names sixteen long names can be read and accepted on a phone"
+    with test_tabs {
+  set_time_limit(10m)
+  play(() => {
+    names = List.filled_by(16, i => "{i}{"w".repeat(58)}")
+    evening = entered(names)
+    start_heat(evening)
+    desk = open_tournament(evening.host, evening)
+    desk.resize(390, 800)
+    question = ask_to_stop(desk)
+    expect question.starts_with("8 matches are going on") and names.all(it => question.contains(it))
+    expect not desk.overflows_horizontally(css("dialog"))
+    desk.click("Stop it")
+    expect evening.shown().stage == :stopped
+  })
+}
