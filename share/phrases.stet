@@ -1,6 +1,7 @@
 // Wording that both the server and the page use.
 
-pub const stopping_own_match = "You can't stop a tournament while you're playing one of its matches."
+pub const stopping_own_match =
+  "You can't stop a tournament while you're playing one of its matches."
 
 // As in "ann, bo and cy".
 pub fn listed(names: [Text]) -> Text {

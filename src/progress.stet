@@ -23,7 +23,9 @@ pub fn match_of(db: State, id: Str, number: Int) -> Text? {
 }
 
 pub fn latest_matches(db: State, id: Str, saved: Tournament) -> List<Text> {
-  claim every match_id: Text { result.has(match_id) == is_latest_match(db, id, saved, match_id) }
+  claim every match_id: Text {
+    result.has(match_id) == is_latest_match(db, id, saved, match_id)
+  }
 
   List.filled_by(saved.schedule.size, number => match_of(db, id, number)).filter_map(it => it)
 }

@@ -55,7 +55,11 @@ view MatchScreen(id: Text) at "/matches/{id}" in Shell {
       if @shown.ending is none {
         <MatchActions shown={@shown}/>
       } else if @shown.my_seat is not none {
-        if @shown.tournament is some(link) { <BackToTournament id={link.id}/> } else { <PlayAgain/> }
+        if @shown.tournament is some(link) {
+          <BackToTournament id={link.id}/>
+        } else {
+          <PlayAgain/>
+        }
       }
     }
   </MatchArea>
@@ -67,6 +71,7 @@ view BackToTournament(id: Text) {
   live entered = Server.prospects.mine()
 
   still_in = @entered else return
+
   if still_in.any(it => it.id == id) {
     <a class="button primary small" href="/tournaments/{id}">"Back to the tournament"</a>
   } else {
