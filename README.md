@@ -18,7 +18,7 @@ Open http://127.0.0.1:8081, and sign in with those to be the host. Players creat
 - **Look-alike letters from different alphabets aren't caught.** "ann" with a Cyrillic "а" counts as another name. Names that were saved before there were rules stay, even if two are the same.
 - **Nor are some other spellings.** Full-width "ａｎｎ" is a free name, and so is "ann" with a blank Braille cell (U+2800) after it, though that shows nothing. Case follows Unicode's default pairs, so the Turkish "IŞIK" and "Işık" differ too.
 - **A name can't have a joiner** (U+200C or U+200D), though some Persian and Indic names are usually typed with one.
-- **A host who plays is trusted.** They see no hidden angle, and can't call off their own match or disable their rival during it. But they choose the pairings, including their own, and can call off anyone else's match, even one that the leader is about to win, or disable a player in it. An admin can also make a second account a host, and use that on their own match. In a tournament that they've entered, they can also withdraw or disable a rival to be given a forfeit, or stop it.
+- **A host who plays is trusted.** They see no hidden angle, and can't call off their own match or disable their rival during it. But they choose the pairings, including their own, and can call off anyone else's match, even one that the leader is about to win, or disable a player in it. An admin can also make a second account a host, and use that on their own match. In a tournament that they've entered, they can also withdraw or disable a rival to be given a forfeit, or stop it whenever they aren't playing one of its matches. So a lone host who is playing one has to finish or resign it before they can stop.
 - **A release from before tournaments won't start** on data that has one. To go back, restore a backup.
 
 ## What's proved
@@ -43,9 +43,10 @@ About a tournament (share/fixture.stet, and src/schedule.stet, ranking.stet, pro
 - A win is 2 points and a draw 1. Whoever didn't play gets 0, and their rival 2. A fixture whose match was called off waits again.
 - An entrant's points add up the results that they're given. Their rank counts those who are ahead by points, then among equals, and then by strength. Gathering the results, and working out those last two numbers, are only tested.
 - A tournament is finished exactly when it wasn't stopped and every fixture is decided.
-- Creating one saves the title, pace and entrants that were asked for. Creating, withdrawing and stopping change no match, result or place in line.
+- Creating one saves the title, pace and entrants that were asked for. Creating and withdrawing change no match, result or place in line.
 - A press starts just the fixtures that its screen offered, with the forfeits that it offered, or else changes nothing.
 - An entrant's withdrawal is accepted exactly if the tournament is running and they're still in it.
+- A host's stop is accepted exactly if the tournament is running, the request lists each fixture's latest match, and they aren't playing in one that's going on. It then stops the tournament and calls off its fixtures' matches that are going on. It changes no other match or tournament, and nobody's place in line. A refused stop changes nothing. That the page lists just the matches that had started when it asked, and names those going on, is only tested.
 
 About every change that the server can save (src/state.stet):
 - Only a host starts a match. Its players and pace never change, and nothing in it does once it has ended.
@@ -57,7 +58,7 @@ About every change that the server can save (src/state.stet):
 - A decided fixture never changes. Only a host starts a fixture, and only one that's waiting, so each pair meets for points at most once, and exactly once in a finished tournament.
 - A heat's waiting fixtures start together or not at all, and only once every earlier heat is decided.
 - When a fixture is started, exactly those who are withdrawn or disabled forfeit. If neither is, it gets a new match, in its seats and at the tournament's pace, so no match that was paired by hand can count.
-- Only an entrant or a host withdraws that entrant, and it's never undone. Only a host stops a tournament, while none of its matches is going on. Nothing in a finished or stopped one changes.
+- Only an entrant or a host withdraws that entrant, and it's never undone. Only a host stops a tournament, and no change leaves a stopped one with a match going on. Nothing in a finished or stopped one changes.
 
 About secrets (share/board.stet and src/secrecy.stet):
 - The board that's made for a user has a filter's angle exactly when it's their own, or its round is over.
@@ -83,11 +84,11 @@ On every change, the store refuses to put anyone in two matches at once, to let 
 - That visitors, players, hosts and people who've been disabled are refused what isn't for them. src/access.tests tries every route, and searches for a request that panics.
 - That no new route in src/playing.stet tries a move. One test fails for any route that's added there, and says how to have the compiler check it. Another offers the last move to every route, in two games that it would tell apart.
 - That a fair pairing is accepted, and that the server notes each start.
-- Which titles and entrants are refused, that a fair tournament, press or stop is accepted, and whom a refused heat names. Random tournaments are compared with a plain model after every step.
-- The list of tournaments, who has won, an entrant's next rival, and the marks on the host's desk.
+- Which titles and entrants are refused, that a fair tournament or press is accepted, and whom a refused heat names. Random tournaments are compared with a plain model after every step.
+- The list of tournaments, who has won, the grid's order, an entrant's next rival, the way back from a match, and the marks on the host's desk.
 - Which names are refused and which are accepted, that one of several who ask for a name at once gets it, and that a visitor without a right code learns nobody's.
 - That data from before names had rules still opens. test/old_names/ is a small store that the server of that time saved.
-- That a move or a heat's start is saved once, through races, lost replies, crashes and restarts. Each race is tried in only a few orders.
+- That a move, a heat's start or a stop is saved once, through races, lost replies, crashes and restarts. Each race is tried in only a few orders.
 - That every link on each screen leads somewhere, for a visitor, a player and a host, and that the screens fit a phone. The second needs Chromium.
 - Which matches each list has, which is compared with a model, and putting a match's names, ending and board together for the page.
 - The standings' order, ranks and brightest finishes, the computer's play, accounts, and everything on the page, including the order in which it draws the filters.
