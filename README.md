@@ -38,15 +38,16 @@ About a request (src/playing.stet, hosting.stet, lobby.stet, pencil.stet, people
 - Changing your name changes nobody else's, and no match or result.
 - A player's wins, draws and losses count the saved matches with those results. A win is 2 points, and a draw 1.
 
-About a tournament (share/fixture.stet, and src/schedule.stet, ranking.stet, progress.stet, organizing.stet, heats.stet and withdrawing.stet):
-- For every size from 3 to 16, each pair has one fixture, nobody has two in a heat, and there are no more heats than that needs. Each entrant is Shade first as often as Glow first, give or take one.
-- A win is 2 points and a draw 1. Whoever didn't play gets 0, and their rival 2. A fixture whose match was called off waits again.
-- An entrant's points add up the results that they're given. Their rank counts those who are ahead by points, then among equals, and then by strength. Gathering the results, and working out those last two numbers, are only tested.
+About a tournament (share/fixture.stet, and src/schedule.stet, ranking.stet, progress.stet, organizing.stet, heats.stet and withdrawing.stet). A *fixture* is one pair's meeting, and a *heat* is the fixtures that are played together:
+- For every size from 3 to 16, the schedule gives each pair one fixture, nobody has two in a heat, and there are no more heats than that needs. Each entrant is Shade first as often as Glow first, give or take one.
+- A win is 2 points and a draw 1. Whoever declines a match, or is called late without having placed a filter, gets 0, and their rival 2. A fixture whose match was called off waits again.
+- An entrant's points are the sum of their results. Entrants are ranked by points, then by points taken from those on equal points, and then by strength. Gathering the results, and working out the two tie-breaks, are only tested.
 - A tournament is finished exactly when it wasn't stopped and every fixture is decided.
 - Creating one saves the title, pace and entrants that were asked for. Creating and withdrawing change no match, result or place in line.
-- A press starts just the fixtures that its screen offered, with the forfeits that it offered, or else changes nothing.
+- Starting a heat starts just the fixtures and forfeits that the host was offered, or else changes nothing.
 - An entrant's withdrawal is accepted exactly if the tournament is running and they're still in it.
-- A host's stop is accepted exactly if the tournament is running, the request lists each fixture's latest match, and they aren't playing in one that's going on. It then stops the tournament and calls off its fixtures' matches that are going on. It changes no other match or tournament, and nobody's place in line. A refused stop changes nothing. That the page lists just the matches that had started when it asked, and names those going on, is only tested.
+- A host's stop is accepted exactly if the tournament is running, they aren't playing one of its matches, and their page knew of each fixture's latest match. So a match that started after the confirmation opened refuses the stop, unless it was called off and its fixture then forfeited. What the page sends, and what its confirmation names, are only tested.
+- A stop calls off the tournament's matches that are going on. It changes no other match or tournament, and nobody's place in line. A refused stop changes nothing.
 
 About every change that the server can save (src/state.stet):
 - Only a host starts a match. Its players and pace never change, and nothing in it does once it has ended.
@@ -57,19 +58,25 @@ About every change that the server can save (src/state.stet):
 - Only a host creates a tournament. Its entrants are all different, it gets the schedule above, and neither those nor its title or pace ever change.
 - A decided fixture never changes. Only a host starts a fixture, and only one that's waiting, so each pair meets for points at most once, and exactly once in a finished tournament.
 - A heat's waiting fixtures start together or not at all, and only once every earlier heat is decided.
-- When a fixture is started, exactly those who are withdrawn or disabled forfeit. If neither is, it gets a new match, in its seats and at the tournament's pace, so no match that was paired by hand can count.
-- Only an entrant or a host withdraws that entrant, and it's never undone. Only a host stops a tournament, and no change leaves a stopped one with a match going on. Nothing in a finished or stopped one changes.
+- When a fixture is started, exactly those who are withdrawn or disabled forfeit. If neither is, they get a new match at the tournament's pace, so no match that was paired by hand can count.
+- An entrant is only withdrawn by themselves or by a host, and that's never undone.
+- Only a host stops a tournament, and a stopped one has no match going on. Once a tournament is finished or stopped, only people's names can change in it.
 
 About secrets (share/board.stet and src/secrecy.stet):
 - The board that's made for a user has a filter's angle exactly when it's their own, or its round is over.
-- If two games differ only in angles that are hidden from you, and gave the same light at each turn, then each query and mutation that can look inside a game gives you the same reply or refusal for both. That's for any role, either side's filters, any turn and any ending. Nor do those replies, or your own pencil marks, depend on anyone else's marks.
+- No request that can look inside a game tells you more about a hidden angle than the light does. If two games differ only in angles that are hidden from you, and gave the same light at each turn, you get the same reply or refusal for both. That's for any role, any turn and any ending.
+- Those replies, and your own pencil marks, don't depend on anyone else's marks.
 
 About the page (site/src/wording.stet):
-- Once a match has ended, a player's headline is "You won" exactly if the ending and seat that the page was sent make them the winner, whatever anyone is called.
+- Once a match has ended, a player's headline is "You won" exactly if they won, going by what the server sent. Nobody's name can change that.
 
-The compiler checks the lists in src/main.stet, of the only code that can look inside a game or pencil marks, add a move, or disable someone. It also checks that none of today's routes but `place` can try a move, as a preview would, and that no new one outside src/playing.stet can. Nor does any use the library's calls for staff to end someone's sessions, remove an account that's in use, or set its password or address.
+About what the code can reach, which the compiler checks (src/main.stet):
+- Only the code that's listed there can look inside a game or pencil marks, add a move, or disable someone.
+- No route but `place` can try a move, as a preview would. That covers today's routes, and any new one outside src/playing.stet.
+- No route uses the library's calls that let staff end someone's sessions, remove an account that's in use, or set its password or address.
 
 ### Where the proofs stop
+- It isn't proved that a tournament's points go to the right people. The rules above rely on three things that are only tested: finding a fixture's two players and who is Shade first, reading its result from what's saved, and scoring the forfeits of those who are withdrawn or disabled.
 - They take the word of Stet's libraries for who is signed in, their role, the time and the store.
 - They're about calls that return or are refused. They say nothing of a panic, or of how long a reply takes.
 - They end at what a query or a mutation returns, and cover none of the page but that wording.
