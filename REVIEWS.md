@@ -1,5 +1,38 @@
 # Reviews
 
+## 2027-01-08, a second review, of commit a29fcd9
+Two more small bugs, both on the page. Neither loses data, changes a result or gives away an angle. The code is the same as in the review below, so its three bugs still stand.
+
+### What was tried
+This looked where that review didn't. All of it was on the built server, and the page was in Chromium.
+- Accounts: invitations, and who may change them, reset links, roles, two admins demoting each other at once, and a session that ends mid-move. A mail relay that refused or hung on some addresses held up nobody else's mail.
+- Going forward and back between this release and three earlier ones, mid-match and with an old page open. Nothing was lost, and the one from before tournaments refused data that had one, as README.md says. A second server on the same data was refused, and a move that couldn't be written was refused and could be made afterwards.
+- A shared computer: after ann signed out and bo signed in, Back showed none of her angles. Also plain http on a local name, a hidden tab, a move by keyboard alone, a match at eight screen sizes, and a Decline or Call off confirmation that had gone out of date.
+- 60 players and 15,000 matches, 20 at a time, with first screens watching. Each list that was timed took under 10 ms. At hundreds of matches a second, "Other tables" sometimes listed one twice for a quarter of a second. At five a second it never did.
+- Every move in the four lessons, and 30 practice games, whose finishes and winners agreed with a separate model.
+- Not tried: backups. `stet deploy docker`, which writes out/backup, needs a tool that wasn't installed.
+
+### Bugs
+**1. A mistyped entrant's name creates the tournament, with only those chosen so far.**
+- Input: bo, cy, di and ed are players. Under "New tournament", give the title "Friday". In Entrants, type "bo", "cy" and "di", with Enter after each, which adds them. Then type "edd" and press Enter.
+- Right answer: the form stays open, with its three entrants. Enter was adding names, and the list says "There's nobody else of that name." The host hadn't finished, and NOTES.md says that a tournament's entrants never change.
+- What it did: it created "Friday" with bo, cy and di, and asked nothing. It's on their first screens at once. The host can only stop it and choose everyone again, and it stays in the list for good. Typing "cy" a second time does the same.
+
+**2. One long name pushes everyone's points out of sight in the standings.**
+- Input: "María del Carmen Fernández" finishes a match. Open Standings on a phone 390 wide.
+- Right answer: each player's points are in view, as they are when the names are short. They're what the screen is for, and README.md says that the screens fit a phone.
+- What it did: it showed ranks and names, and nobody's points until the table was scrolled sideways. With a name of 100 W's, which anyone may choose, that happens at 1200 wide too. That name also pushes every Choose button on the host's desk out of view, and a host can't rename its owner.
+
+### For the owner to decide
+Each was tried, and could hurt someone. README.md or NOTES.md gives the first three as limits or rules.
+- **An admin can cancel their own match.** With one filter left, the admin made a second account a host, called the match off from it, and made it a player again. The match counted for nobody, and its screen doesn't say who called it off.
+- **A host can decide the standings.** hal paired himself with a second account, which resigned 20 times, and he led with 40 points. He also disabled bo on the fifteenth turn of bo's match with ann, who claimed the win five minutes later.
+- **A full disk costs a match.** With writes failing, by a limit on file size, cy's move was refused 31 times in five minutes. Once they worked again, di claimed the win on time, and got it.
+- **An admin's invitations outlast their removal.** di invited another address as an admin, and was then disabled. The link still worked, and the new admin demoted the first one. Until it's used, People does list such an invitation.
+- **Someone who waits in a hidden tab isn't told that they've been paired.** The tab's title was unchanged 40 seconds later, while their match's clock ran. A match's own tab does say "Your turn".
+- **A player may call themselves "Admin 2",** which is the name that a second admin gets at start-up. "Admin." and "The host" are free too.
+- **On a local network with no mail relay, nobody can join.** README.md offers SMTP=log for trying a built server, but doesn't say that it's only for one machine. With HOSTS=nas.local as well, joining is refused with "This site can't send email yet." The server's log says why.
+
 ## 2027-01-08, of commit 5a82739
 Three small bugs. None loses data, changes a result or gives away an angle.
 
