@@ -73,6 +73,10 @@ claim never uses members.remove_account
 claim never uses members.set_password
 claim never uses members.set_name
 
+// Demoting an admin has to delete some invitations. These are the ways to give a role that
+// removed_admins.tests tries, so add any new one there.
+claim never uses members.set_role except [people.set_role, people.Invitation.save]
+
 fn main() {
   system.private_file_modes()  // so that this machine's other users can't read what it saves
   host = settings.host("HOST") else "127.0.0.1"

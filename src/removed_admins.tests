@@ -1,8 +1,9 @@
 // Disabling or demoting an admin deletes the invitations that could bring them back.
+import random
 import server/scenarios { TestClient, anonymous, checkpoint }
 import ./account { mailed_code, signed_in }
 import ./main { play }
-import ./people { invited }
+import ./people { id_of, invited }
 import ./reset
 import ./roles { Role }
 
@@ -31,5 +32,92 @@ test "an admin who is disabled or demoted can't come back by an invitation that 
     }
 
     expect not accepts(link)
+  })
+}
+
+type Step = invite(Role) | accept | set_role(Role) | disable | enable
+
+// Admins are made more often than the rest, so that there are some to remove.
+const steps: List<Step> = [
+  :invite(:player), :invite(:host), :invite(:admin), :invite(:admin), :accept, :set_role(:player),
+  :set_role(:host), :set_role(:admin), :set_role(:admin), :disable, :enable, :enable,
+]
+
+data Account { role: Role, is_invited: Bool = false, is_disabled: Bool = false }
+
+fn Account.can_sign_in(self) -> Bool { not @is_invited and not @is_disabled }
+fn Account.is_working_admin(self) -> Bool { @role == :admin and @can_sign_in() }
+
+// Everyone but the first admin, by name. `links` has those that should work, and `dead_links` the
+// ones whose invitations should have been deleted.
+data Model {
+  accounts: Map<Text, Account>,
+  links: Map<Text, Text> = Map(),
+  dead_links: List<Text> = [],
+}
+
+fn Model.change(edit self, name: Text, now: Account) {
+  is_removal = @accounts.get(name)?.is_working_admin() == true and not now.is_working_admin()
+  @accounts[name] = now
+  if now.is_disabled { @links.swap_remove(name) }
+  if not is_removal { return }
+  for other, account in copy @accounts {
+    if not account.is_invited or account.role == :player { continue }
+    @accounts.swap_remove(other)
+    if @links.swap_remove(other) is some(link) { @dead_links.push(link) }
+  }
+}
+
+// It's left to the server to say who may take a step. One that it refuses changes nothing.
+fn take_step(edit model: Model, first: TestClient, actor: TestClient, step: Step, name: Text) {
+  if step is :invite(role) {
+    model.links[name] = invite(actor, name, role) catch _ { return }
+    return model.change(name, Account { role, is_invited: true })
+  }
+
+  (was, id) = (copy (model.accounts.get(name) else return), id_of(first, name))
+  match step {
+    :accept => {
+      expect accepts(model.links.swap_remove(name) else return)
+      model.change(name, Account { ..was, is_invited: false })
+    }
+    :set_role(role) => {
+      actor.send(Server.people.set_role(id, role)) catch _ { return }
+      model.change(name, Account { ..was, role })
+    }
+    else => {
+      actor.send(Server.people.set_disabled(id, step == :disable)) catch _ { return }
+      model.change(name, Account { ..was, is_disabled: step == :disable })
+    }
+  }
+}
+
+test "removing an admin, and nothing else, deletes every invitation as a host or an admin" (
+  seed: u64,
+) {
+  set_time_limit(10m)
+  play(() => {
+    var rng = random.new(seed)
+    (first, names) = (signed_in("admin"), ["di", "ed", "fay", "gus", "hal"])
+    var model = Model { accounts: Map() }
+    for name in names[..2] {
+      _ = invited(name, :admin)
+      model.change(name, Account { role: :admin })
+    }
+
+    for _ in 0..40 {
+      who = names[rng.below(names.size)]
+      actor = signed_in(if model.accounts.get(who)?.can_sign_in() == true { who } else { "admin" })
+      (step, name) = (steps[rng.below(steps.size)], names[rng.below(names.size)])
+      take_step(edit model, first, actor, step, name)
+
+      listed = first.send(Server.people.list())[1..]
+      expect model.accounts == Map.of(listed, it => {
+        (it.name, Account { role: it.role, is_invited: it.is_invited, is_disabled: it.is_disabled })
+      })
+    }
+
+    expect not model.dead_links.any(link => accepts(link))
+    expect model.links.all((_, link) => accepts(link))
   })
 }
