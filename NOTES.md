@@ -11,6 +11,7 @@
 - A **player** may also ask for a match, play their own, watch anyone's, see the standings and every tournament, withdraw from their own, and change their own name.
 - A **host** may also pair players, call off a match, run tournaments, invite and disable players, and see email addresses.
 - An **admin** is a host who may also give roles, including the host's. Hosts and admins may play.
+- No invitation that was waiting when an admin was removed can make anyone a host or an admin.
 
 ### Names
 - Nobody is given a name that someone else holds, even if two ask at once. Disabled and invited people hold theirs.
@@ -62,6 +63,7 @@
 - A player's brightest finish counts only matches that were played to the last filter.
 - "Other tables" lists everyone else's matches that are going on, and then the last eight of theirs to end.
 - A host may disable someone in another pair's match, and the clock keeps running. They're first asked to confirm, and told that this person can lose on time unless the match is called off.
+- Disabling or demoting an admin who can sign in deletes every unaccepted invitation whose role is host or admin, whoever sent it or gave it that role, and even if it's disabled or has expired. Their links stop working, and their names and addresses are free. Invitations as a player stay, and so does every accepted account. A refused change deletes nothing, and nor does a change to an admin who is disabled or still invited.
 - Two names are the same if they differ only in case, in spaces at the ends or repeated, or in how an accent was typed.
 - A name needs a letter or a digit, of any script, and has no line break, control character or invisible (default-ignorable) one. It's saved as it was typed. Nobody may choose "You", "Your rival" or "Admin".
 - Those rules are the same for joining, inviting and changing one's name. A new name shows everywhere, past matches included, and the old one is free.

@@ -88,9 +88,11 @@ export mutation withdraw(staff: Staff, edit db: State, edit tx: Tx, id: Text) {
   db.names.remove(id)
 }
 
-export mutation set_role(staff: Staff, edit _db: State, edit tx: Tx, id: Text, role: Role) {
+export mutation set_role(staff: Staff, edit db: State, edit tx: Tx, id: Text, role: Role) {
   roles.check_at_least(staff.role, :admin)
+  removes_admin = role != :admin and is_working_admin(tx, id)
   members.set_role(edit tx, id, role.rank(), members.as_staff(staff), database)
+  if removes_admin { delete_staff_invitations(staff, edit db, edit tx) }
 }
 
 // For someone who has left. They're signed out and can't sign in, and their rows stay.
@@ -116,6 +118,7 @@ export mutation set_disabled(
 
   claim if succeeds and is_disabled and unless_playing { db.current_match(id) is none }
 
+  removes_admin = is_disabled and is_working_admin(tx, id)
   if is_disabled {
     access.check_may_disable(db, tx, id)
     if unless_playing and db.current_match(id) is not none {
@@ -126,4 +129,18 @@ export mutation set_disabled(
   } else {
     members.enable(edit tx, id, members.as_staff(staff), database)
   }
+
+  if removes_admin { delete_staff_invitations(staff, edit db, edit tx) }
+}
+
+// Whether they're an admin who can sign in.
+fn is_working_admin(tx: Tx, id: Str) -> Bool {
+  member = tx.members.get(id) else return false
+  member.role >= Role.admin.rank() and not member.invited and not member.disabled
+}
+
+// Any invitation as a host or an admin might lead to the mailbox of the admin who is being removed.
+fn delete_staff_invitations(staff: Staff, edit db: State, edit tx: Tx) {
+  waiting = tx.members.list().items.filter(it => it.invited and it.role >= Role.host.rank())
+  for member in waiting { withdraw(staff, edit db, edit tx, member.id) }
 }

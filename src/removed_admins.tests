@@ -1,8 +1,11 @@
 // Disabling or demoting an admin deletes the invitations that could bring them back.
 import random
+import tasks
 import server/scenarios { TestClient, anonymous, checkpoint }
 import ./account { mailed_code, signed_in }
+import ./hosting { pair_by_name }
 import ./main { play }
+import ./names { all_names }
 import ./people { id_of, invited }
 import ./reset
 import ./roles { Role }
@@ -32,6 +35,45 @@ test "an admin who is disabled or demoted can't come back by an invitation that 
     }
 
     expect not accepts(link)
+  })
+}
+
+test "an invitation stays if no admin is removed, or if their removal is refused" {
+  play(() => {
+    ((_, di), (host, ed), (_, gus), (_, hal)) =
+      (invited("di", :admin), invited("ed", :host), invited("gus", :host), invited("hal"))
+    first = signed_in("admin")
+    link = invite(first, "fay", :admin)
+
+    expect host.send(Server.people.set_disabled(di, true)) fails e and e.kind is :forbidden
+    expect first.send(Server.people.set_role(id_of(first, "admin"), :host)) fails e
+      and e.kind is :forbidden
+    _ = pair_by_name(first, "di", "hal")
+    expect first.send(Server.people.set_disabled(di, true, unless_playing: true)) fails e
+      and e.code == "playing"
+
+    first.send(Server.people.set_disabled(hal, true))
+    first.send(Server.people.set_disabled(gus, true))
+    first.send(Server.people.set_role(ed, :player))
+    expect accepts(link)
+  })
+}
+
+test "an admin can't slip in an invitation while they're being removed" {
+  set_time_limit(2m)
+  is_demoted = each(false, true)
+  play(() => {
+    ((di, di_id), first) = (invited("di", :admin), signed_in("admin"))
+    crossing = [
+      di.new_call(Server.people.invite("fay", "fay@example.com", :admin)),
+      if is_demoted {
+        first.new_call(Server.people.set_role(di_id, :host))
+      } else {
+        first.new_call(Server.people.set_disabled(di_id, true))
+      },
+    ]
+    _ = simulate(only: [], () => tasks.map_index(2, i => crossing[i].send()))
+    expect all_names(first) == ["Admin", "di"]
   })
 }
 
