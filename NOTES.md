@@ -63,7 +63,7 @@
 - A player's brightest finish counts only matches that were played to the last filter.
 - "Other tables" lists everyone else's matches that are going on, and then the last eight of theirs to end.
 - A host may disable someone in another pair's match, and the clock keeps running. They're first asked to confirm, and told that this person can lose on time unless the match is called off.
-- Disabling or demoting an admin who can sign in deletes every unaccepted invitation whose role is host or admin, whoever sent it or gave it that role, and even if it's disabled or has expired. Their links stop working, and their names and addresses are free. Invitations as a player stay, and so does every accepted account. A refused change deletes nothing, and nor does a change to an admin who is disabled or still invited.
+- Disabling or demoting an admin who can sign in deletes every unaccepted invitation whose role is host or admin, whoever sent it or gave it that role, and even if it's disabled or has expired. Their links stop working, and their names and addresses are free. The admin who did it is told whose they were, in a notice that stays until it's dismissed. Invitations as a player stay, and so does every accepted account. A refused change deletes nothing, and nor does a change to an admin who is disabled or still invited.
 - Two names are the same if they differ only in case, in spaces at the ends or repeated, or in how an accent was typed.
 - A name needs a letter or a digit, of any script, and has no line break, control character or invisible (default-ignorable) one. It's saved as it was typed. Nobody may choose "You", "Your rival" or "Admin".
 - Those rules are the same for joining, inviting and changing one's name. A new name shows everywhere, past matches included, and the old one is free.

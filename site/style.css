@@ -17,6 +17,10 @@
 
 .flow > section { border-top: 1px solid var(--border) }
 dialog { overflow-wrap: anywhere }
+
+/* A toast may list any number of long names. */
+[data-kind] { align-items: safe center; max-height: 50dvh; overflow: hidden auto; overflow-wrap: anywhere }
+
 .account-links { flex-wrap: nowrap }
 .account-links a { text-decoration: none }
 

@@ -108,7 +108,7 @@ fn set_up_users(name: Str) -> Customer {
   ((clerk, _), (leaver, leaver_id)) =
     (invited("clerk-{name}", :host), invited("left-{name}", :host))
 
-  admin.send(Server.people.set_disabled(leaver_id, false, unless_playing: true))
+  _ = admin.send(Server.people.set_disabled(leaver_id, false, unless_playing: true))
 
   // The test copies the first pairing, so that one is of two people who are then left free.
   admin.send(Server.hosting.call_off(pair_by_name(admin, "clerk-{name}", "old-{name}")))

@@ -238,13 +238,13 @@ test "someone who is disabled forfeits, once the host has seen that they will" {
   play(() => {
     evening = entered(four)
     (seen, di) = (offered(evening), id_of(evening.host, "di"))
-    evening.host.send(Server.people.set_disabled(di, true))
+    _ = evening.host.send(Server.people.set_disabled(di, true))
     expect refusal_of(evening, seen) == out_of_date
 
     // Ann won't be playing, so her other match holds nothing up.
     _ = pair_by_name(evening.host, "ann", "admin")
     start_heat(evening)
-    evening.host.send(Server.people.set_disabled(di, false))
+    _ = evening.host.send(Server.people.set_disabled(di, false))
     expect under_way(evening) == ["ann vs Admin", "bo vs cy"] and points(evening) == [2, 0, 0, 0]
   })
 }

@@ -46,7 +46,7 @@ test "a player can't pair anyone" {
 test "a host is told why two people can't be paired" {
   play(() => {
     host = paired().host
-    host.send(Server.people.set_disabled(invited("cy").1, true))
+    _ = host.send(Server.people.set_disabled(invited("cy").1, true))
     host.send(Server.people.invite("di", "di@example.com", :player))
     refusals: List<(Text, Text)> = [
       ("admin", "Choose two different players."),
@@ -119,7 +119,7 @@ test "a host can't disable their rival until their match is over" {
     expect host.send(disabling) fails e
       and e.message == "You can't disable your rival during your match."
     ann.send(Server.playing.decline(id))
-    host.send(disabling)
+    _ = host.send(disabling)
   })
 }
 

@@ -67,7 +67,7 @@ test "the same names are refused, with the same reasons, however they're asked f
     (host, _) = (signed_in("admin"), joined("ann"))
     join_as("Mary Lee", "mary", code_for("mary"))
     join_as("Zoë", "zoe", code_for("zoe"))
-    host.send(Server.people.set_disabled(id_of(host, "mary"), true))
+    _ = host.send(Server.people.set_disabled(id_of(host, "mary"), true))
     invite_as(host, "Strauß", "johann")
 
     earlier = all_names(host)

@@ -61,7 +61,7 @@ test "a host is told why a tournament can't be created" {
     seventeen = three + List.filled_by(14, i => "p{i}")
     for name in seventeen { _ = invited(name) }
     host = signed_in("admin")
-    host.send(Server.people.set_disabled(invited("di").1, true))
+    _ = host.send(Server.people.set_disabled(invited("di").1, true))
     host.send(Server.people.invite("ed", "ed@example.com", :player))
     refusals: List<(List<Text>, Text)> = [
       (["ann", "bo"], "Choose 3 to 16 entrants."),
@@ -102,7 +102,7 @@ test "one press chooses everyone in line, and the host adds someone else" with t
     for name in ["ann", "bo", "cy"] { invited(name).0.send(Server.lobby.set_waiting(true)) }
     _ = invited("di")
     host = signed_in("admin")
-    host.send(Server.people.set_disabled(id_of(host, "cy"), true))
+    _ = host.send(Server.people.set_disabled(id_of(host, "cy"), true))
     host.send(Server.people.invite("ed", "ed@example.com", :player))
     expect host.send(Server.organizing.candidates()).map(it => it.name)
       == ["Admin", "ann", "bo", "di"]

@@ -88,11 +88,18 @@ export mutation withdraw(staff: Staff, edit db: State, edit tx: Tx, id: Text) {
   db.names.remove(id)
 }
 
-export mutation set_role(staff: Staff, edit db: State, edit tx: Tx, id: Text, role: Role) {
+// This and `set_disabled` return the names of those whose invitations they deleted.
+export mutation set_role(
+  staff: Staff,
+  edit db: State,
+  edit tx: Tx,
+  id: Text,
+  role: Role,
+) -> List<Text> {
   roles.check_at_least(staff.role, :admin)
   removes_admin = role != :admin and is_working_admin(tx, id)
   members.set_role(edit tx, id, role.rank(), members.as_staff(staff), database)
-  if removes_admin { delete_staff_invitations(staff, edit db, edit tx) }
+  if removes_admin { delete_staff_invitations(staff, edit db, edit tx) } else { [] }
 }
 
 // For someone who has left. They're signed out and can't sign in, and their rows stay.
@@ -105,7 +112,7 @@ export mutation set_disabled(
   id: Text,
   is_disabled: Bool,
   unless_playing: Bool = false,
-) {
+) -> List<Text> {
   // Nobody disables their rival during a match.
   claim before members.disable(_, disabled, _, _) {
     every match_id: Text {
@@ -130,7 +137,7 @@ export mutation set_disabled(
     members.enable(edit tx, id, members.as_staff(staff), database)
   }
 
-  if removes_admin { delete_staff_invitations(staff, edit db, edit tx) }
+  if removes_admin { delete_staff_invitations(staff, edit db, edit tx) } else { [] }
 }
 
 // Whether they're an admin who can sign in.
@@ -140,7 +147,9 @@ fn is_working_admin(tx: Tx, id: Str) -> Bool {
 }
 
 // Any invitation as a host or an admin might lead to the mailbox of the admin who is being removed.
-fn delete_staff_invitations(staff: Staff, edit db: State, edit tx: Tx) {
+fn delete_staff_invitations(staff: Staff, edit db: State, edit tx: Tx) -> List<Text> {
   waiting = tx.members.list().items.filter(it => it.invited and it.role >= Role.host.rank())
+  names = waiting.map(member => account.name_of(db, member.id))
   for member in waiting { withdraw(staff, edit db, edit tx, member.id) }
+  names
 }

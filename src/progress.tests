@@ -115,11 +115,11 @@ fn take_step(edit model: Model, edit evening: Evening, step: Step, who: Int) {
       if may { model.withdrawn.add(who) }
     }
     :is_disabled => if model.with_admin != who {
-      host.send(Server.people.set_disabled(id_of(host, name), true))
+      _ = host.send(Server.people.set_disabled(id_of(host, name), true))
       model.disabled.add(who)
     }
     :is_enabled => {
-      host.send(Server.people.set_disabled(id_of(host, name), false))
+      _ = host.send(Server.people.set_disabled(id_of(host, name), false))
       evening.people[name] = signed_in(name)
       model.disabled.swap_remove(who)
     }

@@ -1,11 +1,12 @@
 // Disabling or demoting an admin deletes the invitations that could bring them back.
 import random
 import tasks
-import server/scenarios { TestClient, anonymous, checkpoint }
+import test_tabs { BrowserTab, css }
+import server/scenarios { TestClient, anonymous, checkpoint, kill, start, wait }
 import ./account { mailed_code, signed_in }
 import ./hosting { pair_by_name }
 import ./main { play }
-import ./names { all_names }
+import ./names { all_names, code_for, join_as }
 import ./people { id_of, invited }
 import ./reset
 import ./roles { Role }
@@ -29,12 +30,110 @@ test "an admin who is disabled or demoted can't come back by an invitation that 
     ((di, di_id), first) = (invited("di", :admin), signed_in("admin"))
     link = invite(di, "fay", :admin)
     if is_demoted {
-      first.send(Server.people.set_role(di_id, :host))
+      _ = first.send(Server.people.set_role(di_id, :host))
     } else {
-      first.send(Server.people.set_disabled(di_id, true))
+      _ = first.send(Server.people.set_disabled(di_id, true))
     }
 
     expect not accepts(link)
+  })
+}
+
+// Each notice's words, without its button.
+fn notices(office: BrowserTab) -> List<Text> {
+  office.texts(css("[data-kind=warning]")).map(it => it.replace(" ×", ""))
+}
+
+test "whoever disables an admin is told whose invitations went, and those links stay dead"
+    with test_tabs {
+  play(() => {
+    ((di, _), first) = (invited("di", :admin), signed_in("admin"))
+    (fay, gus) = (invite(di, "fay", :admin), invite(di, "gus", :host))
+    (hal, ivy) = (invite(di, "hal", :player), invite(di, "ivy", :player))
+    _ = di.send(Server.people.set_role(id_of(di, "ivy"), :admin))
+    jo = invite(first, "jo", :host)
+
+    office = first.open_tab("/people")
+    office.set_network(each(:ok, :lost_reply(1)))
+    office.click("Disable di@example.com")
+    wait(1m)
+    expect notices(office)
+      == ["An admin was removed, so the invitations of fay, gus, ivy and jo were deleted."]
+    expect office.count(css("main li")) == 3
+    expect not [fay, gus, ivy, jo].any(link => accepts(link))
+
+    kill()
+    start([])
+    expect first.send(Server.people.set_disabled(id_of(first, "di"), false)).is_empty()
+    expect not [fay, gus, ivy, jo].any(link => accepts(link))
+    expect all_names(first) == ["Admin", "di", "hal"]
+
+    expect accepts(hal) and signed_in("hal").send(Server.account.profile())?.is_host == false
+    join_as("fay", "new", code_for("new"))
+    again = invite(first, "jo", :host)
+    expect not accepts(jo) and accepts(again)
+    expect signed_in("jo").send(Server.account.profile())?.is_host == true
+  })
+}
+
+test "they're also told on demoting one, or disabling one who is in a match" with test_tabs {
+  presses: List<Text> =
+    each(["Make di@example.com host"], ["Disable di@example.com", "Disable them"])
+  play(() => {
+    ((di, _), _, first) = (invited("di", :admin), invited("ed"), signed_in("admin"))
+    link = invite(di, "fay", :admin)
+    _ = pair_by_name(first, "di", "ed")
+    office = first.open_tab("/people")
+    office.click("Make ed@example.com host")
+    expect notices(office).is_empty()
+
+    wait(1s)
+    for label in presses { office.click(label) }
+    expect notices(office) == ["An admin was removed, so the invitation of fay was deleted."]
+    expect not accepts(link)
+  })
+}
+
+test "a notice of many long names can be read and dismissed on a phone" with test_tabs {
+  set_time_limit(10m)
+  play(() => {
+    (di, _) = invited("di", :admin)
+    for i in 0..20 {
+      di.send(Server.people.invite("{i}{"W".repeat(98)}", "p{i}@example.com", :host))
+    }
+
+    office = signed_in("admin").open_tab("/people")
+    office.resize(390, 800)
+    office.click("Disable di@example.com")
+    notice = css("[data-kind=warning]")
+    expect office.bounding_box(notice).y >= 0.0 and not office.overflows_horizontally(notice)
+    office.click("Dismiss")
+    expect notices(office).is_empty()
+  })
+}
+
+test "someone who accepts just as an admin is disabled is either kept, or named and gone" {
+  set_time_limit(2m)
+  play(() => {
+    ((di, di_id), first) = (invited("di", :admin), signed_in("admin"))
+    link = invite(di, "fay", :admin)
+    head_start = each(0ms, 1ms, 5ms)
+    replies = simulate(only: [], () => tasks.map_index(2, i => {
+      if i == 0 {
+        return anonymous().post_call(Server.reset.set_password(link, "a-password"))
+      }
+
+      wait(head_start)
+      first.post_call(Server.people.set_disabled(di_id, true))
+    }))
+
+    fay = copy first.send(Server.people.list()).first_where(it => it.name == "fay")
+    expect replies[1].status() == 200
+    if replies[0].status() == 200 {
+      expect not replies[1].contains("fay") and fay?.role == :admin and fay?.is_invited == false
+    } else {
+      expect replies[1].contains("fay") and fay is none and not accepts(link)
+    }
   })
 }
 
@@ -52,9 +151,9 @@ test "an invitation stays if no admin is removed, or if their removal is refused
     expect first.send(Server.people.set_disabled(di, true, unless_playing: true)) fails e
       and e.code == "playing"
 
-    first.send(Server.people.set_disabled(hal, true))
-    first.send(Server.people.set_disabled(gus, true))
-    first.send(Server.people.set_role(ed, :player))
+    _ = first.send(Server.people.set_disabled(hal, true))
+    _ = first.send(Server.people.set_disabled(gus, true))
+    _ = first.send(Server.people.set_role(ed, :player))
     expect accepts(link)
   })
 }
@@ -98,38 +197,43 @@ data Model {
   dead_links: List<Text> = [],
 }
 
-fn Model.change(edit self, name: Text, now: Account) {
+// Returns whose invitations go.
+fn Model.change(edit self, name: Text, now: Account) -> List<Text> {
   is_removal = @accounts.get(name)?.is_working_admin() == true and not now.is_working_admin()
   @accounts[name] = now
   if now.is_disabled { @links.swap_remove(name) }
-  if not is_removal { return }
+  var deleted = List<Text>()
   for other, account in copy @accounts {
-    if not account.is_invited or account.role == :player { continue }
+    if not is_removal or not account.is_invited or account.role == :player { continue }
+    deleted.push(other)
     @accounts.swap_remove(other)
     if @links.swap_remove(other) is some(link) { @dead_links.push(link) }
   }
+
+  deleted.sorted()
 }
 
 // It's left to the server to say who may take a step. One that it refuses changes nothing.
 fn take_step(edit model: Model, first: TestClient, actor: TestClient, step: Step, name: Text) {
   if step is :invite(role) {
     model.links[name] = invite(actor, name, role) catch _ { return }
-    return model.change(name, Account { role, is_invited: true })
+    _ = model.change(name, Account { role, is_invited: true })
+    return
   }
 
   (was, id) = (copy (model.accounts.get(name) else return), id_of(first, name))
   match step {
     :accept => {
       expect accepts(model.links.swap_remove(name) else return)
-      model.change(name, Account { ..was, is_invited: false })
+      _ = model.change(name, Account { ..was, is_invited: false })
     }
     :set_role(role) => {
-      actor.send(Server.people.set_role(id, role)) catch _ { return }
-      model.change(name, Account { ..was, role })
+      told = actor.send(Server.people.set_role(id, role)) catch _ { return }
+      expect told.sorted() == model.change(name, Account { ..was, role })
     }
     else => {
-      actor.send(Server.people.set_disabled(id, step == :disable)) catch _ { return }
-      model.change(name, Account { ..was, is_disabled: step == :disable })
+      told = actor.send(Server.people.set_disabled(id, step == :disable)) catch _ { return }
+      expect told.sorted() == model.change(name, Account { ..was, is_disabled: step == :disable })
     }
   }
 }
@@ -144,7 +248,7 @@ test "removing an admin, and nothing else, deletes every invitation as a host or
     var model = Model { accounts: Map() }
     for name in names[..2] {
       _ = invited(name, :admin)
-      model.change(name, Account { role: :admin })
+      _ = model.change(name, Account { role: :admin })
     }
 
     for _ in 0..40 {

@@ -47,7 +47,7 @@ test "those who have withdrawn or are disabled forfeit, and enabling them undoes
     evening = entered(four)
     (host, ann, di) = (evening.host, id_of(evening.host, "ann"), id_of(evening.host, "di"))
     leave(evening, "cy")
-    host.send(Server.people.set_disabled(di, true))
+    _ = host.send(Server.people.set_disabled(di, true))
     expect evening.person("bo").send(Server.withdrawing.entrant(evening.id, ann)) fails e
       and e.kind is :forbidden
 
@@ -67,7 +67,7 @@ test "those who have withdrawn or are disabled forfeit, and enabling them undoes
 
     earlier = evening.shown()
     expect earlier.entrants.map(it => it.has_withdrawn) == [false, false, true, false]
-    host.send(Server.people.set_disabled(di, false))
+    _ = host.send(Server.people.set_disabled(di, false))
     expect evening.shown() == earlier
   })
 }

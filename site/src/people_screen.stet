@@ -1,5 +1,7 @@
 // The hosts' list of accounts. For anyone else the query is refused, and they get the error page.
 import widgets/dialog
+import widgets/toasts
+import ../../share/phrases { listed }
 import ../../src/account
 import ../../src/people { Person }
 import ../../src/roles { Role }
@@ -52,7 +54,7 @@ view PersonRow(person: Person, is_admin: Bool) {
       for role in Role.all.filter(it => is_admin and it != person.role) key role {
         <button
           aria-label="Make {person.email} {role.name}"
-          on.click={await Server.people.set_role(person.id, role)}
+          on.click={tell_of_deleted(await Server.people.set_role(person.id, role))}
         >
           "Make {role.name}"
         </button>
@@ -75,19 +77,33 @@ view PersonRow(person: Person, is_admin: Bool) {
 
 // It's the server that says whether they're in a match, since this list may be out of date.
 fn toggle_disabled(person: Person) {
-  await Server.people.set_disabled(
+  deleted = await Server.people.set_disabled(
     person.id,
     not person.is_disabled,
     unless_playing: true,
   ) catch error {
     if error.code != "playing" { fail error }
-    if await dialog.confirm(
+    is_confirmed = await dialog.confirm(
       "Disable {person.name}?",
       detail: "They're in a match. Their clock will keep running, so they can lose on time unless the match is called off.",
       accept: "Disable them",
       is_destructive: true,
-    ) {
-      await Server.people.set_disabled(person.id, true)
-    }
+    )
+    if not is_confirmed { return }
+    await Server.people.set_disabled(person.id, true)
   }
+
+  tell_of_deleted(deleted)
+}
+
+// This stays until it's dismissed, since they may need inviting again and People no longer has
+// them.
+fn tell_of_deleted(names: [Text]) {
+  if names.is_empty() { return }
+  (noun, verb) = if names.size == 1 { ("invitation", "was") } else { ("invitations", "were") }
+  toasts.show(
+    "An admin was removed, so the {noun} of {listed(names)} {verb} deleted.",
+    kind: :warning,
+    duration: 0s,
+  )
 }
