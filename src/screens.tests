@@ -27,7 +27,7 @@ const for_anyone: List<Text> = [
 const for_players: List<Text> =
   for_anyone + ["/matches/ID", "/standings", "/account", "/tournaments", "/tournaments/CUP"]
 
-const for_hosts: List<Text> = for_players + ["/host", "/people", "/tournaments/new"]
+pub const for_hosts: List<Text> = for_players + ["/host", "/people", "/tournaments/new"]
 
 test "every link on every screen leads to a screen that its reader may see" with test_tabs {
   set_time_limit(10m)

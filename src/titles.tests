@@ -2,10 +2,14 @@
 import test_tabs { BrowserTab }
 import server/scenarios { wait }
 import ../share/round { rescued }
+import ./account { signed_in }
 import ./heats { resign, start_heat, table_of }
+import ./hosting { Pairing, pair_by_name }
 import ./main { play }
-import ./organizing { entered, four }
+import ./organizing { create_by_name, entered, four }
+import ./people { invited }
 import ./playing { make_moves }
+import ./screens { for_hosts }
 import ./tournaments { open_tournament }
 
 with scenarios, test_tabs
@@ -31,5 +35,35 @@ test "a hidden tournament tab tells its entrant of their match, and whose turn i
     resign(evening, "di")
     wait(30s)
     expect tabs.all(tab => tab.title() == "Friday")
+  })
+}
+
+test "every screen's title follows my match, hidden or not, until it ends or I'm signed out" {
+  set_time_limit(10m)
+  (address, is_hidden) = (each(for_hosts + ["/matches/OTHER"]), each(true, false))
+  play(() => {
+    ((ann, ann_id), (bo, _), host) = (invited("ann", :host), invited("bo"), signed_in("admin"))
+    _ = invited("cy")
+    last = pair_by_name(host, "ann", "bo")
+    bo.send(Server.playing.resign(last))
+    cup = create_by_name(host, "Friday", ["ann", "bo", "cy"])
+    other = pair_by_name(host, "admin", "cy")
+    tab = ann.open_tab(address.replace("ID", last).replace("CUP", cup).replace("OTHER", other))
+    if is_hidden { tab.hide() }
+    usual = tab.title()
+
+    pairing = Pairing { id: pair_by_name(host, "ann", "bo"), host, ann, bo }
+    expect titles_soon([tab]) == ["Your turn"]
+    make_moves(pairing, rescued[..1])
+    expect titles_soon([tab]) == ["You have a match"]
+    bo.send(Server.playing.decline(pairing.id))
+    wait(30s)
+    expect tab.title() == usual
+
+    _ = pair_by_name(host, "bo", "ann")
+    expect titles_soon([tab]) == ["You have a match"]
+    _ = host.send(Server.people.set_disabled(ann_id, true))
+    wait(30s)
+    expect tab.title() == "Sign in again"
   })
 }
