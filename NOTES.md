@@ -26,6 +26,7 @@
 - If a match ends early, the unfinished round's filters stay face down for good.
 - Of a face-down filter, others see only where it went, and how bright the crystal was after it. They don't see the light inside the stack beyond it.
 - Nobody else ever sees or changes my pencil marks.
+- A tab's title gives away no hidden angle, and says nothing of my match once I'm signed out.
 
 ### A match
 - Only a host starts a match, between two different people. Its players and its pace never change.
@@ -57,6 +58,7 @@
 - The host chooses who is Shade first, and a pace of 5 minutes or 24 hours for each move.
 - A move's time is up at the later of its usual deadline and the end of the grace, which runs from the server's latest start. The grace is 5 minutes in a quick match, and 12 hours in a 24-hour one. It covers a move that was overdue already, and a player who hasn't placed a filter. Everyone's clock shows that deadline.
 - The clock shows whole minutes, rounded up, so "2 min left" is followed by "Under a minute". From an hour up, it shows whole hours.
+- While I'm in a match, each of my signed-in tabs has the title "Your turn · Between the Filters" if it's my turn, and otherwise "You have a match · Between the Filters". That match's own tab keeps its headline and players as its title. The usual titles return when it ends. A hidden tab may lag by 30 seconds.
 - A player may resign at any time. Until their first filter they may decline instead, which ends the match with no result.
 - When a move is overdue, the player who is waiting may end the match and win it. Until they do, the late move still counts. If the late player never placed a filter, the match ends with no result.
 - A win is worth 2 points and a draw 1. People with equal points share a rank. A match with no result counts for nobody.

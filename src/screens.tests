@@ -20,7 +20,7 @@ test "Play, in the top bar, leads to the first screen" with test_tabs {
   })
 }
 
-const for_anyone: List<Text> = [
+pub const for_anyone: List<Text> = [
   "/", "/practice", "/learn", "/forgot-password", "/reset", "/nowhere",
 ]
 

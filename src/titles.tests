@@ -1,15 +1,16 @@
 // What a tab's title says of its player's match.
 import test_tabs { BrowserTab }
-import server/scenarios { wait }
+import server/scenarios { kill, start, wait }
 import ../share/round { rescued }
 import ./account { signed_in }
-import ./heats { resign, start_heat, table_of }
-import ./hosting { Pairing, pair_by_name }
+import ./heats { resign, start_heat, table_of, under_way }
+import ./hosting { Pairing, pair_by_name, paired }
 import ./main { play }
+import ./matches { open_match }
 import ./organizing { create_by_name, entered, four }
 import ./people { invited }
 import ./playing { make_moves }
-import ./screens { for_hosts }
+import ./screens { for_anyone, for_hosts }
 import ./tournaments { open_tournament }
 
 with scenarios, test_tabs
@@ -35,6 +36,75 @@ test "a hidden tournament tab tells its entrant of their match, and whose turn i
     resign(evening, "di")
     wait(30s)
     expect tabs.all(tab => tab.title() == "Friday")
+  })
+}
+
+test "the tab of a match that has ended tells of the next heat's" {
+  play(() => {
+    evening = entered(four)
+    start_heat(evening)
+    tab = open_match(evening.person("ann"), table_of(evening, "ann"))
+    tab.hide()
+    for loser in ["di", "cy"] { resign(evening, loser) }
+    wait(30s)
+    expect tab.title() == "You won · ann vs di"
+
+    start_heat(evening)
+    expect under_way(evening).has("cy vs ann") and titles_soon([tab]) == ["You have a match"]
+  })
+}
+
+test "someone who practices while they wait is told, and nothing is said once they're disabled" {
+  play(() => {
+    ((ed, ed_id), _, host) = (invited("ed"), invited("bo"), signed_in("admin"))
+    tab = ed.open_tab("/")
+    tab.click("Ask for a match")
+    tab.click("Practice while you wait")
+    tab.hide()
+    table = ed.open_tab("/matches/{pair_by_name(host, "ed", "bo")}", browser: "phone")
+    table.hide()
+    expect titles_soon([tab, table]) == ["Your turn", "Your turn"]
+    _ = host.send(Server.people.set_disabled(ed_id, true))
+    expect titles_soon([tab, table]) == ["Practice", "Sign in again"]
+  })
+}
+
+test "a match's own screen keeps its title, and the others tell of it as I move between them" {
+  play(() => {
+    tab = paired().bo.open_tab("/")
+    expect tab.title() == "You have a match · Between the Filters"
+    tab.click("Go to your match")
+    expect tab.title() == "ann's turn · ann vs bo"
+    for label in ["Practice", "Standings", "Your account"] {
+      tab.click(label)
+      expect tab.title() == "You have a match · Between the Filters"
+    }
+  })
+}
+
+test "signing out in one tab takes my match out of every tab's title" {
+  play(() => {
+    pairing = paired()
+    hidden = [open_match(pairing.ann, pairing), pairing.ann.open_tab("/learn")]
+    for tab in hidden { tab.hide() }
+    expect titles_soon(hidden) == ["Your turn", "Your turn"]
+    pairing.ann.open_tab("/").click("Sign out")
+    wait(30s)
+    expect hidden.map(tab => tab.title()) == ["Between the Filters", "How to play"]
+  })
+}
+
+test "a hidden tab catches up after the network or the server has been down" {
+  is_restart = each(false, true)
+  play(() => {
+    pairing = paired(:daily)
+    tab = pairing.bo.open_tab("/learn")
+    tab.hide()
+    if is_restart { kill() } else { tab.set_network(:offline) }
+    wait(3m)
+    if is_restart { start([]) } else { tab.set_network(:ok) }
+    make_moves(pairing, rescued[..1])
+    expect titles_soon([tab]) == ["Your turn"]
   })
 }
 
@@ -64,6 +134,8 @@ test "every screen's title follows my match, hidden or not, until it ends or I'm
     expect titles_soon([tab]) == ["You have a match"]
     _ = host.send(Server.people.set_disabled(ann_id, true))
     wait(30s)
-    expect tab.title() == "Sign in again"
+
+    // A screen that visitors may use can carry on as a visitor's.
+    expect tab.title() == "Sign in again" or (for_anyone.has(address) and tab.title() == usual)
   })
 }

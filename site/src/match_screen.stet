@@ -1,6 +1,5 @@
 // One match, as a player or anyone else sees it.
 import router
-import tab
 import ../../share/mark { set_mark }
 import ../../src/lobby
 import ../../src/matches
@@ -24,17 +23,6 @@ view MatchScreen(id: Text) at "/matches/{id}" in Shell {
     }
 
     all
-  }
-
-  // A hidden tab doesn't follow changes, but its title should still say when it's the player's
-  // turn.
-  task keep_title_fresh {
-    run while not tab.visible and @shown.ending is none
-
-    loop {
-      await sleep(15s)
-      Server.refresh()
-    }
   }
 
   <title>"{wording.headline(@shown)} · {@shown.one} vs {@shown.two}"</title>
