@@ -1,4 +1,4 @@
-import test_tabs { css }
+import test_tabs { BrowserTab, css }
 import server/scenarios { TestClient, anonymous }
 import ../share/tournament_view { TournamentView }
 import ./account { signed_in }
@@ -122,6 +122,43 @@ test "one press chooses everyone in line, and the host adds someone else" with t
     expect tab.texts(css("h1")) == ["Friday"]
       and tab.texts(css(".entrant b")) == ["ann", "bo", "di"]
     expect tab.screen().contains("3 entrants · 3 heats · 24 hours a move")
+  })
+}
+
+// The form, with the title "Friday" and three of four players chosen.
+fn nearly_filled_in(host: TestClient) -> BrowserTab {
+  for name in ["bo", "cy", "di", "ed"] { _ = invited(name) }
+  tab = host.open_tab("/tournaments/new")
+  tab.type("Title", "Friday")
+  for name in ["bo", "cy", "di"] {
+    tab.type("Entrants", name)
+    tab.press("enter")
+  }
+
+  tab
+}
+
+test "Enter adds an entrant who matches, and a slip creates no tournament" with test_tabs {
+  play(() => {
+    host = signed_in("admin")
+    tab = nearly_filled_in(host)
+    slips = [("Entrants", "edd"), ("Entrants", "cy"), ("Entrants", ""), ("Title", "Friday")]
+    for (field, typed) in slips {
+      tab.type(field, typed)
+      tab.press("enter")
+      expect host.send(Server.tournaments.list()).is_empty()
+      expect tab.value("Title") == "Friday" and tab.value(field) == typed
+      expect tab.is_visible("3 chosen, of 3 to 16.")
+    }
+
+    tab.type("Entrants", "ed")
+    tab.press("enter")
+    expect tab.is_visible("4 chosen, of 3 to 16.")
+    tab.press("tab")
+    expect tab.is_focused("Create the tournament")
+    tab.press("enter")
+    expect host.send(Server.tournaments.list()).size == 1
+    expect tab.texts(css(".entrant b")) == ["bo", "cy", "di", "ed"]
   })
 }
 
