@@ -162,6 +162,30 @@ test "Enter adds an entrant who matches, and a slip creates no tournament" with 
   })
 }
 
+test "only its button creates a tournament, by mouse, touch or keyboard" with test_tabs {
+  set_time_limit(10m)
+  way = each("click", "tap", "enter", "space")
+  play(() => {
+    host = signed_in("admin")
+    tab = nearly_filled_in(host)
+    for field in ["Title", "Pace", "Entrants"] {
+      for key in ["enter", "shift+enter", "ctrl+enter", "alt+enter", "meta+enter", "escape"] {
+        tab.press_in(field, key)
+        expect host.send(Server.tournaments.list()).is_empty()
+        expect tab.value("Title") == "Friday" and tab.is_visible("3 chosen, of 3 to 16.")
+      }
+    }
+
+    match way {
+      "click" => tab.double_click("Create the tournament")
+      "tap" => tab.tap("Create the tournament")
+      else => tab.press_in("Create the tournament", way)
+    }
+
+    expect host.send(Server.tournaments.list()).map(it => it.entrants) == [3]
+  })
+}
+
 test "a player isn't offered a new tournament" with test_tabs {
   play(() => {
     tab = invited("ann").0.open_tab(each("/tournaments", "/tournaments/new"))
