@@ -77,6 +77,7 @@
 
 ### Tournaments
 - A host gives a title of up to 60 characters, a pace, and 3 to 16 different entrants, none disabled or still invited. They may be hosts, in a match, or in other tournaments. A title of only spaces or invisible characters is blank, and is refused.
+- Only pressing "Create the tournament" creates one, by mouse, touch or keyboard. Enter in Entrants adds the name that's highlighted in its list, and otherwise Enter in a field changes nothing. Emptying the box closes that list until a click or an arrow key.
 - "Choose everyone in line" adds them to those already chosen. Creating a tournament starts no match, and takes nobody out of the line.
 - Each pair has one fixture, and nobody has two in a heat. With an even number everyone is in every heat, and with an odd number each sits out one, scoring nothing. Each is Shade first as often as Glow first, give or take one. The schedule follows the order in which the entrants were chosen.
 - One press starts all waiting fixtures of the earliest undecided heat, as ordinary matches at the tournament's pace, which count in the standings. If anyone who would play is in another match, none starts, and the refusal names them all. Someone who sits out, forfeits or is given a forfeit wouldn't play, so they hold nothing up and keep their place in line.

@@ -139,6 +139,7 @@ fn nearly_filled_in(host: TestClient) -> BrowserTab {
 }
 
 test "Enter adds an entrant who matches, and a slip creates no tournament" with test_tabs {
+  set_time_limit(10m)
   play(() => {
     host = signed_in("admin")
     tab = nearly_filled_in(host)
@@ -159,6 +160,20 @@ test "Enter adds an entrant who matches, and a slip creates no tournament" with 
     tab.press("enter")
     expect host.send(Server.tournaments.list()).size == 1
     expect tab.texts(css(".entrant b")) == ["bo", "cy", "di", "ed"]
+  })
+}
+
+test "after the box is emptied, a click or an arrow lists everyone who is left" with test_tabs {
+  set_time_limit(10m)
+  is_by_mouse = each(true, false)
+  play(() => {
+    tab = nearly_filled_in(signed_in("admin"))
+    for typed in ["e", ""] { tab.type("Entrants", typed) }
+    expect tab.count(css("[role=option]")) == 0
+    if is_by_mouse { tab.click("Entrants") } else { tab.press("down") }
+    expect tab.texts(css("[role=option] small")) == ["admin@example.com", "ed@example.com"]
+    tab.press("enter")
+    expect tab.is_visible("4 chosen, of 3 to 16.")
   })
 }
 

@@ -12,6 +12,11 @@ view NewTournament() at "/tournaments/new" in Narrow {
   live candidates = await Server.organizing.candidates()
   var chosen: List<Option> = []
   var search = ""
+
+  // An open list's first name is ready for Enter to add. So once the box has been emptied, nobody
+  // is offered until a click or an arrow asks for the list.
+  var is_emptied = false
+
   live found = @candidates.filter(it => text_search.contains(it.name, @search)).map(option_for)
   live in_line = @candidates.filter(it => it.is_in_line).map(option_for)
   live yet_to_choose = @in_line.filter(it => not @chosen.any(other => other.value == it.value))
@@ -42,9 +47,11 @@ view NewTournament() at "/tournaments/new" in Narrow {
         id="entrants"
         name="entrants"
         chosen={@chosen}
-        options={@found}
+        options={if @is_emptied { [] } else { @found }}
         no_options="There's nobody else of that name."
-        on.search={@search = value}
+        on.search={(@search, @is_emptied) = (value, value.is_empty())}
+        on.click={@is_emptied = false}
+        on.keydown={if event.key is "ArrowDown" | "ArrowUp" { @is_emptied = false }}
         on.change={@chosen = value}
       >
         // Two names from before there were rules may be the same.
@@ -66,7 +73,8 @@ view NewTournament() at "/tournaments/new" in Narrow {
         "Choose everyone in line ({@in_line.size})"
       </button>
     </div>
-    <button class="primary">"Create the tournament"</button>
+    // Enter in a field would press a submit button, and a tournament can't be changed or removed.
+    <button type="button" class="primary" on.click={form.submit()}>"Create the tournament"</button>
   </form>
 }
 
