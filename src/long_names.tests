@@ -3,9 +3,11 @@ import test_tabs { BrowserTab, css }
 import server/scenarios { wait }
 import ./account { signed_in }
 import ./hosting { pair_by_name }
+import ./lobby
 import ./main { play }
 import ./matches
 import ./names { rename }
+import ./organizing { create_by_name }
 import ./people { invited }
 import ./playing
 
@@ -45,5 +47,46 @@ test "a long name leaves the standings' points and the desk's buttons in view" {
 
     for label in ["Choose {longest}", "Choose bo", "Start the match"] { desk.click(label) }
     expect host.send(Server.matches.under_way()).map(it => (it.one, it.two)) == [(longest, "bo")]
+  })
+}
+
+// The fifth is one letter with 99 vowel signs, which has no place to break.
+const awkward_names: List<Text> = [
+  "W".repeat(100),
+  "Wm ".repeat(33),
+  "李".repeat(100),
+  "ש".repeat(100),
+  "क{"\u{93E}".repeat(99)}",
+  "a{"\u{FDFD}".repeat(99)}",
+]
+
+// Each screen's numbers and buttons that have to stay in view, and how many there are.
+const beside_names: List<(Text, Text, Int)> = [
+  ("/standings", ranks_and_points, 4),
+  ("/tournaments/CUP", ".ranks tbody tr > :not(:nth-child(2))", 12),
+  ("/tournaments/CUP", ".grid .points, .heats .points", 15),
+  ("/host", "{choose_buttons}, tbody tr > :nth-child(4)", 6),
+]
+
+test "no name moves or covers a rank, points or a Choose button, on any screen that has them" {
+  set_time_limit(10m)
+  width = each(360, 390, 800, 1200)
+  play(() => {
+    // Her address and her tournament's title are as awkward as her name.
+    mailbox = "w".repeat(60)
+    ((ann, _), (bo, _)) = (invited(mailbox, :host), invited("bo"))
+    bo.send(Server.playing.resign(pair_by_name(ann, mailbox, "bo")))
+    cup = create_by_name(ann, "W".repeat(60), [mailbox, "bo", "admin"])
+    ann.send(Server.lobby.set_waiting(true))
+    tab = ann.open_tab("/")
+    tab.resize(width, 800)
+    for name in awkward_names {
+      rename(ann, name)
+      for (address, selector, count) in beside_names {
+        tab.visit(address.replace("CUP", cup))
+        expect are_in_view(tab, selector, count)
+        expect not tab.overflows_horizontally(css("html, tbody tr > *"))
+      }
+    }
   })
 }
