@@ -16,6 +16,7 @@
 ### Names
 - Nobody is given a name that someone else holds, even if two ask at once. Disabled and invited people hold theirs.
 - A visitor without a right code learns nobody's name.
+- What someone calls themselves never hides another's points, or keeps a host from choosing a player.
 
 ### The light
 - The beam starts at 256 units. Each pair of neighbors passes all of it when aligned, half when 45° apart, and none when crossed. 0° and 135° are 45° apart. A lone filter passes all of it.
@@ -69,6 +70,7 @@
 - Two names are the same if they differ only in case, in spaces at the ends or repeated, or in how an accent was typed.
 - A name needs a letter or a digit, of any script, and has no line break, control character or invisible (default-ignorable) one. It's saved as it was typed. Nobody may choose "You", "Your rival" or "Admin".
 - Those rules are the same for joining, inviting and changing one's name. A new name shows everywhere, past matches included, and the old one is free.
+- Each row's rank and points, and each Choose button, is in view without scrolling sideways, on a phone too. A long name wraps or is shortened to make room, and the standings show three lines of it.
 - Deleting an invitation frees its name, and sending one again may keep it.
 - A visitor is told that a name is taken only once they've given the right code, and can then choose another in the same form.
 - An admin who is added at start-up gets the first free name of "Admin", "Admin 2", and so on.

@@ -32,6 +32,11 @@ dialog { overflow-wrap: anywhere }
 }
 
 .person { display: inline-flex; align-items: center; gap: 0.6rem }
+
+/* Text in a table that someone chose, such as a name. It wraps at --room, so that it can't push the
+   other columns out of view. One letter and its marks can be any width, and are cut off. */
+.fitted { display: block; width: max-content; max-width: var(--room); overflow: hidden; overflow-wrap: anywhere; white-space: normal }
+
 .narrow-screen { width: 100%; max-width: 28rem; margin-inline: auto; overflow-wrap: anywhere }
 
 .sign-in { width: 100%; max-width: 24rem; margin-inline: auto }

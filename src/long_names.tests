@@ -70,7 +70,7 @@ const beside_names: List<(Text, Text, Int)> = [
 
 test "no name moves or covers a rank, points or a Choose button, on any screen that has them" {
   set_time_limit(10m)
-  width = each(360, 390, 800, 1200)
+  width = each(360, 390, 800, 1200, 2560)
   play(() => {
     // Her address and her tournament's title are as awkward as her name.
     mailbox = "w".repeat(60)
@@ -88,5 +88,21 @@ test "no name moves or covers a rank, points or a Choose button, on any screen t
         expect not tab.overflows_horizontally(css("html, tbody tr > *"))
       }
     }
+  })
+}
+
+test "a host can choose entrants with awkward names on a phone" {
+  set_time_limit(10m)
+  play(() => {
+    for i, name in awkward_names { rename(invited("p{i}").0, name) }
+    tab = signed_in("admin").open_tab("/tournaments/new")
+    tab.resize(390, 800)
+    for i in 0..awkward_names.size {
+      tab.click("Entrants")
+      expect are_in_view(tab, "[role=option]", 7 - i)
+      tab.click(css("[role=option]", showing: "p{i}@example.com"))
+    }
+
+    expect tab.is_visible("6 chosen, of 3 to 16.") and not tab.overflows_horizontally(css("form"))
   })
 }

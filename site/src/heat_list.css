@@ -2,6 +2,7 @@
 .heat { padding: 0.75rem 1rem; border: 1px solid var(--border); border-radius: var(--radius); background: var(--card) }
 .current { border-color: var(--primary) }
 h3, ul, .sitting-out { margin: 0; padding: 0; overflow-wrap: anywhere }
+.sitting-out { overflow: hidden }
 
 li { display: flex; align-items: center; gap: 0.75rem; margin: 0; padding-block: 0.5rem }
 li + li { border-top: 1px solid var(--border) }

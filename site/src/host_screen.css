@@ -10,5 +10,9 @@
 
 button[aria-pressed=true] { background: var(--primary); color: var(--primary-foreground) }
 
+/* Each row is a card on a phone. Otherwise a name and an address share it with three more columns. */
+.fitted, .entered { --room: 45vw }
+@media (width > 48rem) { .fitted, .entered { --room: min(19vw, 18rem) } }
+
 .named { display: grid }
-.entered { max-width: min(14rem, 45vw); overflow: hidden; color: var(--primary-text); font-weight: 400; text-overflow: ellipsis; white-space: nowrap }
+.entered { max-width: min(14rem, var(--room)); overflow: hidden; color: var(--primary-text); font-weight: 400; text-overflow: ellipsis; white-space: nowrap }

@@ -96,12 +96,13 @@ view FreePlayers(free: List<FreePlayer>, chosen: [FreePlayer], on.toggle: Text) 
         "name" => <span class="person">
           <Avatar name={player.name}/>
           <span class="named">
-            <b>{player.name}</b>
+            <b class="fitted">{player.name}</b>
             for i, title in player.tournaments key i {
               <small class="entered" title={title}>"In {title}"</small>
             }
           </span>
         </span>
+        "email" => <span class="fitted">{player.email}</span>
         "waiting_since" => if player.waiting_since is some(since) {
           <span class="badge primary"><RelativeTime at={since} is_past={true}/></span>
         } else {

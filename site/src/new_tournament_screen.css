@@ -1,2 +1,2 @@
 .entrants { --gap: 0.4rem; min-width: 0 }
-.candidate { min-width: 0; overflow-wrap: anywhere }
+.fitted { --room: min(100vw - 8rem, 21rem) }

@@ -54,9 +54,11 @@ view NewTournament() at "/tournaments/new" in Narrow {
         on.keydown={if event.key is "ArrowDown" | "ArrowUp" { @is_emptied = false }}
         on.change={@chosen = value}
       >
+        view chip(option) { <span class="fitted">{option.label}</span> }
+
         // Two names from before there were rules may be the same.
         view row(option) {
-          <span class="candidate">
+          <span class="fitted">
             "{option.label} "
             <small class="muted">
               {@candidates.first_where(it => it.id == option.value)?.email else ""}

@@ -29,7 +29,7 @@ view Standings() at "/standings" in Shell {
       if field == "name" {
         <span class="person">
           <Avatar name={standing.name} class="wide-only"/>
-          <b>{standing.name}</b>
+          <b class="fitted" title={standing.name}>{standing.name}</b>
           if standing.is_me { <span class="badge primary">"You"</span> }
         </span>
       } else {

@@ -1,4 +1,4 @@
-.entrant { display: flex; flex-wrap: wrap; align-items: center; gap: 0.15rem 0.5rem; overflow-wrap: anywhere }
+.entrant { --room: min(36vw, 28rem); display: flex; flex-wrap: wrap; align-items: center; gap: 0.15rem 0.5rem }
 .explanation { font-size: 0.9rem }
 
 /* All three numbers have to fit beside a name on a phone. */

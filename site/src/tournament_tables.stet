@@ -24,7 +24,7 @@ pub view RankTable(shown: TournamentView) {
       view cell(entrant, field) {
         if field == "name" {
           <span class="entrant">
-            <b>{entrant.name}</b>
+            <b class="fitted">{entrant.name}</b>
             if entrant.is_me { <span class="badge primary">"You"</span> }
             if entrant.has_withdrawn { <span class="badge">"Withdrawn"</span> }
           </span>
