@@ -1,11 +1,15 @@
 // The order of people who are level.
+import random
 import test_tabs { BrowserTab, css }
+import unicode
 import server/scenarios { TestClient, wait }
+import ../share/phrases { listed }
 import ./heats { play_through, resign }
 import ./hosting { pair_by_name }
 import ./main { play }
-import ./names { rename }
+import ./names { key_of, rename }
 import ./organizing { Evening, entered }
+import ./standings
 import ./tournaments { open_tournament }
 
 with scenarios, test_tabs
@@ -52,4 +56,56 @@ test "level people go by name in the table, the grid, the winners and the standi
     expect tab.texts(css("tbody b")) == ["Zed", "ann", "Bo", "cy", "de Vries", "Émile"]
     expect column(tab, 1) == "122222"
   })
+}
+
+// Ways to type the same letter, or to begin a name. The letters are in alphabetical order.
+const spellings: List<List<Text>> = [
+  ["a", "A", "å", "Á", "a\u{308}"],
+  ["e", "É"],
+  ["l", "Ł"],
+  ["o", "Ø", "Ö"],
+  ["z", "Ž"],
+]
+
+const margins: List<Text> = ["", "", " ", "\u{A0}"]
+
+test "however names are typed, every list has one alphabetical order for everyone" (seed: u64) {
+  set_time_limit(10m)
+  var rng = random.new(seed)
+
+  // Each name as it's typed, and the numbers of its letters.
+  var letters_of = Map<Text, List<Int>>()
+  while letters_of.size < 4 {
+    letters = List.filled_by(1 + rng.below(2), _ => rng.below(spellings.size))
+    name = letters.map(it => spellings[it][rng.below(spellings[it].size)]).join("")
+    if not letters_of.keys().any(other => key_of(other) == key_of(name)) {
+      letters_of[name] = letters
+    }
+  }
+
+  typed = letters_of.keys().map(name => "{margins[rng.below(margins.size)]}{name}")
+  play(() => {
+    evening = entered_as(typed)
+    play_through(evening, [])
+    in_order = evening.host.send(Server.standings.list()).map(it => Text(unicode.trim(it.name)))
+    letters = in_order.map(name => copy (letters_of.get(name) else never))
+    expect letters == letters_of.values().sorted()
+
+    // Swedish puts å and ö after z.
+    for (person, language) in [(evening.host, "en"), (evening.person(typed[0]), "sv")] {
+      tab = open_tournament(person, evening)
+      tab.set_language(language)
+      tab.reload()
+      expect shown(tab, ".entrant b") == in_order
+      expect shown(tab, ".row-name") == List.filled_by(4, i => "{i + 1}. {in_order[i]}")
+      expect shown(tab, ".conclusion") == ["{listed(in_order)} won."]
+      tab.visit("/standings")
+      expect shown(tab, "tbody b") == in_order
+    }
+  })
+}
+
+// These elements' words, however they're spaced.
+fn shown(tab: BrowserTab, selector: Str) -> List<Text> {
+  tab.texts(css(selector)).map(it => unicode.words(it).join(" "))
 }
