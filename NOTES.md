@@ -63,6 +63,7 @@
 - A player may resign at any time. Until their first filter they may decline instead, which ends the match with no result.
 - When a move is overdue, the player who is waiting may end the match and win it. Until they do, the late move still counts. If the late player never placed a filter, the match ends with no result.
 - A win is worth 2 points and a draw 1. People with equal points share a rank. A match with no result counts for nobody.
+- People who are level are listed by name, in the standings and in a tournament's table, grid and winners. That ignores case, accents and extra spaces, and puts "p2" before "p10". Names that differ in nothing else still have one order for everyone. A refused heat names people in that order too.
 - A player's brightest finish counts only matches that were played to the last filter.
 - "Other tables" lists everyone else's matches that are going on, and then the last eight of theirs to end.
 - A host may disable someone in another pair's match, and the clock keeps running. They're first asked to confirm, and told that this person can lose on time unless the match is called off.

@@ -1,6 +1,7 @@
 // A tournament as one person is shown it.
 import fields
 import ./fixture { Fixture, Progress }
+import ./name_order { name_order }
 import ./terms { Pace }
 
 // `heat` is the earliest that's undecided.
@@ -34,8 +35,13 @@ pub data TournamentView {
   fixtures: List<FixtureView>,
 }
 
+// Two names from before there were rules may be the same. They go by id, as in the standings.
+pub fn TournamentView.in_table_order(self) -> List<Entrant> {
+  @entrants.sorted_by(it => (it.rank, name_order(it.name), it.id[..]))
+}
+
 pub fn TournamentView.winners(self) -> List<Entrant> {
-  if @stage == :finished { @entrants.filter(it => it.rank == 1) } else { [] }
+  if @stage == :finished { @in_table_order().filter(it => it.rank == 1) } else { [] }
 }
 
 pub fn TournamentView.latest_matches(self) -> List<Text> { @fixtures.filter_map(it => it.match_id) }

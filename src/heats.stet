@@ -3,6 +3,7 @@ import calls { Seen }
 import server/backend { Staff, Tx }
 import server/members { Members }
 import ../share/fixture { Forfeit }
+import ../share/name_order { name_order }
 import ../share/phrases { listed }
 import ./access
 import ./account
@@ -177,5 +178,6 @@ fn check_are_free(db: State, saved: Tournament, fixtures: [Due]) {
 
   if busy.is_empty() { return }
   verb = if busy.size == 1 { "is" } else { "are" }
-  fail calls.invalid("{listed(busy.sorted())} {verb} still in another match.")
+  busy.sort_by(name => name_order(name))
+  fail calls.invalid("{listed(busy)} {verb} still in another match.")
 }

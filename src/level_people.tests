@@ -1,10 +1,10 @@
 // The order of people who are level.
 import random
-import test_tabs { BrowserTab, css }
+import test_tabs { BrowserTab, css, open_blank_tab }
 import unicode
 import server/scenarios { TestClient, wait }
 import ../share/phrases { listed }
-import ./heats { play_through, resign }
+import ./heats { play_through, resign, start_heat }
 import ./hosting { pair_by_name }
 import ./main { play }
 import ./names { key_of, rename }
@@ -58,6 +58,14 @@ test "level people go by name in the table, the grid, the winners and the standi
   })
 }
 
+test "a refused heat names people in that order too" {
+  play(() => {
+    evening = entered_as(["cy", "Zed", "ann"])
+    _ = pair_by_name(evening.host, "p1", "p2")
+    expect start_heat(evening) fails e and e.message == "ann and Zed are still in another match."
+  })
+}
+
 // Ways to type the same letter, or to begin a name. The letters are in alphabetical order.
 const spellings: List<List<Text>> = [
   ["a", "A", "å", "Á", "a\u{308}"],
@@ -69,9 +77,9 @@ const spellings: List<List<Text>> = [
 
 const margins: List<Text> = ["", "", " ", "\u{A0}"]
 
-test "however names are typed, every list has one alphabetical order for everyone" (seed: u64) {
+test "however names are typed, every list has one alphabetical order for everyone" {
   set_time_limit(10m)
-  var rng = random.new(seed)
+  var rng = random.new(u64(each(0..40)))
 
   // Each name as it's typed, and the numbers of its letters.
   var letters_of = Map<Text, List<Int>>()
@@ -93,9 +101,10 @@ test "however names are typed, every list has one alphabetical order for everyon
 
     // Swedish puts å and ö after z.
     for (person, language) in [(evening.host, "en"), (evening.person(typed[0]), "sv")] {
-      tab = open_tournament(person, evening)
+      person.open_tab("/", browser: language).close()  // This gives that browser their cookies.
+      tab = open_blank_tab(language)
       tab.set_language(language)
-      tab.reload()
+      tab.visit("/tournaments/{evening.id}")
       expect shown(tab, ".entrant b") == in_order
       expect shown(tab, ".row-name") == List.filled_by(4, i => "{i + 1}. {in_order[i]}")
       expect shown(tab, ".conclusion") == ["{listed(in_order)} won."]

@@ -2,6 +2,7 @@
 // wrong.
 import fields
 import server/backend { User }
+import ../share/name_order { name_order }
 import ../share/terms { Verdict }
 import ./state { State }
 
@@ -44,7 +45,7 @@ export query list(user: User, db: State) -> List<Standing> {
     all.push(Standing { id, rank: 1, name: row.value(), is_me: id == user.id, record })
   }
 
-  all.sort_by(it => (-it.record.points, it.name[..]))
+  all.sort_by(it => (-it.record.points, name_order(it.name)))
   for i in 1..all.size {
     is_tied = all[i].record.points == all[i - 1].record.points
     all[i].rank = if is_tied { all[i - 1].rank } else { i + 1 }

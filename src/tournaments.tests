@@ -114,7 +114,7 @@ test "a finished tournament names all its winners as they're called now" with te
     evening = entered(three)
     play_through(evening, ["ann beats bo", "bo beats cy", "cy beats ann"])
     rename(evening.person("bo"), "Bo Ray")
-    expect open_tournament(evening.host, evening).is_visible("Bo Ray, ann and cy won.")
+    expect open_tournament(evening.host, evening).is_visible("ann, Bo Ray and cy won.")
   })
 }
 

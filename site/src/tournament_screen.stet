@@ -25,7 +25,7 @@ view TournamentScreen(id: Text) at "/tournaments/{id}" in Shell {
     :running(heat) => <TournamentActions shown={@shown} heat={heat}/>
     :finished => <p class="alert success conclusion" role="status">
       <Icon name={icons.trophy}/>
-      <span>"{listed(@shown.winners().map(it => it.name).sorted())} won."</span>
+      <span>"{listed(@shown.winners().map(it => it.name))} won."</span>
     </p>
     :stopped => <p class="alert conclusion" role="status">
       "A host stopped this tournament, so it has no winner."

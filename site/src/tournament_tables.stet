@@ -2,14 +2,10 @@
 import extra/data_table { Column, column }
 import ../../share/fixture { Progress }
 import ../../share/game { Seat }
-import ../../share/tournament_view { Entrant, TournamentView }
-
-fn in_table_order(shown: TournamentView) -> List<Entrant> {
-  shown.entrants.sorted_by(it => (it.rank, it.name[..]))
-}
+import ../../share/tournament_view { TournamentView }
 
 pub view RankTable(shown: TournamentView) {
-  live ranked = in_table_order(shown)
+  live ranked = shown.in_table_order()
   live columns = [
     column("rank", "Rank", sortable: false),
     column("name", "Entrant", sortable: false, cell_class: "wrap"),
@@ -47,7 +43,7 @@ pub view RankTable(shown: TournamentView) {
 }
 
 pub view ResultGrid(shown: TournamentView) {
-  live ranked = in_table_order(shown)
+  live ranked = shown.in_table_order()
   live columns: List<Column> = [column("name", "Entrant", sortable: false)]
     + List.filled_by(@ranked.size, row => column(@ranked[row].id, "{row + 1}", has_data: false))
 
