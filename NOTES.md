@@ -1,8 +1,7 @@
 # Notes
 
 ## Open questions about the spec
-- **May a host stop a tournament while they're playing one of its matches?** The stop would call off their own match, which a rule below forbids, so today it's refused. Another host can stop it, or they can once their own match has ended.
-- **Should a match that both starts and ends while the confirmation is open refuse the stop?** One that ends lets it go ahead, but one that wasn't named refuses it. Today it's refused, since a stop can't be undone and the host need only press again.
+- **May an admin give a role to someone whose invitation as a player was waiting when another admin was removed?** Such an invitation stays, and by itself makes only a player. Today a remaining admin can still make that person a host or an admin, before or after they accept, which counts as that admin's own choice. People doesn't say who sent an invitation, so it may be to an address of the removed admin's.
 
 ## Rules that must always hold
 
@@ -93,7 +92,8 @@
 - The grid's rows and columns are in the table's order, and are numbered from 1 in that order.
 - Once every fixture is decided, the tournament is finished, and everyone ranked first wins it, even if they've withdrawn or have 0 points.
 - Before that, a host may stop it. The confirmation says how many of its matches are going on, and names their players. Accepting calls those off, and the tournament keeps its table and has no winner. Their players are free, and nobody is put in line.
-- If a match ends while the confirmation is open, its result stands and the stop goes ahead, unless that finished the tournament. Then the confirmation closes by itself, and the screen says who won. If a match has started since the confirmation opened, the stop is refused, even if that match has ended too. The host is told why a stop is refused, and one who is playing is told beforehand.
+- If a match ends while the confirmation is open, its result stands and the stop goes ahead, unless that finished the tournament. Then the confirmation closes by itself, and the screen says who won. If a match has started since the confirmation opened, the stop is refused, even if that match has ended too, unless it was called off and its fixture then forfeited. The host is told why a stop is refused.
+- A host who is playing one of a tournament's matches can't stop it, and is told so beforehand. Another host can, or they can once their own match has ended.
 - After a tournament's match, its screen leads a player back to the tournament for as long as that's running and they haven't withdrawn, even if they're in line or in another match. Otherwise it offers another match to a player who is free.
 - The list has running tournaments first. Those, and then the rest, go from the newest to be created.
 - For each running tournament, an entrant's first screen gives the rival in their earliest undecided fixture, and says so if they sit out a heat first. The host's desk marks them with its title. Both stop once they've withdrawn.

@@ -172,6 +172,31 @@ test "forfeits start no match, so they don't refuse a stop" {
   })
 }
 
+test "a match that was called off refuses the stop, unless its fixture was then forfeited"
+    with test_tabs {
+  is_forfeited = each(false, true)
+  play(() => {
+    evening = entered(three)
+    desk = open_tournament(evening.host, evening)
+    expect ask_to_stop(desk) == "No match is going on."
+    second = Evening { ..evening, host: invited("hal", :host).0 }
+    start_heat(second)
+    second.host.send(Server.hosting.call_off(table_of(evening, "bo").id))
+    if is_forfeited {
+      leave(evening, "cy")
+      start_heat(second)
+    }
+
+    wait(2s)
+    desk.click("Stop it")
+    if is_forfeited {
+      expect evening.shown().stage == :stopped and points(evening) == [0, 2, 0]
+    } else {
+      expect desk.screen().contains(unseen) and evening.shown().stage == :running(1)
+    }
+  })
+}
+
 // ann and bo have each beaten cy, and are one filter from drawing the last fixture.
 fn at_last_filter() -> Evening {
   evening = entered(three)
