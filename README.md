@@ -15,6 +15,9 @@ Open http://127.0.0.1:8081, and sign in with those to be the host. Players creat
 
 ## Limits to know about
 - **Only a restart earns a grace.** Once the server starts, every move has at least 5 more minutes, or 12 hours in a 24-hour match. Trouble that doesn't restart the server, such as a broken network or a full disk, earns none.
+- **A browser may slow or freeze a hidden tab.** Each signed-in tab's title says "Your turn" or "You have a match", and a hidden one asks the server every 15 seconds. A browser may make that once a minute, and a phone may stop it altogether, while the match's clock runs on.
+- **Removing an admin only deletes invitations.** Disabling or demoting one deletes every unaccepted invitation as a host or an admin. Accounts that were already accepted stay, so look through People for any that they made. An invitation as a player may be theirs too, so check its address before giving it a role. If an admin was removed under a release that didn't do this, delete those invitations by hand.
+- **The order of names follows no one language's alphabet.** People who are level go by name, ignoring case and accents, and everyone sees the same order. So Swedish "Åsa" comes among the A's, and not after Z.
 - **Look-alike letters from different alphabets aren't caught.** "ann" with a Cyrillic "а" counts as another name. Names that were saved before there were rules stay, even if two are the same.
 - **Nor are some other spellings.** Full-width "ａｎｎ" is a free name, and so is "ann" with a blank Braille cell (U+2800) after it, though that shows nothing. Case follows Unicode's default pairs, so the Turkish "IŞIK" and "Işık" differ too.
 - **A name can't have a joiner** (U+200C or U+200D), though some Persian and Indic names are usually typed with one.
@@ -71,7 +74,7 @@ About the page (site/src/wording.stet):
 - Once a match has ended, a player's headline is "You won" exactly if they won, going by what the server sent. Nobody's name can change that.
 
 About what the code can reach, which the compiler checks (src/main.stet):
-- Only the code that's listed there can look inside a game or pencil marks, add a move, or disable someone.
+- Only the code that's listed there can look inside a game or pencil marks, add a move, give a role, or disable someone.
 - No route but `place` can try a move, as a preview would. That covers today's routes, and any new one outside src/playing.stet.
 - No route uses the library's calls that let staff end someone's sessions, remove an account that's in use, or set its password or address.
 
@@ -90,9 +93,13 @@ On every change, the store refuses to put anyone in two matches at once, to let 
 - That the running server gives away no hidden angle, pencil mark or email address by any route. Scenes are played twice with different secrets, and all that the others are sent has to be the same. They cover both sides and both rounds, first and late filters, a tournament's matches, and matches that are declined, resigned, lost on time or called off.
 - That visitors, players, hosts and people who've been disabled are refused what isn't for them. src/access.tests tries every route, and searches for a request that panics.
 - That no new route in src/playing.stet tries a move. One test fails for any route that's added there, and says how to have the compiler check it. Another offers the last move to every route, in two games that it would tell apart.
+- That removing an admin deletes the invitations as a host or an admin, and no others, and says whose they were. Random changes to accounts are compared with a plain model, and a removal is raced against an acceptance and against a new invitation.
+- That every screen's title follows its player's match, hidden or not, and says nothing of it once they're signed out. A title gets the match by the query that its screen uses, which is proved to give away no hidden angle.
+- That only its button creates a tournament.
+- That long and awkward names leave ranks, points and Choose buttons in view, from 360 to 2560 wide. That needs Chromium.
 - That a fair pairing is accepted, and that the server notes each start.
 - Which titles and entrants are refused, that a fair tournament or press is accepted, and whom a refused heat names. Random tournaments are compared with a plain model after every step.
-- The list of tournaments, who has won, the grid's order, an entrant's next rival, the way back from a match, and the marks on the host's desk.
+- The list of tournaments, who has won, the order of the table, the grid and the winners, an entrant's next rival, the way back from a match, and the marks on the host's desk.
 - Which names are refused and which are accepted, that one of several who ask for a name at once gets it, and that a visitor without a right code learns nobody's.
 - That data from before names had rules still opens. test/old_names/ is a small store that the server of that time saved.
 - That a move, a heat's start or a stop is saved once, through races, lost replies, crashes and restarts. Each race is tried in only a few orders.
@@ -116,5 +123,5 @@ For a hosting service, run `stet release --verify --target x86_64-linux-gnu` and
 - HOST=0.0.0.0 serves other machines, and PORT is 8080 by default. HOSTS lists the names that people call it by, separated by commas, such as notes.example.com or a router's nas.lan or nas.fritz.box. The server refuses any other, apart from an address or a local name such as localhost.
 - STET_BEHIND_PROXY=https says that a proxy in front of it handles TLS. With no proxy, as on a local network, set it to `none`. Passwords and cookies then travel unencrypted.
 - DATA is the folder that it saves in, which has to be on a disk that lasts. After the first start, set DATA_THERE=1, so that it won't start empty if that disk is missing. Back it up with `out/backup --from FOLDER --to NEW_FOLDER`, and never with cp.
-- ADMIN_EMAIL and ADMIN_PASSWORD add an admin. Use an address that's yours, since its mail can reset the password. If no admin can sign in, a new address adds another. Any admin can demote or disable the others.
+- ADMIN_EMAIL and ADMIN_PASSWORD add an admin. Use an address that's yours, since its mail can reset the password. If no admin can sign in, a new address adds another. Any admin can demote or disable the others, which deletes every unaccepted invitation as a host or an admin.
 - SMTP is the mail relay's HOST:PORT, and SMTP_LOGIN is user:password@HOST if it needs a login. MAIL_FROM is the sender's address, and SITE_URL is where a mail's links lead. To try a built server with no relay, set SMTP=log, and it prints its mail.
