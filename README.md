@@ -39,6 +39,7 @@ About a request (src/playing.stet, hosting.stet, lobby.stet, pencil.stet, people
 - Anyone who isn't playing can get in line, keeps their place if they ask again, and can leave it.
 - A pencil mark is accepted exactly in the caller's own match while it's going on. That mark is set or cleared, and no other.
 - Changing your name changes nobody else's, and no match or result.
+- Deleting invitations when an admin is removed changes no match, result or place in line, and renames nobody. Which invitations go is only tested.
 - A player's wins, draws and losses count the saved matches with those results. A win is 2 points, and a draw 1.
 
 About a tournament (share/fixture.stet, and src/schedule.stet, ranking.stet, progress.stet, organizing.stet, heats.stet and withdrawing.stet). A *fixture* is one pair's meeting, and a *heat* is the fixtures that are played together:
