@@ -149,7 +149,10 @@ fn is_working_admin(tx: Tx, id: Str) -> Bool {
 // Any invitation as a host or an admin might lead to the mailbox of the admin who is being removed.
 fn delete_staff_invitations(staff: Staff, edit db: State, edit tx: Tx) -> List<Text> {
   // It only frees names, and changes no match, result or place in line.
-  claim every id: Text { db.names.row(id) is none or db.names.row(id) == (old db).names.row(id) }
+  claim every id: Text {
+    db.names.row(id) is none or db.names.row(id) == (old db).names.row(id)
+  }
+
   claim identical(db, State { ..old db, names: db.names })
 
   waiting = tx.members.list().items.filter(it => it.invited and it.role >= Role.host.rank())
