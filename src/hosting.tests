@@ -104,6 +104,19 @@ test "a host pairs the two who have waited longest, and they're told" with test_
   })
 }
 
+test "someone who is paired from elsewhere drops out of a host's choice" with test_tabs {
+  play(() => {
+    for name in ["ann", "bo", "cy"] { _ = invited(name) }
+    host = signed_in("admin")
+    desk = host.open_tab("/host")
+    for name in ["ann", "bo"] { desk.click("Choose {name}") }
+    _ = pair_by_name(host, "ann", "cy")
+    wait(2s)
+    expect desk.texts(css(".chair > *")) == ["Shade first", "bo", "Glow first", "Nobody yet"]
+    expect desk.is_disabled("Start the match")
+  })
+}
+
 test "a player has no desk" with test_tabs {
   play(() => {
     tab = invited("ann").0.open_tab("/host")

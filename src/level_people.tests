@@ -58,6 +58,13 @@ test "level people go by name in the table, the grid, the winners and the standi
   })
 }
 
+test "numbers in names go by their value" {
+  play(() => {
+    evening = entered(["p10", "p2", "p1"])
+    expect open_tournament(evening.host, evening).texts(css(".entrant b")) == ["p1", "p2", "p10"]
+  })
+}
+
 test "a refused heat names people in that order too" {
   play(() => {
     evening = entered_as(["cy", "Zed", "ann"])

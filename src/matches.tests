@@ -187,6 +187,28 @@ test "the clock runs down, and then the player who's waiting claims the win" wit
   })
 }
 
+test "from an hour up, the clock shows whole hours" with test_tabs {
+  play(() => {
+    pairing = paired(:daily)
+    ann = open_match(pairing.ann, pairing)
+    expect ann.is_visible("24 h left")
+    wait(90m)
+    expect ann.is_visible("22 h left")
+  })
+}
+
+test "a player stops waiting for a rival who never played, and nobody scores" with test_tabs {
+  play(() => {
+    pairing = paired()
+    bo = open_match(pairing.bo, pairing)
+    wait(6m)
+    bo.click("Stop waiting")
+    expect news(bo) == "No result: Your rival didn't play."
+    bo.click("Standings")
+    expect bo.is_visible("Nobody has finished a match yet.")
+  })
+}
+
 test "resigning, declining and calling off are each offered to the right person" with test_tabs {
   (i, verb, outcome) = each(
     (0, "Resign", "Your rival won: You resigned."),

@@ -1,5 +1,5 @@
 import test_tabs { BrowserTab, css }
-import server/scenarios { TestClient, anonymous }
+import server/scenarios { TestClient, anonymous, wait }
 import ../share/tournament_view { TournamentView }
 import ./account { signed_in }
 import ./hosting { pair_by_name }
@@ -122,6 +122,26 @@ test "one press chooses everyone in line, and the host adds someone else" with t
     expect tab.texts(css("h1")) == ["Friday"]
       and tab.texts(css(".entrant b")) == ["ann", "bo", "di"]
     expect tab.screen().contains("3 entrants · 3 heats · 24 hours a move")
+  })
+}
+
+test "the form keeps what was chosen if an entrant has been disabled meanwhile" with test_tabs {
+  play(() => {
+    for name in three { _ = invited(name) }
+    host = signed_in("admin")
+    tab = host.open_tab("/tournaments/new")
+    tab.type("Title", "Friday")
+    for name in three {
+      tab.type("Entrants", name)
+      tab.click(css("[role=option]"))
+    }
+
+    _ = host.send(Server.people.set_disabled(id_of(host, "cy"), true))
+    wait(2s)
+    tab.click("Create the tournament")
+    expect tab.screen().contains("cy's account is disabled.")
+    expect tab.value("Title") == "Friday" and tab.is_visible("3 chosen, of 3 to 16.")
+    expect tab.texts(css(".entrants .fitted")) == three
   })
 }
 

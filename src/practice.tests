@@ -1,6 +1,7 @@
 import test_tabs { BrowserTab, css, open_tab }
 import server/scenarios { wait }
-import ./learn { reading }
+import ./account { joined }
+import ./learn { insert, reading }
 import ./main { play }
 import ./matches { news, on_bench }
 
@@ -32,5 +33,19 @@ test "a visitor plays a whole match with the computer, and then starts on the ot
     tab.click("New game")
     wait(3s)
     expect news(tab) == "Your turn: You're Glow. Keep the crystal bright." and on_bench(tab) == "?"
+  })
+}
+
+test "a practice game outlasts a look at the lessons, but not a reload" with test_tabs {
+  play(() => {
+    tab = joined("ann").open_tab("/practice")
+    insert(tab, 45, "In the beam")
+    wait(3s)
+    stack = on_bench(tab)
+    expect stack is "45° ?" | "? 45°"
+    for label in ["Learn", "Practice"] { tab.click(label) }
+    expect on_bench(tab) == stack
+    tab.reload()
+    expect on_bench(tab) == ""
   })
 }

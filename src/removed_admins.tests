@@ -94,6 +94,20 @@ test "they're also told on demoting one, or disabling one who is in a match" wit
   })
 }
 
+test "an invitation that has expired is still listed, and is deleted too" with test_tabs {
+  play(() => {
+    _ = invited("di", :admin)
+    _ = invite(signed_in("admin"), "fay", :host)
+    wait(24h * 8)
+    office = signed_in("admin").open_tab("/people")
+    expect office.screen().contains("fay (fay@example.com)")
+    office.click("Disable di@example.com")
+    expect notices(office) == ["An admin was removed, so the invitation of fay was deleted."]
+    expect office.texts(css("main li > div"))
+      == ["Admin (admin@example.com) admin", "di (di@example.com) admin"]
+  })
+}
+
 test "a notice of many long names can be read and dismissed on a phone" with test_tabs {
   set_time_limit(10m)
   play(() => {

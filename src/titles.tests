@@ -1,5 +1,5 @@
 // What a tab's title says of its player's match.
-import test_tabs { BrowserTab }
+import test_tabs { BrowserTab, css }
 import server/scenarios { kill, start, wait }
 import ../share/round { rescued }
 import ./account { signed_in }
@@ -79,6 +79,47 @@ test "a match's own screen keeps its title, and the others tell of it as I move 
       tab.click(label)
       expect tab.title() == "You have a match · Between the Filters"
     }
+  })
+}
+
+test "a notice tells of my match on every screen but its own and the first" {
+  play(() => {
+    (pairing, _, _) = (paired(), invited("cy"), invited("di"))
+    other = pair_by_name(pairing.host, "cy", "di")
+    tab = pairing.ann.open_tab("/")
+    screens: List<(Text, Bool, Text)> = [
+      ("/standings", true, "Your turn · Between the Filters"),
+      ("/matches/{other}", true, "Your turn · Between the Filters"),
+      ("/", false, "Your turn · Between the Filters"),
+      ("/matches/{pairing.id}", false, "Your turn · ann vs bo"),
+
+      // This is an error page, whose address only ends like the match's.
+      ("/tournaments/{pairing.id}", false, "Your turn · Between the Filters"),
+    ]
+    for (address, has_notice, title) in screens {
+      tab.visit(address)
+      expect tab.screen().contains("You have a match to play.") == has_notice
+      expect tab.title() == title
+    }
+  })
+}
+
+test "the notice comes and goes as I move between screens, and goes when the match ends" {
+  play(() => {
+    pairing = paired()
+    tab = pairing.ann.open_tab("/")
+    steps = [
+      ("Standings", 1), ("Learn", 1), ("Play", 0), ("Learn", 1), ("Go to it", 0), ("Learn", 1),
+    ]
+    for (label, notices) in steps {
+      tab.click(label)
+      wait(1s)
+      expect tab.count(css("[data-kind=info]", showing: "You have a match to play.")) == notices
+    }
+
+    pairing.bo.send(Server.playing.decline(pairing.id))
+    wait(2s)
+    expect not tab.screen().contains("You have a match to play.")
   })
 }
 
