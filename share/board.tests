@@ -1,5 +1,4 @@
-import ./game { game_of }
-import ./round { brightest, moves_of, rescued }
+import ./sample_games { brightest, game_of, moves_of, rescued }
 
 fn angles(round: SeenRound) -> Text {
   round.turns.map(turn => if turn.angle is some(angle) { "{angle.degrees}" } else { "?" }).join(" ")

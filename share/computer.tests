@@ -1,5 +1,6 @@
 import ./board { round_seen_by }
-import ./round { Round, Side, moves_of, rescued }
+import ./round { Round, Side }
+import ./sample_games { moves_of, rescued }
 
 test "it works out which angles fit the light" {
   seen = round_seen_by(Round { moves: moves_of([(45, 0), (0, 1)]) }, :glow)

@@ -1,10 +1,4 @@
-import ./round { blacked_out, brightest, rescued }
-
-pub fn game_of(moves: [Move]) -> Game {
-  var game = Game {}
-  for count, move in moves { game = game.after(seat_after(count) else never, move) }
-  game
-}
+import ./sample_games { blacked_out, brightest, game_of, rescued }
 
 test "nobody moves out of turn" {
   expect Game {}.after(:two, rescued[0]) fails Refusal.not_your_turn

@@ -5,17 +5,18 @@ import server/scenarios { TestClient, anonymous, wait }
 import server/two_worlds
 import ../share/mark { Mark }
 import ../share/optics { Angle }
-import ../share/round { Move, rescued }
-import ./account { joined, signed_in }
+import ../share/round { Move }
+import ../share/sample_games { rescued }
 import ./heats
-import ./hosting { pair_by_name, paired }
+import ./hosting
 import ./main { play }
-import ./names { rename_each }
-import ./organizing { create_by_name }
-import ./people { id_of, invited }
-import ./playing { make_moves }
 import ./pencil
+import ./people
+import ./playing
 import ./withdrawing
+import ./helpers/accounts { id_of, invited, joined, rename_each, signed_in }
+import ./helpers/evening { create_by_name }
+import ./helpers/pairing { make_moves, pair_by_name, paired }
 
 // This fails if a user can see or change what's another's, or use what's only for staff. It finds
 // each export by itself, so keep it when you replace the example. If the app is meant to share

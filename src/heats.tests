@@ -1,94 +1,21 @@
 import tasks
 import test_tabs { css }
 import server/scenarios { kill, wait }
-import ../share/round { rescued }
-import ./hosting { Pairing, pair_by_name }
+import ../share/sample_games { rescued }
 import ./lobby
 import ./main { play }
-import ./matches { open_match }
-import ./organizing { Evening, entered, five, four, three }
-import ./people { id_of, invited }
-import ./playing { make_moves, watched }
-import ./standings
-import ./tournaments { open_tournament }
-import ./withdrawing { leave }
+import ./matches
+import ./people
+import ./playing
+import ./helpers/accounts { id_of, invited }
+import ./helpers/evening {
+  all_time, close_finish, entered, five, four, leave, offered, open_tournament, out_of_date,
+  play_through, points, ranks, refusal_of, refusal_of_heat, resign, start_heat, table_of, three,
+  under_way, winners,
+}
+import ./helpers/pairing { make_moves, open_match, pair_by_name, watched }
 
 with scenarios
-
-// What the host's screen would send.
-pub fn offered(evening: Evening) -> Seen<Offer> {
-  Seen.of(evening.host.send(Server.heats.next(evening.id)) else panic("there's nothing to start"))
-}
-
-pub fn start_heat(evening: Evening) { evening.host.send(Server.heats.start(offered(evening))) }
-
-// Why a press for this heat is refused, though no screen offers it.
-pub fn refusal_of_heat(evening: Evening, heat: Int) -> Text {
-  size = evening.people.size / 2
-  fixtures =
-    List.filled_by(size, i => Due { number: (heat - 1) * size + i, replaces: none, forfeit: none })
-  refusal_of(evening, Seen.of(Offer { tournament: evening.id, heat, fixtures }))
-}
-
-pub fn refusal_of(evening: Evening, seen: Seen<Offer>) -> Text {
-  evening.host.send(Server.heats.start(seen)) catch e { return e.message }
-  "It was accepted."
-}
-
-pub const out_of_date = "The tournament has changed since you saw it. Take another look."
-
-fn match_id_of(evening: Evening, name: Str) -> Text {
-  :playing(id) = evening.person(name).send(Server.lobby.my_status()) else panic("they're free")
-  id
-}
-
-// The match that this person is in. Its `ann` is whoever is Shade first.
-pub fn table_of(evening: Evening, name: Str) -> Pairing {
-  id = match_id_of(evening, name)
-  shown = evening.host.send(Server.matches.show(id))
-  Pairing { id, host: evening.host, ann: evening.person(shown.one), bo: evening.person(shown.two) }
-}
-
-pub fn resign(evening: Evening, name: Str) {
-  evening.person(name).send(Server.playing.resign(match_id_of(evening, name)))
-}
-
-pub fn draw(evening: Evening, name: Str) { make_moves(table_of(evening, name), rescued + rescued) }
-
-pub fn under_way(evening: Evening) -> List<Text> {
-  evening.host.send(Server.matches.under_way()).map(it => "{it.one} vs {it.two}").sorted()
-}
-
-// Starts every heat. Each of `wins` is as in "ann beats bo", and the other matches are drawn.
-pub fn play_through(evening: Evening, wins: [Str]) {
-  while evening.shown().stage is :running(_) {
-    start_heat(evening)
-    for it in evening.host.send(Server.matches.under_way()) {
-      if wins.has("{it.one} beats {it.two}") {
-        resign(evening, it.two)
-      } else if wins.has("{it.two} beats {it.one}") {
-        resign(evening, it.one)
-      } else {
-        draw(evening, it.one)
-      }
-    }
-  }
-}
-
-pub fn ranks(evening: Evening) -> List<Text> {
-  evening.shown().entrants.sorted_by(it => it.rank).map(it => {
-    "{it.rank}. {it.name} {it.score.points}, {it.score.among_equals}, {it.score.strength}"
-  })
-}
-
-pub fn points(evening: Evening) -> List<Int> { evening.shown().entrants.map(it => it.score.points) }
-pub fn winners(evening: Evening) -> List<Text> { evening.shown().winners().map(it => it.name) }
-
-// Each player's wins, draws and losses.
-pub fn all_time(evening: Evening) -> List<Text> {
-  evening.host.send(Server.standings.list())
-    .map(it => "{it.name} {it.record.won}-{it.record.drew}-{it.record.lost}")
-}
 
 test "a heat waits for everyone, starts once for two hosts, and holds up the next" {
   set_time_limit(2m)
@@ -149,11 +76,6 @@ test "whoever sits out holds nothing up" {
     expect under_way(evening) == ["ann vs Admin", "bo vs cy"]
   })
 }
-
-pub const close_finish: List<Str> = [
-  "ann beats bo", "ann beats ed", "bo beats cy", "bo beats di", "cy beats ann", "di beats ed",
-  "ed beats bo",
-]
 
 test "five are ranked by points, then among equals, and then by strength" {
   set_time_limit(2m)

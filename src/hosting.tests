@@ -1,25 +1,14 @@
 import tasks
 import test_tabs { css }
-import server/scenarios { TestClient, wait }
-import ./account { signed_in }
+import server/scenarios { wait }
 import ./lobby
 import ./main { play }
-import ./people { id_of, invited }
+import ./people
 import ./playing
+import ./helpers/accounts { id_of, invited, signed_in }
+import ./helpers/pairing { pair_by_name, paired }
 
 with scenarios
-
-// Ann is Shade first, and so has the first move.
-pub data Pairing { id: Text, host: TestClient, ann: TestClient, bo: TestClient }
-
-pub fn paired(pace: Pace = :quick) -> Pairing {
-  ((ann, ann_id), (bo, bo_id), host) = (invited("ann"), invited("bo"), signed_in("admin"))
-  Pairing { id: host.send(Server.hosting.pair(ann_id, bo_id, pace)), host, ann, bo }
-}
-
-pub fn pair_by_name(host: TestClient, one: Str, two: Str) -> Text {
-  host.send(Server.hosting.pair(id_of(host, one), id_of(host, two), :quick))
-}
 
 test "pairing takes two players out of the line and into a match" {
   play(() => {

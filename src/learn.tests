@@ -1,16 +1,9 @@
-import test_tabs { BrowserTab, css, open_tab }
+import test_tabs { css, open_tab }
 import server/scenarios
 import ./main { play }
+import ./helpers/page { insert, reading }
 
 with scenarios
-
-pub fn insert(tab: BrowserTab, degrees: Int, gap: Str) {
-  tab.click("{degrees}° filter")
-  tab.click(gap)
-  tab.click("Insert")
-}
-
-pub fn reading(tab: BrowserTab) -> Text { tab.texts(css(".reading")).join(" ") }
 
 test "the first screen shows a third filter relighting a dark crystal" with test_tabs {
   play(() => {

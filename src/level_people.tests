@@ -4,13 +4,12 @@ import test_tabs { BrowserTab, css, open_blank_tab }
 import unicode
 import server/scenarios { TestClient, wait }
 import ../share/phrases { listed }
-import ./heats { play_through, resign, start_heat }
-import ./hosting { pair_by_name }
 import ./main { play }
-import ./names { key_of, rename }
-import ./organizing { Evening, entered }
+import ./names { key_of }
 import ./standings
-import ./tournaments { open_tournament }
+import ./helpers/accounts { rename }
+import ./helpers/evening { Evening, entered, open_tournament, play_through, resign, start_heat }
+import ./helpers/pairing { pair_by_name }
 
 with scenarios, test_tabs
 

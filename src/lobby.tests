@@ -1,11 +1,12 @@
 import test_tabs { BrowserTab, css, open_tab }
 import server/scenarios { TestClient, anonymous, wait }
-import ../share/round { brightest, rescued }
-import ./account { join_by_form, joined, signed_in }
-import ./hosting { pair_by_name, paired, Pairing }
+import ../share/sample_games { brightest, rescued }
+import ./hosting
 import ./main { play }
 import ./matches
-import ./playing { make_moves }
+import ./playing
+import ./helpers/accounts { join_by_form, joined, signed_in }
+import ./helpers/pairing { Pairing, make_moves, pair_by_name, paired }
 
 with scenarios
 

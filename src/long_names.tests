@@ -1,15 +1,13 @@
 // Whatever someone is called, the numbers and buttons beside their name stay in view.
 import test_tabs { BrowserTab, css }
 import server/scenarios { wait }
-import ./account { signed_in }
-import ./hosting { pair_by_name }
 import ./lobby
 import ./main { play }
 import ./matches
-import ./names { rename }
-import ./organizing { create_by_name }
-import ./people { invited }
 import ./playing
+import ./helpers/accounts { invited, rename, signed_in }
+import ./helpers/evening { create_by_name }
+import ./helpers/pairing { pair_by_name }
 
 with scenarios, test_tabs
 

@@ -1,25 +1,14 @@
 import test_tabs { BrowserTab, css }
-import server/scenarios { TestClient, wait }
-import ../share/round { blacked_out, brightest, rescued }
-import ./account { joined }
-import ./hosting { pair_by_name, paired, Pairing }
-import ./learn { insert, reading }
+import server/scenarios { wait }
+import ../share/sample_games { blacked_out, brightest, rescued }
 import ./main { play }
-import ./old_names { play_on_old_names, returning }
-import ./playing { make_moves, watched }
+import ./playing
+import ./helpers/accounts { joined }
+import ./helpers/old_store { play_on_old_names, returning }
+import ./helpers/page { insert, news, on_bench, reading }
+import ./helpers/pairing { make_moves, open_match, pair_by_name, paired, watched }
 
 with scenarios
-
-pub fn open_match(person: TestClient, pairing: Pairing) -> BrowserTab {
-  person.open_tab("/matches/{pairing.id}")
-}
-
-// The bench's filters from the lamp's end, with a ? for each that's face down.
-pub fn on_bench(tab: BrowserTab) -> Text {
-  tab.texts(css(".angle")).join(" ").replace("face down", "?")
-}
-
-pub fn news(tab: BrowserTab) -> Text { tab.texts(css(".scoreboard hgroup > *")).join(": ") }
 
 test "two players take turns, and each sees only their own angles" with test_tabs {
   play(() => {

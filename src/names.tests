@@ -1,23 +1,16 @@
-import calls { Edit }
 import tasks
 import test_tabs { open_tab }
 import server/scenarios { TestClient, anonymous, checkpoint, start }
 import server/two_worlds
-import ./account { Naming, joined, mailed_code, signed_in }
+import ./account
 import ./main { play }
-import ./people { id_of }
+import ./people
+import ./helpers/accounts {
+  all_names, code_for, id_of, invite_as, join_as, joined, mailed_code, name_change, rename,
+  signed_in,
+}
 
 with scenarios
-
-pub fn join_as(name: Str, mailbox: Str, code: Text?) {
-  anonymous().send(Server.account.join(name, "{mailbox}@example.com", "a-password", code))
-}
-
-pub fn code_for(mailbox: Str) -> Text {
-  since = checkpoint()
-  join_as("a free name", mailbox, none)
-  mailed_code(mailbox, since)
-}
 
 test "a newcomer can't pass as someone else" {
   name = each("ann", " ANN ", "Admin", "You", "\u{3164}")
@@ -25,29 +18,6 @@ test "a newcomer can't pass as someone else" {
     (_, code) = (joined("ann"), code_for("new"))
     expect join_as(name, "new", code) fails e and e.field == "name"
   })
-}
-
-pub fn invite_as(host: TestClient, name: Str, mailbox: Str) {
-  host.send(Server.people.invite(name, "{mailbox}@example.com", :player))
-}
-
-fn name_change(was: Text, now: Text) -> Edit<Naming> {
-  Edit.of(Naming { name: was }, Naming { name: now })
-}
-
-pub fn rename(person: TestClient, name: Text) {
-  change = name_change(person.send(Server.account.my_name()), name)
-  saved = person.send(Server.account.change_name(change))
-  expect saved.name == name
-}
-
-// two_worlds can't make up a change of name that works, so a scene has its outsiders send one.
-pub fn rename_each(people: [TestClient]) {
-  for i, person in people { rename(person, "outsider {i}") }
-}
-
-pub fn all_names(host: TestClient) -> List<Text> {
-  host.send(Server.people.list()).map(it => it.name).sorted()
 }
 
 const refused: List<(Text, NameRefusal)> = [

@@ -1,35 +1,16 @@
 import test_tabs { BrowserTab, css }
 import server/scenarios { TestClient, anonymous, wait }
-import ../share/tournament_view { TournamentView }
-import ./account { signed_in }
-import ./hosting { pair_by_name }
 import ./lobby
 import ./main { play }
 import ./matches
-import ./old_names { play_on_old_names, returning }
-import ./people { id_of, invited }
+import ./people
 import ./tournaments
+import ./helpers/accounts { id_of, invited, signed_in }
+import ./helpers/evening { create_by_name, entered, three }
+import ./helpers/old_store { play_on_old_names, returning }
+import ./helpers/pairing { pair_by_name }
 
 with scenarios
-
-// A tournament, the admin who hosts it, and each entrant by name.
-pub data Evening { id: Text, host: TestClient, people: Map<Text, TestClient> }
-
-pub const three: List<Text> = ["ann", "bo", "cy"]
-pub const four: List<Text> = three + ["di"]
-pub const five: List<Text> = four + ["ed"]
-
-pub fn entered(names: [Text], pace: Pace = :quick) -> Evening {
-  (people, host) = (Map.of(names, name => (copy name, invited(name).0)), signed_in("admin"))
-  Evening { id: create_by_name(host, "Friday", names, pace), host, people }
-}
-
-pub fn create_by_name(host: TestClient, title: Str, names: [Text], pace: Pace = :quick) -> Text {
-  host.send(Server.organizing.create(title, pace, names.map(name => id_of(host, name))))
-}
-
-pub fn Evening.person(self, name: Str) -> TestClient { copy (@people.get(name) else never) }
-pub fn Evening.shown(self) -> TournamentView { @host.send(Server.tournaments.show(@id)) }
 
 test "creating a tournament fixes its schedule, and starts no match" {
   set_time_limit(2m)

@@ -1,12 +1,12 @@
 // What a restart does to the clocks.
 import test_tabs
 import server/scenarios { kill, set_disk_fault, start, wait }
-import ../share/round { rescued }
+import ../share/sample_games { rescued }
 import ../share/terms { Ending }
-import ./hosting { paired, Pairing }
 import ./main { play }
-import ./matches { open_match }
-import ./playing { make_moves, watched }
+import ./matches
+import ./playing
+import ./helpers/pairing { Pairing, make_moves, open_match, paired, watched }
 
 with scenarios
 

@@ -1,13 +1,11 @@
 import test_tabs { css }
 import server/scenarios { wait }
 import server/two_worlds
-import ../share/round { rescued }
-import ./hosting { paired }
+import ../share/sample_games { rescued }
 import ./main { play }
-import ./matches { open_match }
-import ./names { rename_each }
-import ./organizing { create_by_name }
-import ./playing { make_moves }
+import ./helpers/accounts { rename_each }
+import ./helpers/evening { create_by_name }
+import ./helpers/pairing { make_moves, open_match, paired }
 
 with scenarios
 

@@ -1,28 +1,16 @@
 import tasks
 import server/scenarios { TestClient, anonymous, kill, start, wait }
-import ../share/game { Finishes, seat_after }
-import ../share/match_view { MatchView }
-import ../share/round { brightest, rescued }
+import ../share/game { Finishes }
+import ../share/sample_games { brightest, rescued }
 import ../share/terms { Pace }
-import ./account { joined }
-import ./hosting { pair_by_name, paired, Pairing }
+import ./hosting
 import ./lobby
 import ./main { play }
 import ./matches
+import ./helpers/accounts { joined }
+import ./helpers/pairing { Pairing, make_moves, pair_by_name, paired, watched }
 
 with scenarios
-
-// The match as its host sees it.
-pub fn watched(pairing: Pairing) -> MatchView { pairing.host.send(Server.matches.show(pairing.id)) }
-
-// Has each move made by the player whose turn it is.
-pub fn make_moves(pairing: Pairing, moves: [Move]) {
-  made = watched(pairing).board.move_count()
-  for i, move in moves {
-    player = if seat_after(made + i) == :one { pairing.ann } else { pairing.bo }
-    player.send(Server.playing.place(pairing.id, made + i, move))
-  }
-}
 
 test "the sixteenth filter ends the match, and frees both players" {
   play(() => {

@@ -1,9 +1,8 @@
 import test_tabs { BrowserTab, css, open_tab }
 import server/scenarios { wait }
-import ./account { joined }
-import ./learn { insert, reading }
 import ./main { play }
-import ./matches { news, on_bench }
+import ./helpers/accounts { joined }
+import ./helpers/page { insert, news, on_bench, reading }
 
 with scenarios
 

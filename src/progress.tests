@@ -2,18 +2,20 @@
 import calls
 import random
 import server/scenarios { kill, start }
-import ./account { signed_in }
-import ./heats { offered, resign, table_of, under_way, winners }
-import ./hosting { pair_by_name }
+import ./heats
+import ./hosting
 import ./main { play }
-import ./organizing { Evening, entered, five }
-import ./people { id_of }
+import ./people
 import ./playing
-import ./ranking { plain_table }
 import ./schedule { schedule_for }
-import ./stopping { stop }
 import ./tournaments
 import ./withdrawing
+import ./helpers/accounts { id_of, signed_in }
+import ./helpers/evening {
+  Evening, entered, five, offered, resign, stop, table_of, under_way, winners,
+}
+import ./helpers/pairing { pair_by_name }
+import ./helpers/plain_table { plain_table }
 
 with scenarios
 

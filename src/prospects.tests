@@ -1,12 +1,10 @@
 import test_tabs { BrowserTab, css }
 import server/scenarios { wait }
-import ./heats { resign, start_heat, table_of }
-import ./hosting { pair_by_name }
 import ./main { play }
-import ./matches { open_match }
-import ./organizing { Evening, create_by_name, entered, four, three }
-import ./stopping { stop }
-import ./withdrawing { leave }
+import ./helpers/evening {
+  Evening, create_by_name, entered, four, leave, resign, start_heat, stop, table_of, three,
+}
+import ./helpers/pairing { open_match, pair_by_name }
 
 with scenarios
 

@@ -1,5 +1,6 @@
 import random
 import ./schedule { schedule_for }
+import ./helpers/plain_table { plain_table }
 
 fn met(one: Int, two: Int, outcome: Outcome = :won(:one)) -> Decided {
   Decided { fixture: Fixture { heat: 1, one, two }, outcome }
@@ -26,19 +27,6 @@ test "three who beat each other in a ring are all first" {
 
 test "before any result, everyone is level" {
   expect table_of([], 3) == List.filled(3, (1, 0, 0, 0))
-}
-
-// The table, straight from the ticket's words. `taken` has who took how many points from whom.
-pub fn plain_table(taken: [(Int, Int, Int)], count: Size) -> List<(Int, Int, Int, Int)> {
-  points = List.filled_by(count, me => taken.filter(it => it.0 == me).sum(it => it.2))
-  figures = List.filled_by(count, me => {
-    mine = taken.filter(it => it.0 == me)
-    from_equals = mine.filter(it => points[it.1] == points[me])
-    (points[me], from_equals.sum(it => it.2), mine.sum(it => it.2 * points[it.1]))
-  })
-
-  best_first = figures.sorted().reversed()
-  figures.map(it => (1 + (best_first.find(it) else never), it.0, it.1, it.2))
 }
 
 const worth: List<(Outcome, Int, Int)> = [

@@ -3,13 +3,13 @@ import random
 import tasks
 import test_tabs { BrowserTab, css }
 import server/scenarios { TestClient, anonymous, checkpoint, kill, start, wait }
-import ./account { mailed_code, signed_in }
-import ./hosting { pair_by_name }
+import ./account
 import ./main { play }
-import ./names { all_names, code_for, join_as }
-import ./people { id_of, invited }
+import ./people
 import ./reset
 import ./roles { Role }
+import ./helpers/accounts { all_names, code_for, id_of, invited, join_as, mailed_code, signed_in }
+import ./helpers/pairing { pair_by_name }
 
 with scenarios
 

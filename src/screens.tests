@@ -1,14 +1,13 @@
 // Getting around the page.
 import test_tabs { css }
 import server/scenarios { anonymous }
-import ../share/round { rescued }
-import ./account { joined, signed_in }
-import ./hosting { pair_by_name, paired }
+import ../share/sample_games { rescued }
 import ./main { play }
-import ./matches { open_match }
-import ./organizing { create_by_name }
-import ./people { invited }
-import ./playing { make_moves }
+import ./playing
+import ./helpers/accounts { invited, joined, signed_in }
+import ./helpers/evening { create_by_name }
+import ./helpers/page { for_anyone, for_hosts, for_players }
+import ./helpers/pairing { make_moves, open_match, pair_by_name, paired }
 
 with scenarios
 
@@ -19,15 +18,6 @@ test "Play, in the top bar, leads to the first screen" with test_tabs {
     expect tab.address() == "/" and tab.is_visible("Ready to play?")
   })
 }
-
-pub const for_anyone: List<Text> = [
-  "/", "/practice", "/learn", "/forgot-password", "/reset", "/nowhere",
-]
-
-const for_players: List<Text> =
-  for_anyone + ["/matches/ID", "/standings", "/account", "/tournaments", "/tournaments/CUP"]
-
-pub const for_hosts: List<Text> = for_players + ["/host", "/people", "/tournaments/new"]
 
 test "every link on every screen leads to a screen that its reader may see" with test_tabs {
   set_time_limit(10m)

@@ -7,16 +7,15 @@ import server/two_worlds
 import ../share/game { seat_after, seat_on }
 import ../share/mark { Mark }
 import ../share/optics { Angle }
-import ../share/round { Side, moves_of, rescued }
-import ./account { joined }
-import ./heats { start_heat }
-import ./hosting { pair_by_name, paired, Pairing }
+import ../share/round { Side }
+import ../share/sample_games { moves_of, rescued }
+import ./hosting
 import ./lobby
 import ./main { play }
-import ./names { rename_each }
-import ./organizing { Evening, create_by_name }
 import ./pencil
-import ./playing { make_moves, watched }
+import ./helpers/accounts { joined, rename_each }
+import ./helpers/evening { Evening, create_by_name, start_heat }
+import ./helpers/pairing { Pairing, make_moves, pair_by_name, paired, watched }
 
 with scenarios
 

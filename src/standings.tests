@@ -1,10 +1,11 @@
 import test_tabs { BrowserTab, css }
 import server/scenarios
-import ../share/round { blacked_out, brightest, rescued }
-import ./account { joined }
-import ./hosting { pair_by_name, paired, Pairing }
+import ../share/sample_games { blacked_out, brightest, rescued }
+import ./hosting
 import ./main { play }
-import ./playing { make_moves }
+import ./playing
+import ./helpers/accounts { joined }
+import ./helpers/pairing { Pairing, make_moves, pair_by_name, paired }
 
 with scenarios
 

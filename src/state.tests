@@ -1,7 +1,8 @@
 // These tests break each rule in `State.rules` on purpose. The mutations never do, so nothing else
 // would notice if a rule were weakened or removed.
-import ../share/game { Finishes, game_of }
-import ../share/round { Move, blacked_out, brightest, rescued }
+import ../share/game { Finishes }
+import ../share/round { Move }
+import ../share/sample_games { blacked_out, brightest, game_of, rescued }
 import ../share/terms { Ending }
 
 const fair_ending = "a match only ends in a way that the rules allow"

@@ -1,31 +1,23 @@
 // Stopping a tournament, which calls off its matches.
 import tasks
-import test_tabs { BrowserTab, css }
+import test_tabs { css }
 import server/scenarios { kill, start, wait }
-import ../share/round { rescued }
-import ./heats { all_time, draw, points, resign, start_heat, table_of, under_way, winners }
-import ./hosting { pair_by_name }
+import ../share/sample_games { rescued }
+import ./hosting
 import ./lobby
 import ./main { play }
-import ./matches { news, open_match }
-import ./organizing { Evening, create_by_name, entered, five, four, three }
-import ./people { invited }
-import ./playing { make_moves, watched }
-import ./tournaments { open_tournament }
-import ./withdrawing { leave }
+import ./matches
+import ./organizing
+import ./playing
+import ./helpers/accounts { invited }
+import ./helpers/evening {
+  Evening, all_time, create_by_name, draw, entered, five, four, leave, open_tournament, points,
+  resign, start_heat, stop, table_of, three, under_way, winners,
+}
+import ./helpers/page { ask_to_stop, news }
+import ./helpers/pairing { make_moves, open_match, pair_by_name, watched }
 
 with scenarios
-
-// The host opens the confirmation, and accepts it at once.
-pub fn stop(evening: Evening) {
-  evening.host.send(Server.organizing.stop(evening.id, evening.shown().latest_matches()))
-}
-
-// Opens the confirmation, and returns what it says about matches.
-fn ask_to_stop(desk: BrowserTab) -> Text {
-  desk.click("Stop the tournament")
-  desk.texts(css("dialog p")).join("").cut_text(" The tournament will keep its table").0
-}
 
 test "a stop names the match that's going on, and calls it off once it's accepted" with test_tabs {
   play(() => {

@@ -1,17 +1,16 @@
 // What a tab's title says of its player's match.
 import test_tabs { BrowserTab, css }
 import server/scenarios { kill, start, wait }
-import ../share/round { rescued }
-import ./account { signed_in }
-import ./heats { resign, start_heat, table_of, under_way }
-import ./hosting { Pairing, pair_by_name, paired }
+import ../share/sample_games { rescued }
 import ./main { play }
-import ./matches { open_match }
-import ./organizing { create_by_name, entered, four }
-import ./people { invited }
-import ./playing { make_moves }
-import ./screens { for_anyone, for_hosts }
-import ./tournaments { open_tournament }
+import ./people
+import ./playing
+import ./helpers/accounts { invited, signed_in }
+import ./helpers/evening {
+  create_by_name, entered, four, open_tournament, resign, start_heat, table_of, under_way,
+}
+import ./helpers/page { for_anyone, for_hosts }
+import ./helpers/pairing { Pairing, make_moves, open_match, pair_by_name, paired }
 
 with scenarios, test_tabs
 

@@ -1,19 +1,14 @@
 import test_tabs { BrowserTab, css }
-import server/scenarios { TestClient, anonymous, wait }
-import ./account { joined }
-import ./heats { close_finish, draw, play_through, resign, start_heat, table_of }
+import server/scenarios { anonymous, wait }
 import ./hosting
 import ./main { play }
-import ./names { rename }
-import ./organizing { Evening, create_by_name, entered, five, four, three }
-import ./stopping { stop }
-import ./withdrawing { leave }
+import ./helpers/accounts { joined, rename }
+import ./helpers/evening {
+  Evening, close_finish, create_by_name, entered, five, four, leave, open_tournament, play_through,
+  resign, start_heat, stop, table_of, three,
+}
 
 with scenarios
-
-pub fn open_tournament(person: TestClient, evening: Evening) -> BrowserTab {
-  person.open_tab("/tournaments/{evening.id}")
-}
 
 // Each row of the table that has this label.
 fn rows(tab: BrowserTab, label: Str) -> List<Text> {
@@ -23,7 +18,7 @@ fn rows(tab: BrowserTab, label: Str) -> List<Text> {
   })
 }
 
-pub fn heat(tab: BrowserTab, number: Int) -> Text {
+fn heat(tab: BrowserTab, number: Int) -> Text {
   tab.texts(css("[aria-label='Heat {number}'] :is(.name, .points, .state)")).join(" ")
 }
 

@@ -2,23 +2,20 @@
 import tasks
 import test_tabs { css }
 import server/scenarios { anonymous }
-import ./heats {
-  all_time, draw, offered, out_of_date, play_through, points, ranks, refusal_of, refusal_of_heat,
-  resign, start_heat, table_of, under_way, winners,
-}
+import ./heats
 import ./hosting
 import ./main { play }
-import ./names { rename }
-import ./organizing { Evening, entered, four, three }
-import ./people { id_of }
-import ./stopping { stop }
-import ./tournaments { open_tournament }
+import ./organizing
+import ./people
+import ./tournaments
+import ./helpers/accounts { id_of, rename }
+import ./helpers/evening {
+  Evening, all_time, draw, entered, four, leave, offered, open_tournament, out_of_date,
+  play_through, points, ranks, refusal_of, refusal_of_heat, resign, start_heat, stop, table_of,
+  three, under_way, winners,
+}
 
 with scenarios
-
-pub fn leave(evening: Evening, name: Str) {
-  evening.person(name).send(Server.withdrawing.myself(evening.id))
-}
 
 fn check_is_over(evening: Evening) {
   (over, earlier) = ("This tournament is over.", evening.shown())
