@@ -70,9 +70,9 @@ test "neither the rival, the host nor anyone else can tell a filter's angle" wit
     pairing = paired()
     make_moves(pairing, first_round + rescued[..1])
     (glow, shade) = if first_round.is_empty() {
-      (pairing.bo, pairing.ann)
+      (pairing.two, pairing.one)
     } else {
-      (pairing.ann, pairing.bo)
+      (pairing.one, pairing.two)
     }
 
     (id, made, cy) = (pairing.id, first_round.size + 1, joined("cy"))

@@ -52,7 +52,7 @@ test "the first screen lists a player's own matches apart from other people's" w
     second = Pairing { ..first, id: pair_by_name(first.host, "ann", "bo") }
     make_moves(second, rescued + rescued[..2])
 
-    (ann, cy) = (first.ann.open_tab("/"), joined("cy").open_tab("/"))
+    (ann, cy) = (first.one.open_tab("/"), joined("cy").open_tab("/"))
     expect listed(ann, "Your matches")
       == "ann vs bo | Round 2, turn 3 | bo's turn | ann vs bo | 32–16 | You won"
     expect listed(cy, "Other tables")
@@ -65,7 +65,7 @@ test "the first screen lists a player's own matches apart from other people's" w
 
 test "a player's older matches are on the next page" with test_tabs {
   play(() => {
-    Pairing { id, host, ann, .. } = paired()
+    Pairing { id, host, one: ann, .. } = paired()
     ann.send(Server.playing.resign(id))
     call_off_eight(host, "bo", "ann")
 
@@ -88,7 +88,7 @@ test "a slow match is listed first when it ends, though many began after it" wit
     (slow, _, _) = (paired(:daily), joined("cy"), joined("di"))
     call_off_eight(slow.host, "cy", "di")
     wait(1h)
-    slow.ann.send(Server.playing.resign(slow.id))
+    slow.one.send(Server.playing.resign(slow.id))
     expect listed(slow.host.open_tab("/"), "Other tables").starts_with("ann vs bo | ann resigned")
   })
 }
@@ -96,7 +96,7 @@ test "a slow match is listed first when it ends, though many began after it" wit
 test "a player's own matches don't crowd out other people's" with test_tabs {
   play(() => {
     (theirs, cy, _) = (paired(), joined("cy"), joined("di"))
-    theirs.ann.send(Server.playing.resign(theirs.id))
+    theirs.one.send(Server.playing.resign(theirs.id))
     call_off_eight(theirs.host, "cy", "di")
     expect listed(cy.open_tab("/"), "Other tables") == "ann vs bo | ann resigned | bo won"
   })

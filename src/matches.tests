@@ -13,7 +13,7 @@ with scenarios
 test "two players take turns, and each sees only their own angles" with test_tabs {
   play(() => {
     pairing = paired()
-    (ann, bo) = (open_match(pairing.ann, pairing), open_match(pairing.bo, pairing))
+    (ann, bo) = (open_match(pairing.one, pairing), open_match(pairing.two, pairing))
     expect news(ann) == "Your turn: You're Shade. Put the crystal out."
     expect news(bo) == "ann's turn: You're Glow. Keep the crystal bright."
     expect ann.texts(css(".who b")) == ["You", "bo"]
@@ -40,7 +40,7 @@ test "the eighth filter turns them all over, and then the sides swap" with test_
   play(() => {
     pairing = paired()
     make_moves(pairing, rescued[..7])
-    (ann, bo) = (open_match(pairing.ann, pairing), open_match(pairing.bo, pairing))
+    (ann, bo) = (open_match(pairing.one, pairing), open_match(pairing.two, pairing))
     expect on_bench(ann) == "135° 0° ? ? 45° ? 90°"
     insert(bo, 135, "After filter 3")
     wait(2s)
@@ -60,7 +60,7 @@ test "the eighth filter turns them all over, and then the sides swap" with test_
 test "each player's card names the round that their finish comes from" with test_tabs {
   play(() => {
     pairing = paired()
-    tab = open_match(each(pairing.ann, pairing.host), pairing)
+    tab = open_match(each(pairing.one, pairing.host), pairing)
     expect cards(tab)
       == "Shade in round 1, –, Finish in round 2, Glow in round 1, –, Finish in round 1"
     make_moves(pairing, rescued + brightest)
@@ -81,8 +81,8 @@ test "a player who can no longer win is told what would draw" with test_tabs {
   play(() => {
     pairing = paired()
     make_moves(pairing, first_round)
-    expect news(open_match(pairing.ann, pairing)).ends_with(anns_goal)
-    expect news(open_match(pairing.bo, pairing)).ends_with(bos_goal)
+    expect news(open_match(pairing.one, pairing)).ends_with(anns_goal)
+    expect news(open_match(pairing.two, pairing)).ends_with(bos_goal)
   })
 }
 
@@ -95,8 +95,8 @@ test "each player is told who won, and by how much" with test_tabs {
   play(() => {
     pairing = paired()
     make_moves(pairing, rescued + second_round)
-    expect news(open_match(pairing.ann, pairing)) == anns_news
-    expect news(open_match(pairing.bo, pairing)) == bos_news
+    expect news(open_match(pairing.one, pairing)) == anns_news
+    expect news(open_match(pairing.two, pairing)) == bos_news
   })
 }
 
@@ -111,7 +111,7 @@ test "a player who loses to someone called You isn't told that they won" with te
 test "a filter goes in once, whatever the network does" with test_tabs {
   play(() => {
     pairing = paired()
-    ann = open_match(pairing.ann, pairing)
+    ann = open_match(pairing.one, pairing)
     ann.set_network(each(:lost_request(1), :lost_reply(1), :repeat(5s)))
     insert(ann, 45, "In the beam")
     wait(45s)
@@ -123,7 +123,7 @@ test "a filter goes in once, whatever the network does" with test_tabs {
 test "a place that was picked is dropped if the stack grows meanwhile" with test_tabs {
   play(() => {
     pairing = paired()
-    ann = open_match(pairing.ann, pairing)
+    ann = open_match(pairing.one, pairing)
     ann.click("45° filter")
     ann.click("In the beam")
     make_moves(pairing, rescued[..2])
@@ -137,7 +137,7 @@ test "the turns list where each filter went and what it did, but not the rival's
   play(() => {
     pairing = paired()
     make_moves(pairing, rescued[..7])
-    bo = open_match(pairing.bo, pairing)
+    bo = open_match(pairing.two, pairing)
     expect bo.texts(css(".turn .heading")).join(", ")
       == "1. Shade, 2. Glow 0°, 3. Shade, 4. Glow 45°, 5. Shade, 6. Glow 90°, 7. Shade"
     expect bo.texts(css(".turn .place")).join(", ")
@@ -151,7 +151,7 @@ test "a player looks back at an earlier turn, until the next move comes" with te
   play(() => {
     pairing = paired()
     make_moves(pairing, rescued[..5])
-    ann = open_match(pairing.ann, pairing)
+    ann = open_match(pairing.one, pairing)
     ann.click(css(".turns li:nth-child(3) button"))
     expect on_bench(ann) == "0° ? 90°" and reading(ann) == "0" and not ann.is_visible("Insert")
     make_moves(pairing, rescued[5..6])
@@ -164,7 +164,7 @@ test "the clock runs down, and then the player who's waiting claims the win" wit
   play(() => {
     pairing = paired()
     make_moves(pairing, rescued[..2])
-    (ann, bo) = (open_match(pairing.ann, pairing), open_match(pairing.bo, pairing))
+    (ann, bo) = (open_match(pairing.one, pairing), open_match(pairing.two, pairing))
     expect bo.is_visible("5 min left")
     wait(270s)
     expect bo.is_visible("Under a minute") and not bo.is_visible("Claim the win")
@@ -179,7 +179,7 @@ test "the clock runs down, and then the player who's waiting claims the win" wit
 test "from an hour up, the clock shows whole hours" with test_tabs {
   play(() => {
     pairing = paired(:daily)
-    ann = open_match(pairing.ann, pairing)
+    ann = open_match(pairing.one, pairing)
     expect ann.is_visible("24 h left")
     wait(90m)
     expect ann.is_visible("22 h left")
@@ -189,7 +189,7 @@ test "from an hour up, the clock shows whole hours" with test_tabs {
 test "a player stops waiting for a rival who never played, and nobody scores" with test_tabs {
   play(() => {
     pairing = paired()
-    bo = open_match(pairing.bo, pairing)
+    bo = open_match(pairing.two, pairing)
     wait(6m)
     bo.click("Stop waiting")
     expect news(bo) == "No result: Your rival didn't play."
@@ -207,7 +207,7 @@ test "resigning, declining and calling off are each offered to the right person"
   play(() => {
     pairing = paired(:daily)
     make_moves(pairing, rescued[..1])
-    tabs = [pairing.ann, pairing.bo, pairing.host, joined("cy")].map(it => open_match(it, pairing))
+    tabs = [pairing.one, pairing.two, pairing.host, joined("cy")].map(it => open_match(it, pairing))
     expect tabs.count(tab => tab.is_visible(verb)) == 1 and tabs[i].is_visible("24 h left")
     tabs[i].click(verb)
     expect watched(pairing).ending is none
@@ -220,7 +220,7 @@ test "resigning, declining and calling off are each offered to the right person"
 test "a tab in the background says in its title when the turn comes" with test_tabs {
   play(() => {
     pairing = paired()
-    bo = open_match(pairing.bo, pairing)
+    bo = open_match(pairing.two, pairing)
     bo.hide()
     make_moves(pairing, rescued[..1])
     wait(61s)
@@ -232,7 +232,7 @@ test "after a match, a player gets back in line from its screen" with test_tabs 
   play(() => {
     pairing = paired()
     make_moves(pairing, rescued + rescued)
-    ann = open_match(pairing.ann, pairing)
+    ann = open_match(pairing.one, pairing)
     ann.click("Ask for another match")
     expect ann.is_visible("You're in line")
   })

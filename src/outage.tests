@@ -12,7 +12,7 @@ with scenarios
 
 // Bo tries to end the match because Ann is late.
 fn bo_can_claim(pairing: Pairing) -> Bool {
-  pairing.bo.send(Server.playing.end_overdue(pairing.id)) catch e {
+  pairing.two.send(Server.playing.end_overdue(pairing.id)) catch e {
     expect e.message == "Your rival still has time to move."
     return false
   }
@@ -49,10 +49,10 @@ test "everyone's clock shows the grace, even on a screen that stayed open" with 
   play(() => {
     pairing = paired()
     make_moves(pairing, rescued[..2])
-    tabs = [pairing.ann, pairing.bo, pairing.host].map(it => open_match(it, pairing))
+    tabs = [pairing.one, pairing.two, pairing.host].map(it => open_match(it, pairing))
     wait(each(1m, 6m))
     stop_for(6m)
-    expect open_match(pairing.bo, pairing).is_visible("5 min left")
+    expect open_match(pairing.two, pairing).is_visible("5 min left")
     wait(45s)
     expect tabs.all(tab => tab.is_visible("5 min left") and not tab.is_visible("Claim the win"))
   })
@@ -67,9 +67,9 @@ test "a move during the grace gives the rival their usual time" {
     make_moves(pairing, rescued[2..3])
     claiming = Server.playing.end_overdue(pairing.id)
     wait(299s)
-    expect pairing.ann.send(claiming) fails e and e.message == "Your rival still has time to move."
+    expect pairing.one.send(claiming) fails e and e.message == "Your rival still has time to move."
     wait(1s)
-    pairing.ann.send(claiming)
+    pairing.one.send(claiming)
     expect watched(pairing).ending == :timed_out(:two)
   })
 }

@@ -15,8 +15,8 @@ test "marks stay with their filter, and are judged when the round ends" with tes
   play(() => {
     pairing = paired()
     make_moves(pairing, rescued[..4])
-    pairing.ann.send(Server.pencil.set(pairing.id, guess, true))
-    ann = open_match(pairing.ann, pairing)
+    pairing.one.send(Server.pencil.set(pairing.id, guess, true))
+    ann = open_match(pairing.one, pairing)
     ann.click("Pencil marks for filter 4")
     for degrees in [0, 135, 45, 0] { ann.click("Could be {degrees}°") }
     wait(1s)
@@ -47,11 +47,11 @@ test "nobody else can tell that a player has made a mark" {
     pairing = paired()
     make_moves(pairing, rescued[..2])
     _ = worlds.secretly(
-      owner: pairing.ann,
-      outsiders: [pairing.bo, pairing.host],
-      () => pairing.ann.post_call(Server.pencil.set(pairing.id, guess, true)),
+      owner: pairing.one,
+      outsiders: [pairing.two, pairing.host],
+      () => pairing.one.post_call(Server.pencil.set(pairing.id, guess, true)),
     )
-    rename_each([pairing.bo, pairing.host])
+    rename_each([pairing.two, pairing.host])
     _ = create_by_name(pairing.host, "Friday", ["admin", "ann", "bo"])
   })
 }

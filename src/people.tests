@@ -61,8 +61,8 @@ test "a host is warned before disabling someone in a match, whose clock then run
     wait(2m)
     office.click("Disable ann@example.com")
     office.click("Disable them")
-    expect pairing.ann.send(Server.account.my_name()) fails e and e.kind is :signed_out
-    expect pairing.bo.send(Server.matches.minutes_left(pairing.id)) == 3
+    expect pairing.one.send(Server.account.my_name()) fails e and e.kind is :signed_out
+    expect pairing.two.send(Server.matches.minutes_left(pairing.id)) == 3
 
     wait(1s)
     office.click("Enable ann@example.com")

@@ -19,7 +19,7 @@ test "the sixteenth filter ends the match, and frees both players" {
     expect watched(pairing).ending is none
     make_moves(pairing, brightest[7..])
     expect watched(pairing).ending == :played_out(Finishes { one: 32, two: 16 })
-    for player in [pairing.ann, pairing.bo] {
+    for player in [pairing.one, pairing.two] {
       expect player.send(Server.lobby.my_status()) == :free
       expect refusal(player, pairing.id, 16, rescued[0]) == "This match is over."
     }
@@ -34,7 +34,7 @@ fn refusal(player: TestClient, id: Str, moves_seen: Int, move: Move) -> Text {
 test "a move that isn't allowed is refused with the reason" {
   play(() => {
     pairing = paired()
-    Pairing { id, ann, bo, host } = pairing
+    Pairing { id, host, one: ann, two: bo } = pairing
     make_moves(pairing, rescued[..2])
     fair = rescued[2]
     expect refusal(bo, id, 2, fair) == "It isn't your turn."
@@ -60,7 +60,7 @@ test "a player moves on two devices at once, and only one filter goes in" {
     make_moves(pairing, rescued[..7])
     placing = Server.playing.place(pairing.id, 7, Move { angle: :deg135, gap: 0 })
     simulate(only: [], () => {
-      replies = tasks.map_index(2, _ => pairing.bo.post_call(placing))
+      replies = tasks.map_index(2, _ => pairing.two.post_call(placing))
       expect replies.count(reply => reply.status() == 200) == 1
     })
 
@@ -72,10 +72,10 @@ test "a match goes on after a restart" {
   play(() => {
     pairing = paired()
     make_moves(pairing, rescued[..5])
-    earlier = pairing.ann.send(Server.matches.show(pairing.id))
+    earlier = pairing.one.send(Server.matches.show(pairing.id))
     kill()
     start([])
-    expect pairing.ann.send(Server.matches.show(pairing.id)) == earlier
+    expect pairing.one.send(Server.matches.show(pairing.id)) == earlier
     make_moves(pairing, rescued[5..])
     expect watched(pairing).board.finish_of(:two) == 16
   })
@@ -85,7 +85,7 @@ test "a move is saved once, even if the server crashes or its disk fails" {
   set_time_limit(120s)
   play(() => {
     pairing = paired()
-    same_call = pairing.ann.with_header("idempotency-key", "first-move")
+    same_call = pairing.one.with_header("idempotency-key", "first-move")
     placing = Server.playing.place(pairing.id, 0, rescued[0])
     _ = simulate(() => same_call.post_call(placing))
     same_call.send(placing)
@@ -99,8 +99,8 @@ test "a player resigns, in or out of turn, and nobody else can do it for them" {
     make_moves(pairing, rescued[..each(2, 3)])
     resigning = Server.playing.resign(pairing.id)
     expect pairing.host.send(resigning) fails e and e.kind is :forbidden
-    pairing.bo.send(resigning)
-    expect pairing.ann.send(resigning) fails e and e.message == "This match is over."
+    pairing.two.send(resigning)
+    expect pairing.one.send(resigning) fails e and e.message == "This match is over."
     expect watched(pairing).ending == :resigned(:two)
 
     // The round never ended, so its filters stay face down.
@@ -113,8 +113,8 @@ test "a player can decline a match only until their first filter" {
     pairing = paired()
     make_moves(pairing, rescued[..1])
     declining = Server.playing.decline(pairing.id)
-    expect pairing.ann.send(declining) fails e and e.message.contains("already placed a filter")
-    pairing.bo.send(declining)
+    expect pairing.one.send(declining) fails e and e.message.contains("already placed a filter")
+    pairing.two.send(declining)
     expect watched(pairing).ending == :did_not_play(:two)
   })
 }
@@ -127,10 +127,10 @@ test "a win on time can be claimed once the move is overdue, and only by the one
     wait(4m)
     make_moves(pairing, rescued[..2])
     wait(allowed - 5s)
-    expect pairing.bo.send(claiming) fails e and e.message == "Your rival still has time to move."
+    expect pairing.two.send(claiming) fails e and e.message == "Your rival still has time to move."
     wait(5s)
-    expect pairing.ann.send(claiming) fails e and e.message.contains("It's your turn.")
-    pairing.bo.send(claiming)
+    expect pairing.one.send(claiming) fails e and e.message.contains("It's your turn.")
+    pairing.two.send(claiming)
     expect watched(pairing).ending == :timed_out(:one)
   })
 }
@@ -140,7 +140,7 @@ test "someone who never placed a filter doesn't lose on time" {
     pairing = paired()
     make_moves(pairing, rescued[..1])
     wait(5m)
-    pairing.ann.send(Server.playing.end_overdue(pairing.id))
+    pairing.one.send(Server.playing.end_overdue(pairing.id))
     expect watched(pairing).ending == :did_not_play(:two)
   })
 }
@@ -150,7 +150,7 @@ test "of a late move and a claim that cross, exactly one counts" {
     pairing = paired()
     make_moves(pairing, rescued[..2])
     wait(6m)
-    players = [pairing.ann, pairing.bo]
+    players = [pairing.one, pairing.two]
     sent = [Server.playing.place(pairing.id, 2, rescued[2]), Server.playing.end_overdue(pairing.id)]
     simulate(only: [], () => { _ = tasks.map_index(2, i => players[i].post_call(sent[i])) })
     shown = watched(pairing)
@@ -162,7 +162,7 @@ test "a host calls off other people's match, but not their own" {
   play(() => {
     pairing = paired()
     calling_off = Server.hosting.call_off(pairing.id)
-    expect pairing.ann.send(calling_off) fails e and e.kind is :forbidden
+    expect pairing.one.send(calling_off) fails e and e.kind is :forbidden
     pairing.host.send(calling_off)
     expect watched(pairing).ending == :called_off
     expect pairing.host.send(calling_off) fails e and e.message == "This match is over."

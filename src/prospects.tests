@@ -61,7 +61,7 @@ test "a tournament's match leads back to it, until the player is done with it" w
     _ = create_by_name(evening.host, "Cup", three)
     start_heat(evening)
     table = table_of(evening, "ann")
-    (ann, watcher) = (open_match(table.ann, table), open_match(evening.person("bo"), table))
+    (ann, watcher) = (open_match(table.one, table), open_match(evening.person("bo"), table))
     expect way_on(ann) == ""
     resign(evening, "di")
     expect way_on(ann) == "Back to the tournament" and way_on(watcher) == ""

@@ -26,7 +26,7 @@ test "every link on every screen leads to a screen that its reader may see" with
     pairing = paired()
     make_moves(pairing, rescued[..2])
     cup = create_by_name(pairing.host, "Friday", ["admin", "ann", "bo"])
-    tab = [anonymous(), pairing.ann, pairing.host][who].open_tab("/")
+    tab = [anonymous(), pairing.one, pairing.host][who].open_tab("/")
     for address in addresses.map(it => it.replace("ID", pairing.id).replace("CUP", cup)) {
       tab.visit(address)
       for label in tab.texts(css("a")) {
@@ -65,7 +65,7 @@ test "on a phone, the crystal's reading is in view wherever a place in the beam 
   play(() => {
     pairing = paired()
     make_moves(pairing, rescued[..placed])
-    tab = open_match(pairing.bo, pairing)
+    tab = open_match(pairing.two, pairing)
     tab.resize(390, 800)
     tab.click("135° filter")
     expect tab.texts(css(".gauge b")) == [reading]

@@ -68,7 +68,7 @@ fn check_is_kept(
   telling: List<Str> = if sequel == :asks_for_preview { ["POST /_calls/playing/place"] } else { [] }
   two_worlds.run(play, except: telling, worlds => {
     pairing = rematch_after_no_shows(is_in_tournament)
-    (id, host, players) = (pairing.id, pairing.host, [pairing.ann, pairing.bo])
+    (id, host, players) = (pairing.id, pairing.host, [pairing.one, pairing.two])
     owners_seat = seat_on(secret.side, round_number)
     outsiders = [players[Int(owners_seat.rival())], host, joined("cy"), anonymous()]
     earlier = if round_number == 1 { 0 } else { 8 }
@@ -140,15 +140,15 @@ fn offer_last_move(glow: TestClient, id: Str) {
 fn rematch_after_no_shows(is_in_tournament: Bool) -> Pairing {
   first = paired()
   wait(5m)
-  first.bo.send(Server.playing.end_overdue(first.id))
-  first.bo.send(Server.playing.decline(pair_by_name(first.host, "ann", "bo")))
+  first.two.send(Server.playing.end_overdue(first.id))
+  first.two.send(Server.playing.decline(pair_by_name(first.host, "ann", "bo")))
   if not is_in_tournament {
     return Pairing { ..first, id: pair_by_name(first.host, "ann", "bo") }
   }
 
   cup = create_by_name(first.host, "Cup", ["admin", "ann", "bo"])
   start_heat(Evening { id: cup, host: first.host, people: Map() })
-  :playing(id) = first.ann.send(Server.lobby.my_status()) else never
+  :playing(id) = first.one.send(Server.lobby.my_status()) else never
   Pairing { ..first, id }
 }
 

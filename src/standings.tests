@@ -16,7 +16,7 @@ fn column(tab: BrowserTab, number: Int) -> Text {
 test "the standings count each kind of result, and equal points share a rank" with test_tabs {
   play(() => {
     first = paired()
-    Pairing { host, ann, bo, .. } = first
+    Pairing { host, one: ann, two: bo, .. } = first
     cy = joined("cy")
 
     // Ann wins by 32 to 16, and then they draw at 0. Cy resigns to the admin, and to Bo.
@@ -41,6 +41,6 @@ test "the standings count each kind of result, and equal points share a rank" wi
 
 test "the standings are empty until a match has a result" with test_tabs {
   play(() => {
-    expect paired().ann.open_tab("/standings").is_visible("Nobody has finished a match yet.")
+    expect paired().one.open_tab("/standings").is_visible("Nobody has finished a match yet.")
   })
 }

@@ -209,7 +209,7 @@ test "of the last filter and a stop that cross, exactly one counts" {
     (table, seen) = (table_of(evening, "ann"), evening.shown().latest_matches())
     statuses = simulate(only: [], () => tasks.map_index(2, i => {
       if i == 0 {
-        return table.ann.post_call(Server.playing.place(table.id, 15, rescued[7])).status()
+        return table.one.post_call(Server.playing.place(table.id, 15, rescued[7])).status()
       }
 
       evening.host.post_call(Server.organizing.stop(evening.id, seen)).status()

@@ -70,7 +70,7 @@ test "someone who practices while they wait is told, and nothing is said once th
 
 test "a match's own screen keeps its title, and the others tell of it as I move between them" {
   play(() => {
-    tab = paired().bo.open_tab("/")
+    tab = paired().two.open_tab("/")
     expect tab.title() == "You have a match · Between the Filters"
     tab.click("Go to your match")
     expect tab.title() == "ann's turn · ann vs bo"
@@ -85,7 +85,7 @@ test "a notice tells of my match on every screen but its own and the first" {
   play(() => {
     (pairing, _, _) = (paired(), invited("cy"), invited("di"))
     other = pair_by_name(pairing.host, "cy", "di")
-    tab = pairing.ann.open_tab("/")
+    tab = pairing.one.open_tab("/")
     screens: List<(Text, Bool, Text)> = [
       ("/standings", true, "Your turn · Between the Filters"),
       ("/matches/{other}", true, "Your turn · Between the Filters"),
@@ -106,7 +106,7 @@ test "a notice tells of my match on every screen but its own and the first" {
 test "the notice comes and goes as I move between screens, and goes when the match ends" {
   play(() => {
     pairing = paired()
-    tab = pairing.ann.open_tab("/")
+    tab = pairing.one.open_tab("/")
     steps = [
       ("Standings", 1), ("Learn", 1), ("Play", 0), ("Learn", 1), ("Go to it", 0), ("Learn", 1),
     ]
@@ -116,7 +116,7 @@ test "the notice comes and goes as I move between screens, and goes when the mat
       expect tab.count(css("[data-kind=info]", showing: "You have a match to play.")) == notices
     }
 
-    pairing.bo.send(Server.playing.decline(pairing.id))
+    pairing.two.send(Server.playing.decline(pairing.id))
     wait(2s)
     expect not tab.screen().contains("You have a match to play.")
   })
@@ -125,10 +125,10 @@ test "the notice comes and goes as I move between screens, and goes when the mat
 test "signing out in one tab takes my match out of every tab's title" {
   play(() => {
     pairing = paired()
-    hidden = [open_match(pairing.ann, pairing), pairing.ann.open_tab("/learn")]
+    hidden = [open_match(pairing.one, pairing), pairing.one.open_tab("/learn")]
     for tab in hidden { tab.hide() }
     expect titles_soon(hidden) == ["Your turn", "Your turn"]
-    pairing.ann.open_tab("/").click("Sign out")
+    pairing.one.open_tab("/").click("Sign out")
     wait(30s)
     expect hidden.map(tab => tab.title()) == ["Between the Filters", "How to play"]
   })
@@ -138,7 +138,7 @@ test "a hidden tab catches up after the network or the server has been down" {
   is_restart = each(false, true)
   play(() => {
     pairing = paired(:daily)
-    tab = pairing.bo.open_tab("/learn")
+    tab = pairing.two.open_tab("/learn")
     tab.hide()
     if is_restart { kill() } else { tab.set_network(:offline) }
     wait(3m)
@@ -162,7 +162,7 @@ test "every screen's title follows my match, hidden or not, until it ends or I'm
     if is_hidden { tab.hide() }
     usual = tab.title()
 
-    pairing = Pairing { id: pair_by_name(host, "ann", "bo"), host, ann, bo }
+    pairing = Pairing { id: pair_by_name(host, "ann", "bo"), host, one: ann, two: bo }
     expect titles_soon([tab]) == ["Your turn"]
     make_moves(pairing, rescued[..1])
     expect titles_soon([tab]) == ["You have a match"]

@@ -67,11 +67,11 @@ fn match_id_of(evening: Evening, name: Str) -> Text {
   id
 }
 
-// The match that this person is in. Its `ann` is whoever is Shade first.
+// The match that this person is in, in either seat.
 pub fn table_of(evening: Evening, name: Str) -> Pairing {
   id = match_id_of(evening, name)
   shown = evening.host.send(Server.matches.show(id))
-  Pairing { id, host: evening.host, ann: evening.person(shown.one), bo: evening.person(shown.two) }
+  Pairing { id, host: evening.host, one: evening.person(shown.one), two: evening.person(shown.two) }
 }
 
 pub fn resign(evening: Evening, name: Str) {

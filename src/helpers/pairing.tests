@@ -10,12 +10,13 @@ import ../matches
 import ../playing
 import ./accounts { id_of, invited, signed_in }
 
-// Ann is Shade first, and so has the first move.
-pub data Pairing { id: Text, host: TestClient, ann: TestClient, bo: TestClient }
+// The players go by their seats. `one` is Shade first, and so has the first move.
+pub data Pairing { id: Text, host: TestClient, one: TestClient, two: TestClient }
 
+// Adds ann and bo, and pairs them with ann in seat one.
 pub fn paired(pace: Pace = :quick) -> Pairing {
   ((ann, ann_id), (bo, bo_id), host) = (invited("ann"), invited("bo"), signed_in("admin"))
-  Pairing { id: host.send(Server.hosting.pair(ann_id, bo_id, pace)), host, ann, bo }
+  Pairing { id: host.send(Server.hosting.pair(ann_id, bo_id, pace)), host, one: ann, two: bo }
 }
 
 pub fn pair_by_name(host: TestClient, one: Str, two: Str) -> Text {
@@ -29,7 +30,7 @@ pub fn watched(pairing: Pairing) -> MatchView { pairing.host.send(Server.matches
 pub fn make_moves(pairing: Pairing, moves: [Move]) {
   made = watched(pairing).board.move_count()
   for i, move in moves {
-    player = if seat_after(made + i) == :one { pairing.ann } else { pairing.bo }
+    player = if seat_after(made + i) == :one { pairing.one } else { pairing.two }
     player.send(Server.playing.place(pairing.id, made + i, move))
   }
 }
