@@ -5,7 +5,7 @@ import ./lobby
 import ./main { play }
 import ./people
 import ./playing
-import ./helpers/accounts { id_of, invited, signed_in }
+import ./helpers/accounts { id_of, invite, invited, signed_in }
 import ./helpers/pairing { pair_by_name, paired }
 
 with scenarios
@@ -36,7 +36,7 @@ test "a host is told why two people can't be paired" {
   play(() => {
     host = paired().host
     _ = host.send(Server.people.set_disabled(invited("cy").1, true))
-    host.send(Server.people.invite("di", "di@example.com", :player))
+    invite(host, "di")
     refusals: List<(Text, Text)> = [
       ("admin", "Choose two different players."),
       ("bo", "bo is already in a match."),

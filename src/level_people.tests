@@ -9,6 +9,7 @@ import ./names { key_of }
 import ./standings
 import ./helpers/accounts { rename }
 import ./helpers/evening { Evening, entered, open_tournament, play_through, resign, start_heat }
+import ./helpers/page { column }
 import ./helpers/pairing { pair_by_name }
 
 with scenarios, test_tabs
@@ -25,11 +26,6 @@ fn entered_as(names: [Text]) -> Evening {
   Evening { ..evening, people }
 }
 
-// Each row's cell in this column of the table or the standings.
-fn column(tab: BrowserTab, number: Int) -> Text {
-  tab.texts(css("tr:has(b) > :nth-child({number})")).join("")
-}
-
 test "level people go by name in the table, the grid, the winners and the standings" {
   set_time_limit(5m)
   play(() => {
@@ -38,22 +34,26 @@ test "level people go by name in the table, the grid, the winners and the standi
     tab = open_tournament(evening.host, evening)
     expect tab.texts(css(".entrant b")) == in_order
     expect tab.texts(css(".row-name")).join(" ") == "1. ann 2. Bo 3. cy 4. de Vries 5. Émile 6. Zed"
-    expect column(tab, 1) == "111111"
+    expect column(tab, "Table", 1) == "1,1,1,1,1,1"
 
     play_through(evening, [])
     wait(2s)
     expect tab.is_visible("ann, Bo, cy, de Vries, Émile and Zed won.")
-    for address in ["/tournaments/{evening.id}", "/standings"] {
+    tables: List<(Text, Text)> = [
+      ("/tournaments/{evening.id}", "Table"),
+      ("/standings", "Standings"),
+    ]
+    for (address, label) in tables {
       tab.visit(address)
       expect tab.texts(css("tbody b")) == in_order
-      expect column(tab, 1) == "111111" and column(tab, 3) == "555555"
+      expect column(tab, label, 1) == "1,1,1,1,1,1" and column(tab, label, 3) == "5,5,5,5,5,5"
     }
 
     _ = pair_by_name(evening.host, "p0", "p5")
     resign(evening, "ann")
     wait(2s)
     expect tab.texts(css("tbody b")) == ["Zed", "ann", "Bo", "cy", "de Vries", "Émile"]
-    expect column(tab, 1) == "122222"
+    expect column(tab, "Standings", 1) == "1,2,2,2,2,2"
   })
 }
 

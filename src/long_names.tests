@@ -7,6 +7,7 @@ import ./matches
 import ./playing
 import ./helpers/accounts { invited, rename, signed_in }
 import ./helpers/evening { create_by_name }
+import ./helpers/page { fill_in }
 import ./helpers/pairing { pair_by_name }
 
 with scenarios, test_tabs
@@ -81,7 +82,7 @@ test "no name moves or covers a rank, points or a Choose button, on any screen t
     for name in awkward_names {
       rename(ann, name)
       for (address, selector, count) in beside_names {
-        tab.visit(address.replace("CUP", cup))
+        tab.visit(fill_in(address, cup: cup))
         expect are_in_view(tab, selector, count)
         expect not tab.overflows_horizontally(css("html, tbody tr > *"))
       }

@@ -6,8 +6,7 @@ import ./account
 import ./main { play }
 import ./people
 import ./helpers/accounts {
-  all_names, code_for, id_of, invite_as, join_as, joined, mailed_code, name_change, rename,
-  signed_in,
+  all_names, code_for, id_of, invite, join_as, joined, mailed_code, name_change, rename, signed_in,
 }
 
 with scenarios
@@ -38,7 +37,7 @@ test "the same names are refused, with the same reasons, however they're asked f
     join_as("Mary Lee", "mary", code_for("mary"))
     join_as("Zoë", "zoe", code_for("zoe"))
     _ = host.send(Server.people.set_disabled(id_of(host, "mary"), true))
-    invite_as(host, "Strauß", "johann")
+    invite(host, "Strauß", mailbox: "johann")
 
     earlier = all_names(host)
     for i, (name, reason) in refused {
@@ -58,7 +57,7 @@ test "the same names are refused, with the same reasons, however they're asked f
 fn ask(way: Way, host: TestClient, name: Str, mailbox: Str) {
   match way {
     :joining => join_as(name, mailbox, code_for(mailbox))
-    :inviting => invite_as(host, name, mailbox)
+    :inviting => invite(host, name, mailbox: mailbox)
     :renaming => rename(host, name)
   }
 }
@@ -66,12 +65,12 @@ fn ask(way: Way, host: TestClient, name: Str, mailbox: Str) {
 test "an invitation holds its name until it's deleted, or sent again with another" {
   play(() => {
     host = signed_in("admin")
-    invite_as(host, "cy", "cy")
-    invite_as(host, each("cy", "Cy"), "cy")
-    expect invite_as(host, "cy", "di") fails e and e.message == NameRefusal.taken.message
+    invite(host, "cy")
+    invite(host, each("cy", "Cy"), mailbox: "cy")
+    expect invite(host, "cy", mailbox: "di") fails e and e.message == NameRefusal.taken.message
     host.send(Server.people.withdraw(id_of(host, "cy")))
-    invite_as(host, "cy", "di")
-    invite_as(host, "di", "di")
+    invite(host, "cy", mailbox: "di")
+    invite(host, "di")
     _ = joined("cy")
     expect all_names(host) == ["Admin", "cy", "di"]
   })
@@ -79,7 +78,7 @@ test "an invitation holds its name until it's deleted, or sent again with anothe
 
 test "each admin who is added at start-up gets the first free name" {
   play(() => {
-    invite_as(signed_in("admin"), "admin  3", "cy")
+    invite(signed_in("admin"), "admin  3", mailbox: "cy")
     for (mailbox, name) in [("second", "Admin 2"), ("third", "Admin 4"), ("admin", "Admin")] {
       start(["ADMIN_EMAIL={mailbox}@example.com"])
       expect signed_in(mailbox).send(Server.account.my_name()) == name

@@ -5,7 +5,7 @@ import ./matches
 import ./names { NameRefusal }
 import ./playing
 import ./standings
-import ./helpers/accounts { all_names, code_for, invite_as, join_as, rename, signed_in }
+import ./helpers/accounts { all_names, code_for, invite, join_as, rename, signed_in }
 import ./helpers/old_store { play_on_old_names, returning }
 import ./helpers/pairing { pair_by_name }
 
@@ -44,7 +44,7 @@ test "one ann takes a new name, with her results, and the other may then become 
 
 test "old names outlast a second invitation, and a start that adds an admin" {
   play_on_old_names(() => {
-    invite_as(returning("admin"), "???", "di")
+    invite(returning("admin"), "???", mailbox: "di")
     start(["ADMIN_EMAIL=second@example.com"])
     expect all_names(signed_in("second")) == ["???", "Admin", "Admin 2", "You", "ann", "ann"]
   })

@@ -5,7 +5,7 @@ import ./main { play }
 import ./matches
 import ./people
 import ./tournaments
-import ./helpers/accounts { id_of, invited, signed_in }
+import ./helpers/accounts { id_of, invite, invited, signed_in }
 import ./helpers/evening { create_by_name, entered, three }
 import ./helpers/old_store { play_on_old_names, returning }
 import ./helpers/pairing { pair_by_name }
@@ -43,7 +43,7 @@ test "a host is told why a tournament can't be created" {
     for name in seventeen { _ = invited(name) }
     host = signed_in("admin")
     _ = host.send(Server.people.set_disabled(invited("di").1, true))
-    host.send(Server.people.invite("ed", "ed@example.com", :player))
+    invite(host, "ed")
     refusals: List<(List<Text>, Text)> = [
       (["ann", "bo"], "Choose 3 to 16 entrants."),
       (seventeen, "Choose 3 to 16 entrants."),
@@ -84,7 +84,7 @@ test "one press chooses everyone in line, and the host adds someone else" with t
     _ = invited("di")
     host = signed_in("admin")
     _ = host.send(Server.people.set_disabled(id_of(host, "cy"), true))
-    host.send(Server.people.invite("ed", "ed@example.com", :player))
+    invite(host, "ed")
     expect host.send(Server.organizing.candidates()).map(it => it.name)
       == ["Admin", "ann", "bo", "di"]
 

@@ -2,33 +2,24 @@
 import random
 import tasks
 import test_tabs { BrowserTab, css }
-import server/scenarios { TestClient, anonymous, checkpoint, kill, start, wait }
+import server/scenarios { TestClient, anonymous, kill, start, wait }
 import ./account
 import ./main { play }
 import ./people
 import ./reset
 import ./roles { Role }
-import ./helpers/accounts { all_names, code_for, id_of, invited, join_as, mailed_code, signed_in }
+import ./helpers/accounts {
+  accepts, all_names, code_for, id_of, invite, invited, join_as, link_for, signed_in,
+}
 import ./helpers/pairing { pair_by_name }
 
 with scenarios
-
-// Returns the code in the link that they're sent.
-fn invite(staff: TestClient, name: Str, role: Role) -> Text {
-  since = checkpoint()
-  staff.send(Server.people.invite(name, "{name}@example.com", role))
-  mailed_code(name, since)
-}
-
-fn accepts(code: Str) -> Bool {
-  anonymous().post_call(Server.reset.set_password(code, "a-password")).status() == 200
-}
 
 test "an admin who is disabled or demoted can't come back by an invitation that they sent" {
   is_demoted = each(false, true)
   play(() => {
     ((di, di_id), first) = (invited("di", :admin), signed_in("admin"))
-    link = invite(di, "fay", :admin)
+    link = link_for(di, "fay", :admin)
     if is_demoted {
       _ = first.send(Server.people.set_role(di_id, :host))
     } else {
@@ -48,10 +39,10 @@ test "whoever disables an admin is told whose invitations went, and those links 
     with test_tabs {
   play(() => {
     ((di, _), first) = (invited("di", :admin), signed_in("admin"))
-    (fay, gus) = (invite(di, "fay", :admin), invite(di, "gus", :host))
-    (hal, ivy) = (invite(di, "hal", :player), invite(di, "ivy", :player))
+    (fay, gus) = (link_for(di, "fay", :admin), link_for(di, "gus", :host))
+    (hal, ivy) = (link_for(di, "hal", :player), link_for(di, "ivy", :player))
     _ = di.send(Server.people.set_role(id_of(di, "ivy"), :admin))
-    jo = invite(first, "jo", :host)
+    jo = link_for(first, "jo", :host)
 
     office = first.open_tab("/people")
     office.set_network(each(:ok, :lost_reply(1)))
@@ -70,7 +61,7 @@ test "whoever disables an admin is told whose invitations went, and those links 
 
     expect accepts(hal) and signed_in("hal").send(Server.account.profile())?.is_host == false
     join_as("fay", "new", code_for("new"))
-    again = invite(first, "jo", :host)
+    again = link_for(first, "jo", :host)
     expect not accepts(jo) and accepts(again)
     expect signed_in("jo").send(Server.account.profile())?.is_host == true
   })
@@ -81,7 +72,7 @@ test "they're also told on demoting one, or disabling one who is in a match" wit
     each(["Make di@example.com host"], ["Disable di@example.com", "Disable them"])
   play(() => {
     ((di, _), _, first) = (invited("di", :admin), invited("ed"), signed_in("admin"))
-    link = invite(di, "fay", :admin)
+    link = link_for(di, "fay", :admin)
     _ = pair_by_name(first, "di", "ed")
     office = first.open_tab("/people")
     office.click("Make ed@example.com host")
@@ -97,7 +88,7 @@ test "they're also told on demoting one, or disabling one who is in a match" wit
 test "an invitation that has expired is still listed, and is deleted too" with test_tabs {
   play(() => {
     _ = invited("di", :admin)
-    _ = invite(signed_in("admin"), "fay", :host)
+    invite(signed_in("admin"), "fay", :host)
     wait(24h * 8)
     office = signed_in("admin").open_tab("/people")
     expect office.screen().contains("fay (fay@example.com)")
@@ -112,9 +103,7 @@ test "a notice of many long names can be read and dismissed on a phone" with tes
   set_time_limit(10m)
   play(() => {
     (di, _) = invited("di", :admin)
-    for i in 0..20 {
-      di.send(Server.people.invite("{i}{"W".repeat(98)}", "p{i}@example.com", :host))
-    }
+    for i in 0..20 { invite(di, "{i}{"W".repeat(98)}", :host, mailbox: "p{i}") }
 
     office = signed_in("admin").open_tab("/people")
     office.resize(390, 800)
@@ -130,7 +119,7 @@ test "someone who accepts just as an admin is disabled is either kept, or named 
   set_time_limit(2m)
   play(() => {
     ((di, di_id), first) = (invited("di", :admin), signed_in("admin"))
-    link = invite(di, "fay", :admin)
+    link = link_for(di, "fay", :admin)
     head_start = each(0ms, 1ms, 5ms)
     replies = simulate(only: [], () => tasks.map_index(2, i => {
       if i == 0 {
@@ -156,7 +145,7 @@ test "an invitation stays if no admin is removed, or if their removal is refused
     ((_, di), (host, ed), (_, gus), (_, hal)) =
       (invited("di", :admin), invited("ed", :host), invited("gus", :host), invited("hal"))
     first = signed_in("admin")
-    link = invite(first, "fay", :admin)
+    link = link_for(first, "fay", :admin)
 
     expect host.send(Server.people.set_disabled(di, true)) fails e and e.kind is :forbidden
     expect first.send(Server.people.set_role(id_of(first, "admin"), :host)) fails e
@@ -230,7 +219,7 @@ fn Model.change(edit self, name: Text, now: Account) -> List<Text> {
 // It's left to the server to say who may take a step. One that it refuses changes nothing.
 fn take_step(edit model: Model, first: TestClient, actor: TestClient, step: Step, name: Text) {
   if step is :invite(role) {
-    model.links[name] = invite(actor, name, role) catch _ { return }
+    model.links[name] = link_for(actor, name, role) catch _ { return }
     _ = model.change(name, Account { role, is_invited: true })
     return
   }

@@ -6,7 +6,7 @@ import ./main { play }
 import ./playing
 import ./helpers/accounts { invited, joined, signed_in }
 import ./helpers/evening { create_by_name }
-import ./helpers/page { for_anyone, for_hosts, for_players }
+import ./helpers/page { fill_in, for_anyone, for_hosts, for_players }
 import ./helpers/pairing { make_moves, open_match, pair_by_name, paired }
 
 with scenarios
@@ -27,7 +27,7 @@ test "every link on every screen leads to a screen that its reader may see" with
     make_moves(pairing, rescued[..2])
     cup = create_by_name(pairing.host, "Friday", ["admin", "ann", "bo"])
     tab = [anonymous(), pairing.one, pairing.host][who].open_tab("/")
-    for address in addresses.map(it => it.replace("ID", pairing.id).replace("CUP", cup)) {
+    for address in addresses.map(it => fill_in(it, pairing.id, cup)) {
       tab.visit(address)
       for label in tab.texts(css("a")) {
         link = css("a", text: label)
@@ -53,7 +53,7 @@ test "a long name doesn't make a screen wider than a phone" with test_tabs {
     tab = each(host, signed_in("admin")).open_tab("/")
     tab.resize(360, 700)
     for address in for_hosts {
-      tab.visit(address.replace("ID", id).replace("CUP", cup))
+      tab.visit(fill_in(address, id, cup))
       expect not tab.overflows_horizontally(css("html"))
     }
   })

@@ -1,17 +1,14 @@
-import test_tabs { BrowserTab, css }
+import test_tabs { css }
 import server/scenarios
 import ../share/sample_games { blacked_out, brightest, rescued }
 import ./hosting
 import ./main { play }
 import ./playing
 import ./helpers/accounts { joined }
+import ./helpers/page { column }
 import ./helpers/pairing { Pairing, make_moves, pair_by_name, paired }
 
 with scenarios
-
-fn column(tab: BrowserTab, number: Int) -> Text {
-  tab.texts(css("tbody tr > :nth-child({number})")).join(",")
-}
 
 test "the standings count each kind of result, and equal points share a rank" with test_tabs {
   play(() => {
@@ -32,9 +29,10 @@ test "the standings count each kind of result, and equal points share a rank" wi
 
     tab = ann.open_tab("/standings")
     expect tab.texts(css("tbody b")) == ["ann", "bo", "Admin", "cy"]
-    expect column(tab, 1) == "1,1,3,4" and column(tab, 3) == "3,3,2,0"
-    expect [4, 5, 6].map(number => column(tab, number)) == ["1,1,1,0", "1,1,0,0", "0,1,0,2"]
-    expect column(tab, 7) == "32,16,,"
+    expect column(tab, "Standings", 1) == "1,1,3,4" and column(tab, "Standings", 3) == "3,3,2,0"
+    expect [4, 5, 6].map(number => column(tab, "Standings", number))
+      == ["1,1,1,0", "1,1,0,0", "0,1,0,2"]
+    expect column(tab, "Standings", 7) == "32,16,,"
     expect tab.texts(css("tbody tr:has(.badge) b")) == ["ann"]
   })
 }

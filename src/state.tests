@@ -4,14 +4,14 @@ import ../share/game { Finishes }
 import ../share/round { Move }
 import ../share/sample_games { blacked_out, brightest, game_of, rescued }
 import ../share/terms { Ending }
+import ./helpers/broken_rule { first_broken_rule }
 
 const fair_ending = "a match only ends in a way that the rules allow"
 const plays_out = "the last move plays a match out, and no other ends it"
 
-// Returns the first rule that `user_id` breaks by this edit, so that one rule can't cover for
-// another. It starts from a State in which Ann has asked for a match, and Di is playing Ed. They
-// have made `moves`. `elapsed` and `started` count from the last of those, to this edit and to the
-// server's start.
+// Tries an edit on a State in which Ann has asked for a match, and Di is playing Ed. They have made
+// `moves`. `elapsed` and `started` count from the last of those, to this edit and to the server's
+// start.
 fn broken_by(
   user_id: Str,
   role: Int = 0,
@@ -26,10 +26,7 @@ fn broken_by(
   before.waiting.insert("ann", Moment.epoch())
   before.matches.insert("1", match_of("di", "ed"))
   before.games.insert("1", stored(moves))
-  var after = copy before, tx = saved_state.fake_tx(user_id, Moment.epoch() + elapsed, role)
-  make_edit(edit after)
-  saved_state.run_rules(before, after, edit tx)
-  "{(try tx.broken_rule).text()}"
+  first_broken_rule(before, user_id, role, Moment.epoch() + elapsed, make_edit)
 }
 
 fn stored(moves: [Move]) -> Private<Game> { Private("1", game_of(moves)) }
@@ -127,13 +124,15 @@ test "a match that's played out ends with the finishes that its filters gave" {
 }
 
 test "a match that has ended never changes" {
-  var before = State {}, tx = saved_state.fake_tx("cy", Moment.epoch(), Role.admin.rank())
+  var before = State {}
   before.note_start(Moment.epoch())
   before.matches.insert("1", match_of("di", "ed"))
-  reopened = copy before
   end(edit before, :called_off)
-  saved_state.run_rules(before, reopened, edit tx)
-  expect tx.broken_rule?.text() == "a match that has ended never changes"
+  broken = first_broken_rule(before, "cy", Role.admin.rank(), Moment.epoch(), db => {
+    db.matches.put("1", match_of("di", "ed"))
+  })
+
+  expect broken == "a match that has ended never changes"
 }
 
 test "nobody resigns for me, and I can't decline once I've played" {

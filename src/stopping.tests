@@ -14,7 +14,7 @@ import ./helpers/evening {
   Evening, all_time, create_by_name, draw, entered, five, four, leave, open_tournament, points,
   resign, start_heat, stop, table_of, three, under_way, winners,
 }
-import ./helpers/page { ask_to_stop, news }
+import ./helpers/page { ask_to_stop, column, news }
 import ./helpers/pairing { make_moves, open_match, pair_by_name, watched }
 
 with scenarios
@@ -102,7 +102,7 @@ test "a match that ends while the confirmation is open keeps its result" with te
     wait(each(0s, 2s))
     desk.click("Stop it")
     expect evening.shown().stage == :stopped and watched(other).ending == :called_off
-    expect desk.texts(css("[aria-label='Table'] tbody td:nth-child(3)")) == ["1", "1", "0", "0"]
+    expect column(desk, "Table", 3) == "1,1,0,0"
   })
 }
 

@@ -9,7 +9,7 @@ import ./helpers/accounts { invited, signed_in }
 import ./helpers/evening {
   create_by_name, entered, four, open_tournament, resign, start_heat, table_of, under_way,
 }
-import ./helpers/page { for_anyone, for_hosts }
+import ./helpers/page { fill_in, for_anyone, for_hosts }
 import ./helpers/pairing { Pairing, make_moves, open_match, pair_by_name, paired }
 
 with scenarios, test_tabs
@@ -158,7 +158,7 @@ test "every screen's title follows my match, hidden or not, until it ends or I'm
     bo.send(Server.playing.resign(last))
     cup = create_by_name(host, "Friday", ["ann", "bo", "cy"])
     other = pair_by_name(host, "admin", "cy")
-    tab = ann.open_tab(address.replace("ID", last).replace("CUP", cup).replace("OTHER", other))
+    tab = ann.open_tab(fill_in(address, last, cup).replace("OTHER", other))
     if is_hidden { tab.hide() }
     usual = tab.title()
 

@@ -2,6 +2,7 @@
 import ../share/fixture { Fixture }
 import ../share/terms { Ending }
 import ./tournament_row { Start }
+import ./helpers/broken_rule { first_broken_rule }
 
 const host = Role.host.rank()
 
@@ -22,17 +23,14 @@ fn created() -> State {
   db
 }
 
-// Returns the first rule that this edit breaks.
+// Unless a test says otherwise, the edit is made by a host who isn't an entrant.
 fn broken_by(
   before: State,
   user_id: Str = "hal",
   role: Int = host,
   make_edit: fn(edit State),
 ) -> Text? {
-  var after = copy before, tx = saved_state.fake_tx(user_id, Moment.epoch(), role)
-  make_edit(edit after)
-  saved_state.run_rules(before, after, edit tx)
-  "{(try tx.broken_rule).text()}"
+  first_broken_rule(before, user_id, role, Moment.epoch(), make_edit)
 }
 
 test "only a host creates a tournament, and its terms stay" {

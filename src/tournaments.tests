@@ -7,16 +7,9 @@ import ./helpers/evening {
   Evening, close_finish, create_by_name, entered, five, four, leave, open_tournament, play_through,
   resign, start_heat, stop, table_of, three,
 }
+import ./helpers/page { fill_in, rows }
 
 with scenarios
-
-// Each row of the table that has this label.
-fn rows(tab: BrowserTab, label: Str) -> List<Text> {
-  body = "table[aria-label='{label}'] tbody"
-  List.filled_by(tab.count(css("{body} tr")), i => {
-    tab.texts(css("{body} tr:nth-child({i + 1}) > *")).join(" | ")
-  })
-}
 
 fn heat(tab: BrowserTab, number: Int) -> Text {
   tab.texts(css("[aria-label='Heat {number}'] :is(.name, .points, .state)")).join(" ")
@@ -141,7 +134,7 @@ test "a visitor is refused both the list and a tournament" with test_tabs {
   play(() => {
     evening = entered(three)
     expect anonymous().send(Server.tournaments.list()) fails e and e.kind is :signed_out
-    tab = anonymous().open_tab(each("/tournaments", "/tournaments/ID").replace("ID", evening.id))
+    tab = anonymous().open_tab(fill_in(each("/tournaments", "/tournaments/CUP"), cup: evening.id))
     expect not tab.screen().contains("Friday") and not tab.is_visible("Tournaments")
   })
 }

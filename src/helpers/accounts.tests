@@ -70,16 +70,28 @@ pub fn sign_in_by_form(tab: BrowserTab, name: Str, password: Str) {
   tab.click("Sign in")
 }
 
-// Returns someone whom the admin has invited, and their account's id.
-pub fn invited(name: Str, role: Role = :player) -> (TestClient, Text) {
-  (admin, since) = (signed_in("admin"), checkpoint())
-  admin.send(Server.people.invite(name, "{name}@example.com", role))
-  anonymous().send(Server.reset.set_password(mailed_code(name, since), "a-password"))
-  (signed_in(name), id_of(admin, name))
+// The invitation goes to `mailbox` at example.com, or else to their name there.
+pub fn invite(staff: TestClient, name: Str, role: Role = :player, mailbox: Str? = none) {
+  staff.send(Server.people.invite(name, "{mailbox else name}@example.com", role))
 }
 
-pub fn invite_as(host: TestClient, name: Str, mailbox: Str) {
-  host.send(Server.people.invite(name, "{mailbox}@example.com", :player))
+// Invites them, and returns the code in the link that they're sent.
+pub fn link_for(staff: TestClient, name: Str, role: Role) -> Text {
+  since = checkpoint()
+  invite(staff, name, role)
+  mailed_code(name, since)
+}
+
+// Chooses a password by a mailed link, and returns whether that worked.
+pub fn accepts(link: Str) -> Bool {
+  anonymous().post_call(Server.reset.set_password(link, "a-password")).status() == 200
+}
+
+// Returns someone who has accepted the admin's invitation, and their account's id.
+pub fn invited(name: Str, role: Role = :player) -> (TestClient, Text) {
+  admin = signed_in("admin")
+  expect accepts(link_for(admin, name, role))
+  (signed_in(name), id_of(admin, name))
 }
 
 pub fn id_of(staff: TestClient, name: Str) -> Text {

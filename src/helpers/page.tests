@@ -1,6 +1,7 @@
 // Using the page, and reading what it shows.
 import test_tabs { BrowserTab, css }
 
+// The screens that each kind of person may open. `fill_in` puts ids in their addresses.
 pub const for_anyone: List<Text> = [
   "/", "/practice", "/learn", "/forgot-password", "/reset", "/nowhere",
 ]
@@ -9,6 +10,10 @@ pub const for_players: List<Text> =
   for_anyone + ["/matches/ID", "/standings", "/account", "/tournaments", "/tournaments/CUP"]
 
 pub const for_hosts: List<Text> = for_players + ["/host", "/people", "/tournaments/new"]
+
+pub fn fill_in(address: Str, match_id: Str = "ID", cup: Str = "CUP") -> Text {
+  address.replace("ID", match_id).replace("CUP", cup)
+}
 
 pub fn insert(tab: BrowserTab, degrees: Int, gap: Str) {
   tab.click("{degrees}° filter")
@@ -30,3 +35,17 @@ pub fn ask_to_stop(desk: BrowserTab) -> Text {
   desk.click("Stop the tournament")
   desk.texts(css("dialog p")).join("").cut_text(" The tournament will keep its table").0
 }
+
+// Each row of the table that has this label.
+pub fn rows(tab: BrowserTab, label: Str) -> List<Text> {
+  List.filled_by(tab.count(css(rows_of(label))), i => {
+    tab.texts(css("{rows_of(label)}:nth-child({i + 1}) > *")).join(" | ")
+  })
+}
+
+// One of that table's columns, which count from 1.
+pub fn column(tab: BrowserTab, label: Str, number: Int) -> Text {
+  tab.texts(css("{rows_of(label)} > :nth-child({number})")).join(",")
+}
+
+fn rows_of(label: Str) -> Text { "table[aria-label='{label}'] tbody tr" }
