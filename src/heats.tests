@@ -9,9 +9,8 @@ import ./people
 import ./playing
 import ./helpers/accounts { id_of, invited }
 import ./helpers/evening {
-  all_time, close_finish, entered, five, four, leave, offered, open_tournament, out_of_date,
-  play_through, points, ranks, refusal_of, refusal_of_heat, resign, start_heat, table_of, three,
-  under_way, winners,
+  all_time, entered, four, leave, offered, open_tournament, out_of_date, points, refusal_of,
+  refusal_of_heat, resign, start_heat, table_of, three, under_way, winners,
 }
 import ./helpers/pairing { make_moves, open_match, pair_by_name, watched }
 
@@ -74,18 +73,6 @@ test "whoever sits out holds nothing up" {
     _ = pair_by_name(evening.host, "ann", "admin")
     start_heat(evening)
     expect under_way(evening) == ["ann vs Admin", "bo vs cy"]
-  })
-}
-
-test "five are ranked by points, then among equals, and then by strength" {
-  set_time_limit(2m)
-  play(() => {
-    evening = entered(five)
-    play_through(evening, close_finish)
-    expect ranks(evening)
-      == ["1. ann 5, 0, 18", "2. bo 4, 4, 16", "3. cy 4, 1, 17", "4. di 4, 1, 15", "5. ed 3, 0, 12"]
-    expect winners(evening) == ["ann"]
-    expect all_time(evening) == ["ann 2-1-1", "bo 2-0-2", "cy 1-2-1", "di 1-2-1", "ed 1-1-2"]
   })
 }
 

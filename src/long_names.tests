@@ -1,13 +1,16 @@
-// Whatever someone is called, the numbers and buttons beside their name stay in view.
+// Whatever someone is called, each screen fits, and the numbers and buttons beside their name stay
+// in view.
 import test_tabs { BrowserTab, css }
 import server/scenarios { wait }
 import ./lobby
 import ./main { play }
 import ./matches
 import ./playing
-import ./helpers/accounts { invited, rename, signed_in }
-import ./helpers/evening { create_by_name }
-import ./helpers/page { fill_in }
+import ./helpers/accounts { invite, invited, joined, rename, signed_in }
+import ./helpers/evening {
+  Evening, create_by_name, entered, leave, open_tournament, resign, start_heat, table_of,
+}
+import ./helpers/page { ask_to_stop, fill_in, for_hosts, notices }
 import ./helpers/pairing { pair_by_name }
 
 with scenarios, test_tabs
@@ -103,5 +106,84 @@ test "a host can choose entrants with awkward names on a phone" {
     }
 
     expect tab.is_visible("6 chosen, of 3 to 16.") and not tab.overflows_horizontally(css("form"))
+  })
+}
+
+test "a long name doesn't make a screen wider than a phone" {
+  set_time_limit(10m)
+  play(() => {
+    name = "w".repeat(60)
+    ((host, _), ann) = (invited(name, :admin), joined("ann"))
+    id = pair_by_name(host, "ann", name)
+    ann.send(Server.playing.resign(id))
+    cup = create_by_name(host, name, ["admin", "ann", name])
+    tab = each(host, signed_in("admin")).open_tab("/")
+    tab.resize(360, 700)
+    for address in for_hosts {
+      tab.visit(fill_in(address, id, cup))
+      expect not tab.overflows_horizontally(css("html"))
+    }
+  })
+}
+
+test "sixteen with long names don't make the page wider than a phone" {
+  set_time_limit(10m)
+  play(() => {
+    names = List.filled_by(16, i => "{i}{"w".repeat(58)}")
+    first = entered(names)
+    evening = Evening { ..first, id: create_by_name(first.host, "W".repeat(60), names) }
+    leave(evening, names[1])
+    start_heat(evening)
+    resign(evening, names[0])
+    match_id = table_of(evening, names[2]).id
+
+    tab = each(evening.host, evening.person(names[2])).open_tab("/")
+    tab.resize(390, 800)
+    for address in [
+      "/",
+      "/host",
+      "/matches/{match_id}",
+      "/tournaments",
+      "/tournaments/{evening.id}",
+    ] {
+      tab.visit(address)
+      expect not tab.overflows_horizontally(css("html"))
+    }
+
+    // The grid scrolls in its own box, but all three of the table's numbers are in view.
+    strength = tab.bounding_box(css("table[aria-label='Table'] th:last-child"))
+    expect strength.x + strength.width <= 390.0
+  })
+}
+
+test "a confirmation that names sixteen long names can be read and accepted on a phone" {
+  set_time_limit(10m)
+  play(() => {
+    names = List.filled_by(16, i => "{i}{"w".repeat(58)}")
+    evening = entered(names)
+    start_heat(evening)
+    desk = open_tournament(evening.host, evening)
+    desk.resize(390, 800)
+    question = ask_to_stop(desk)
+    expect question.starts_with("8 matches are going on") and names.all(it => question.contains(it))
+    expect not desk.overflows_horizontally(css("dialog"))
+    desk.click("Stop it")
+    expect evening.shown().stage == :stopped
+  })
+}
+
+test "a notice of many long names can be read and dismissed on a phone" {
+  set_time_limit(10m)
+  play(() => {
+    (di, _) = invited("di", :admin)
+    for i in 0..20 { invite(di, "{i}{"W".repeat(98)}", :host, mailbox: "p{i}") }
+
+    office = signed_in("admin").open_tab("/people")
+    office.resize(390, 800)
+    office.click("Disable di@example.com")
+    notice = css("[data-kind=warning]")
+    expect office.bounding_box(notice).y >= 0.0 and not office.overflows_horizontally(notice)
+    office.click("Dismiss")
+    expect notices(office).is_empty()
   })
 }

@@ -2,11 +2,9 @@ import test_tabs { BrowserTab, css }
 import server/scenarios { wait }
 import ../share/sample_games { blacked_out, brightest, rescued }
 import ./main { play }
-import ./playing
 import ./helpers/accounts { joined }
-import ./helpers/old_store { play_on_old_names, returning }
 import ./helpers/page { insert, news, on_bench, reading }
-import ./helpers/pairing { make_moves, open_match, pair_by_name, paired, watched }
+import ./helpers/pairing { make_moves, open_match, paired, watched }
 
 with scenarios
 
@@ -97,14 +95,6 @@ test "each player is told who won, and by how much" with test_tabs {
     make_moves(pairing, rescued + second_round)
     expect news(open_match(pairing.one, pairing)) == anns_news
     expect news(open_match(pairing.two, pairing)) == bos_news
-  })
-}
-
-test "a player who loses to someone called You isn't told that they won" with test_tabs {
-  play_on_old_names(() => {
-    (ann, id) = (returning("ann"), pair_by_name(returning("admin"), "ann", "you"))
-    ann.send(Server.playing.resign(id))
-    expect news(ann.open_tab("/matches/{id}")) == "Your rival won: You resigned."
   })
 }
 
@@ -214,17 +204,6 @@ test "resigning, declining and calling off are each offered to the right person"
     tabs[i].click("{verb} the match")
     wait(2s)
     expect news(tabs[0]) == outcome
-  })
-}
-
-test "a tab in the background says in its title when the turn comes" with test_tabs {
-  play(() => {
-    pairing = paired()
-    bo = open_match(pairing.two, pairing)
-    bo.hide()
-    make_moves(pairing, rescued[..1])
-    wait(61s)
-    expect bo.title() == "Your turn · ann vs bo"
   })
 }
 

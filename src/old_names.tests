@@ -1,12 +1,16 @@
-// Data that the built server saved before names had rules.
+// The server still works on data from before names had rules, and before there were tournaments.
+import test_tabs
 import server/scenarios { start }
 import ../share/sample_games { rescued }
 import ./matches
 import ./names { NameRefusal }
 import ./playing
 import ./standings
+import ./tournaments
 import ./helpers/accounts { all_names, code_for, invite, join_as, rename, signed_in }
+import ./helpers/evening { create_by_name }
 import ./helpers/old_store { play_on_old_names, returning }
+import ./helpers/page { news }
 import ./helpers/pairing { pair_by_name }
 
 with scenarios
@@ -22,6 +26,14 @@ test "two people called ann and one called You play under those names" {
       shown = host.send(Server.matches.show(id))
       expect shown.one == "ann" and shown.two == "You"
     }
+  })
+}
+
+test "a player who loses to someone called You isn't told that they won" with test_tabs {
+  play_on_old_names(() => {
+    (ann, id) = (returning("ann"), pair_by_name(returning("admin"), "ann", "you"))
+    ann.send(Server.playing.resign(id))
+    expect news(ann.open_tab("/matches/{id}")) == "Your rival won: You resigned."
   })
 }
 
@@ -47,5 +59,14 @@ test "old names outlast a second invitation, and a start that adds an admin" {
     invite(returning("admin"), "???", mailbox: "di")
     start(["ADMIN_EMAIL=second@example.com"])
     expect all_names(signed_in("second")) == ["???", "Admin", "Admin 2", "You", "ann", "ann"]
+  })
+}
+
+test "data from before there were tournaments can have one" {
+  play_on_old_names(() => {
+    host = returning("admin")
+    id = create_by_name(host, "Friday", ["ann", "ann2", "you"])
+    expect host.send(Server.tournaments.show(id)).entrants.map(it => it.name)
+      == ["ann", "ann", "You"]
   })
 }

@@ -7,7 +7,6 @@ import ./people
 import ./tournaments
 import ./helpers/accounts { id_of, invite, invited, signed_in }
 import ./helpers/evening { create_by_name, entered, three }
-import ./helpers/old_store { play_on_old_names, returning }
 import ./helpers/pairing { pair_by_name }
 
 with scenarios
@@ -66,15 +65,6 @@ test "a host is told why a tournament can't be created" {
     creating = Server.organizing.create("Friday", :quick, ids)
     expect signed_in("ann").send(creating) fails e and e.kind is :forbidden
     expect anonymous().send(creating) fails e and e.kind is :signed_out
-  })
-}
-
-test "data from before there were tournaments can have one" {
-  play_on_old_names(() => {
-    host = returning("admin")
-    id = create_by_name(host, "Friday", ["ann", "ann2", "you"])
-    expect host.send(Server.tournaments.show(id)).entrants.map(it => it.name)
-      == ["ann", "ann", "You"]
   })
 }
 

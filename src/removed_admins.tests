@@ -1,7 +1,7 @@
 // Disabling or demoting an admin deletes the invitations that could bring them back.
 import random
 import tasks
-import test_tabs { BrowserTab, css }
+import test_tabs { css }
 import server/scenarios { TestClient, anonymous, kill, start, wait }
 import ./account
 import ./main { play }
@@ -11,6 +11,7 @@ import ./roles { Role }
 import ./helpers/accounts {
   accepts, all_names, code_for, id_of, invite, invited, join_as, link_for, signed_in,
 }
+import ./helpers/page { notices }
 import ./helpers/pairing { pair_by_name }
 
 with scenarios
@@ -28,11 +29,6 @@ test "an admin who is disabled or demoted can't come back by an invitation that 
 
     expect not accepts(link)
   })
-}
-
-// Each notice's words, without its button.
-fn notices(office: BrowserTab) -> List<Text> {
-  office.texts(css("[data-kind=warning]")).map(it => it.replace(" ×", ""))
 }
 
 test "whoever disables an admin is told whose invitations went, and those links stay dead"
@@ -96,22 +92,6 @@ test "an invitation that has expired is still listed, and is deleted too" with t
     expect notices(office) == ["An admin was removed, so the invitation of fay was deleted."]
     expect office.texts(css("main li > div"))
       == ["Admin (admin@example.com) admin", "di (di@example.com) admin"]
-  })
-}
-
-test "a notice of many long names can be read and dismissed on a phone" with test_tabs {
-  set_time_limit(10m)
-  play(() => {
-    (di, _) = invited("di", :admin)
-    for i in 0..20 { invite(di, "{i}{"W".repeat(98)}", :host, mailbox: "p{i}") }
-
-    office = signed_in("admin").open_tab("/people")
-    office.resize(390, 800)
-    office.click("Disable di@example.com")
-    notice = css("[data-kind=warning]")
-    expect office.bounding_box(notice).y >= 0.0 and not office.overflows_horizontally(notice)
-    office.click("Dismiss")
-    expect notices(office).is_empty()
   })
 }
 

@@ -3,11 +3,10 @@ import test_tabs { css }
 import server/scenarios { anonymous }
 import ../share/sample_games { rescued }
 import ./main { play }
-import ./playing
-import ./helpers/accounts { invited, joined, signed_in }
+import ./helpers/accounts { joined, signed_in }
 import ./helpers/evening { create_by_name }
 import ./helpers/page { fill_in, for_anyone, for_hosts, for_players }
-import ./helpers/pairing { make_moves, open_match, pair_by_name, paired }
+import ./helpers/pairing { make_moves, open_match, paired }
 
 with scenarios
 
@@ -38,23 +37,6 @@ test "every link on every screen leads to a screen that its reader may see" with
       }
 
       expect tab.is_visible("Back to the game") == (address == "/nowhere")
-    }
-  })
-}
-
-test "a long name doesn't make a screen wider than a phone" with test_tabs {
-  set_time_limit(10m)
-  play(() => {
-    name = "w".repeat(60)
-    ((host, _), ann) = (invited(name, :admin), joined("ann"))
-    id = pair_by_name(host, "ann", name)
-    ann.send(Server.playing.resign(id))
-    cup = create_by_name(host, name, ["admin", "ann", name])
-    tab = each(host, signed_in("admin")).open_tab("/")
-    tab.resize(360, 700)
-    for address in for_hosts {
-      tab.visit(fill_in(address, id, cup))
-      expect not tab.overflows_horizontally(css("html"))
     }
   })
 }

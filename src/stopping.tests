@@ -1,8 +1,9 @@
 // Stopping a tournament, which calls off its matches.
 import tasks
-import test_tabs { css }
+import test_tabs
 import server/scenarios { kill, start, wait }
 import ../share/sample_games { rescued }
+import ./heats
 import ./hosting
 import ./lobby
 import ./main { play }
@@ -11,8 +12,8 @@ import ./organizing
 import ./playing
 import ./helpers/accounts { invited }
 import ./helpers/evening {
-  Evening, all_time, create_by_name, draw, entered, five, four, leave, open_tournament, points,
-  resign, start_heat, stop, table_of, three, under_way, winners,
+  Evening, all_time, create_by_name, draw, entered, five, four, leave, offered, open_tournament,
+  points, resign, start_heat, stop, table_of, three, under_way, winners,
 }
 import ./helpers/page { ask_to_stop, column, news }
 import ./helpers/pairing { make_moves, open_match, pair_by_name, watched }
@@ -189,6 +190,26 @@ test "a match that was called off refuses the stop, unless its fixture was then 
   })
 }
 
+test "of a start and a stop that cross, exactly one counts" {
+  play(() => {
+    evening = entered(three)
+    seen = offered(evening)
+    simulate(only: [], () => {
+      statuses = tasks.map_index(2, i => {
+        if i == 0 {
+          return evening.host.post_call(Server.heats.start(seen)).status()
+        }
+
+        evening.host.post_call(Server.organizing.stop(evening.id, [])).status()
+      })
+
+      expect statuses.count(status => status == 200) == 1
+    })
+
+    expect (evening.shown().stage, under_way(evening).size) is (:stopped, 0) | (:running(1), 1)
+  })
+}
+
 // ann and bo have each beaten cy, and are one filter from drawing the last fixture.
 fn at_last_filter() -> Evening {
   evening = entered(three)
@@ -289,22 +310,5 @@ test "a host can't call off their own match by stopping its tournament" with tes
     expect ask_to_stop(desk) == "1 match is going on, and will be called off: ann vs cy."
     desk.click("Stop it")
     expect points(evening) == [0, 0, 2, 0] and under_way(evening) == ["bo vs Admin"]
-  })
-}
-
-test "a confirmation that names sixteen long names can be read and accepted on a phone"
-    with test_tabs {
-  set_time_limit(10m)
-  play(() => {
-    names = List.filled_by(16, i => "{i}{"w".repeat(58)}")
-    evening = entered(names)
-    start_heat(evening)
-    desk = open_tournament(evening.host, evening)
-    desk.resize(390, 800)
-    question = ask_to_stop(desk)
-    expect question.starts_with("8 matches are going on") and names.all(it => question.contains(it))
-    expect not desk.overflows_horizontally(css("dialog"))
-    desk.click("Stop it")
-    expect evening.shown().stage == :stopped
   })
 }

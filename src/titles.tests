@@ -1,4 +1,4 @@
-// What a tab's title says of its player's match.
+// What a tab's title and its notice say of its player's match.
 import test_tabs { BrowserTab, css }
 import server/scenarios { kill, start, wait }
 import ../share/sample_games { rescued }
@@ -18,6 +18,17 @@ with scenarios, test_tabs
 fn titles_soon(tabs: [BrowserTab]) -> List<Text> {
   wait(30s)
   tabs.map(tab => Text(tab.title().cut_text(" · ").0))
+}
+
+test "a tab in the background says in its title when the turn comes" {
+  play(() => {
+    pairing = paired()
+    bo = open_match(pairing.two, pairing)
+    bo.hide()
+    make_moves(pairing, rescued[..1])
+    wait(61s)
+    expect bo.title() == "Your turn · ann vs bo"
+  })
 }
 
 test "a hidden tournament tab tells its entrant of their match, and whose turn it is" {

@@ -4,8 +4,8 @@ import ./hosting
 import ./main { play }
 import ./helpers/accounts { joined, rename }
 import ./helpers/evening {
-  Evening, close_finish, create_by_name, entered, five, four, leave, open_tournament, play_through,
-  resign, start_heat, stop, table_of, three,
+  Evening, all_time, close_finish, create_by_name, entered, five, four, leave, open_tournament,
+  play_through, ranks, resign, start_heat, stop, table_of, three, winners,
 }
 import ./helpers/page { fill_in, rows }
 
@@ -13,6 +13,18 @@ with scenarios
 
 fn heat(tab: BrowserTab, number: Int) -> Text {
   tab.texts(css("[aria-label='Heat {number}'] :is(.name, .points, .state)")).join(" ")
+}
+
+test "five are ranked by points, then among equals, and then by strength" {
+  set_time_limit(2m)
+  play(() => {
+    evening = entered(five)
+    play_through(evening, close_finish)
+    expect ranks(evening)
+      == ["1. ann 5, 0, 18", "2. bo 4, 4, 16", "3. cy 4, 1, 17", "4. di 4, 1, 15", "5. ed 3, 0, 12"]
+    expect winners(evening) == ["ann"]
+    expect all_time(evening) == ["ann 2-1-1", "bo 2-0-2", "cy 1-2-1", "di 1-2-1", "ed 1-1-2"]
+  })
 }
 
 const close_finish_grid: List<Text> = [
@@ -136,35 +148,5 @@ test "a visitor is refused both the list and a tournament" with test_tabs {
     expect anonymous().send(Server.tournaments.list()) fails e and e.kind is :signed_out
     tab = anonymous().open_tab(fill_in(each("/tournaments", "/tournaments/CUP"), cup: evening.id))
     expect not tab.screen().contains("Friday") and not tab.is_visible("Tournaments")
-  })
-}
-
-test "sixteen with long names don't make the page wider than a phone" with test_tabs {
-  set_time_limit(10m)
-  play(() => {
-    names = List.filled_by(16, i => "{i}{"w".repeat(58)}")
-    first = entered(names)
-    evening = Evening { ..first, id: create_by_name(first.host, "W".repeat(60), names) }
-    leave(evening, names[1])
-    start_heat(evening)
-    resign(evening, names[0])
-    match_id = table_of(evening, names[2]).id
-
-    tab = each(evening.host, evening.person(names[2])).open_tab("/")
-    tab.resize(390, 800)
-    for address in [
-      "/",
-      "/host",
-      "/matches/{match_id}",
-      "/tournaments",
-      "/tournaments/{evening.id}",
-    ] {
-      tab.visit(address)
-      expect not tab.overflows_horizontally(css("html"))
-    }
-
-    // The grid scrolls in its own box, but all three of the table's numbers are in view.
-    strength = tab.bounding_box(css("table[aria-label='Table'] th:last-child"))
-    expect strength.x + strength.width <= 390.0
   })
 }

@@ -1,5 +1,4 @@
 // Withdrawing, and how a tournament ends.
-import tasks
 import test_tabs { css }
 import server/scenarios { anonymous }
 import ./heats
@@ -110,26 +109,6 @@ test "a host withdraws an entrant once, who then forfeits a fixture that was cal
     evening.host.send(Server.hosting.call_off(table_of(evening, "bo").id))
     start_heat(evening)
     expect under_way(evening).is_empty() and points(evening) == [0, 0, 2]
-  })
-}
-
-test "of a start and a stop that cross, exactly one counts" {
-  play(() => {
-    evening = entered(three)
-    seen = offered(evening)
-    simulate(only: [], () => {
-      statuses = tasks.map_index(2, i => {
-        if i == 0 {
-          return evening.host.post_call(Server.heats.start(seen)).status()
-        }
-
-        evening.host.post_call(Server.organizing.stop(evening.id, [])).status()
-      })
-
-      expect statuses.count(status => status == 200) == 1
-    })
-
-    expect (evening.shown().stage, under_way(evening).size) is (:stopped, 0) | (:running(1), 1)
   })
 }
 

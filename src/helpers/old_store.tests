@@ -1,4 +1,4 @@
-// Data that the built server saved before names had rules.
+// A small store that the built server saved before names had rules.
 import server/scenarios { TestClient, anonymous, checkpoint }
 import ../main { play_on }
 import ../reset

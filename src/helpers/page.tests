@@ -30,7 +30,12 @@ pub fn on_bench(tab: BrowserTab) -> Text {
 
 pub fn news(tab: BrowserTab) -> Text { tab.texts(css(".scoreboard hgroup > *")).join(": ") }
 
-// Opens the confirmation, and returns what it says about matches.
+// The words of each warning toast, without its button.
+pub fn notices(office: BrowserTab) -> List<Text> {
+  office.texts(css("[data-kind=warning]")).map(it => it.replace(" ×", ""))
+}
+
+// Opens a stop's confirmation, and returns what it says about matches.
 pub fn ask_to_stop(desk: BrowserTab) -> Text {
   desk.click("Stop the tournament")
   desk.texts(css("dialog p")).join("").cut_text(" The tournament will keep its table").0
