@@ -57,7 +57,7 @@ About every change that the server can save (src/state.stet):
 - Only a host starts a match. Its players and pace never change, and nothing in it does once it has ended.
 - A game only grows, by one move of the player whose turn it is. Each move restarts the clock. Nothing else puts off a deadline but the server's start, which is noted only once.
 - The last move ends a match with the finishes that its game gives, and no other move ends it. Nobody resigns for someone else, or loses on time out of turn, before they've played, or before both their usual deadline and the grace have passed. Only a host who isn't playing calls a match off.
-- Nobody is given a name that someone else holds. Which spellings count as one name is only tested.
+- Only a host sets another's name, and nobody is given one that someone else holds. Which spellings count as one name is only tested.
 - Nobody asks for a match in another's name, or changes another's pencil marks.
 - Only a host creates a tournament. Its entrants are all different, it gets the schedule above, and neither those nor its title or pace ever change.
 - A decided fixture never changes. Only a host starts a fixture, and only one that's waiting, so each pair meets for points at most once, and exactly once in a finished tournament.
@@ -88,7 +88,7 @@ About what the code can reach, which the compiler checks (src/main.stet):
 - The store's rules are about this build's changes, and not about rows that another release saved.
 
 ## What's checked at run time
-On every change, the store refuses to put anyone in two matches at once, to let anyone but a host set another's name, or to give anyone a reserved or unreadable one. The exception is "Admin", for an admin who is added at start-up.
+On every change, the store refuses to put anyone in two matches at once, or to give anyone a reserved or unreadable one. The exception is "Admin", for an admin who is added at start-up.
 
 ## What's only tested
 - That the running server gives away no hidden angle, pencil mark or email address by any route. Scenes are played twice with different secrets, and all that the others are sent has to be the same. They cover both sides and both rounds, first and late filters, a tournament's matches, and matches that are declined, resigned, lost on time or called off.

@@ -9,7 +9,8 @@ import ../share/mark { Mark }
 import ../share/terms { Ending }
 import ./match_row { Match, MatchIndexes }
 import ./match_rules
-import ./names { NameIndexes, fault_in, key_of }
+import ./name_rules
+import ./names { NameIndexes, key_of }
 import ./progress
 import ./roles { Role }
 import ./tournament_row { Start, Tournament }
@@ -107,29 +108,9 @@ pub State is saved_state.Stored {
   // This runs after every change, whichever mutation, job or sign-up made it. If a rule is broken,
   // nothing is saved. state.tests and tournament_rules.tests break each one on purpose.
   fn rules(before: State, after: State, edit tx: saved_state.Tx) {
-    State { names, waiting, matches, games, marks, tournaments, starts, this_run } = after
+    State { names: _, waiting, matches, games, marks, tournaments, starts, this_run } = after
 
-    only_own_name = names.all_changes(before.names, (member_id, _, _) => member_id == tx.user_id)
-    tx.guard_rule(
-      "only a host can set someone else's name",
-      only_own_name or tx.role >= Role.host.rank(),
-    )
-
-    is_sole_holder = names.all_changes(before.names, (_, was, now) => {
-      name = now else return true
-      was == name or after.holders_of(name) == 1
-    })
-
-    kept_apart = tx.keeps_rule("nobody is given a name that someone else holds", is_sole_holder)
-    proved require kept_apart
-
-    is_fit_name = names.all_changes(before.names, (member_id, was, now) => {
-      name = now else return true
-      is_start_up = was is none and member_id == tx.user_id and tx.role >= Role.admin.rank()
-      was == name or fault_in(name) is none or (is_start_up and name == "Admin")
-    })
-
-    tx.guard_rule("nobody is given a name that's unreadable or reserved", is_fit_name)
+    name_rules.check(before, after, edit tx)
 
     asks_for_self = waiting.all_changes(before.waiting, (id, _, since) => {
       id == tx.user_id or (since is none and tx.role >= Role.host.rank())

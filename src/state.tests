@@ -22,7 +22,6 @@ fn broken_by(
 ) -> Text? {
   var before = State {}
   before.note_start(Moment.epoch() + started)
-  before.names.insert("di", "Di")
   before.waiting.insert("ann", Moment.epoch())
   before.matches.insert("1", match_of("di", "ed"))
   before.games.insert("1", stored(moves))
@@ -33,35 +32,6 @@ fn stored(moves: [Move]) -> Private<Game> { Private("1", game_of(moves)) }
 
 fn match_of(one: Text, two: Text) -> Match {
   Match { one, two, pace: :quick, changed_at: Moment.epoch() }
-}
-
-test "only a host can set someone else's name" {
-  rule = "only a host can set someone else's name"
-  expect broken_by("ann", current => current.names.put("ann", "Ann")) is none
-  expect broken_by("bo", current => current.names.put("ann", "Ann")) == rule
-  expect broken_by("bo", Role.host.rank(), current => current.names.put("ann", "Ann")) is none
-}
-
-test "nobody is given a name that someone else holds" {
-  rule = "nobody is given a name that someone else holds"
-  expect broken_by("ann", db => db.names.put("ann", " DI ")) == rule
-  expect broken_by("di", db => db.names.put("di", " DI ")) is none
-  expect broken_by("cy", Role.admin.rank(), db => {
-    db.names.put("ann", "Flo")
-    db.names.put("bo", "flo")
-  }) == rule
-}
-
-test "nobody is given a name that's unreadable or reserved" {
-  (rule, admin) = ("nobody is given a name that's unreadable or reserved", Role.admin.rank())
-  unfit = each("???", "b\u{200B}ob", "You")
-  expect broken_by("ann", admin, db => db.names.put("ann", unfit)) == rule
-
-  // Only an admin who is being added at start-up can become "Admin".
-  expect broken_by("ann", admin, db => db.names.put("ann", "Admin")) is none
-  expect broken_by("ann", db => db.names.put("ann", "Admin")) == rule
-  expect broken_by("di", admin, db => db.names.put("di", "Admin")) == rule
-  expect broken_by("di", admin, db => db.names.put("ann", "Admin")) == rule
 }
 
 test "only I can ask for a match for myself" {
