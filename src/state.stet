@@ -48,7 +48,7 @@ pub type State {
 
 pub State is store.Tables
 
-const start_key = "start"
+pub const start_key = "start"
 
 pub fn State.note_start(edit self, now: Moment) { @this_run.insert(start_key, now) }
 
@@ -108,85 +108,10 @@ pub State is saved_state.Stored {
   // This runs after every change, whichever mutation, job or sign-up made it. If a rule is broken,
   // nothing is saved. state.tests and tournament_rules.tests break each one on purpose.
   fn rules(before: State, after: State, edit tx: saved_state.Tx) {
-    State { names: _, waiting, matches, games, marks, tournaments, starts, this_run } = after
+    State { names: _, waiting: _, matches, games: _, marks: _, tournaments, starts, this_run: _ } = after
 
     name_rules.check(before, after, edit tx)
-
-    asks_for_self = waiting.all_changes(before.waiting, (id, _, since) => {
-      id == tx.user_id or (since is none and tx.role >= Role.host.rank())
-    })
-
-    kept_asking = tx.keeps_rule("only I can ask for a match for myself", asks_for_self)
-    proved require kept_asking
-
-    is_paired_by_host =
-      matches.all_changes(before.matches, (_, was, now) => match_rules.keeps_pairing(was, now, tx))
-    kept_pairing =
-      tx.keeps_rule("only a host starts a match, and its players and pace stay", is_paired_by_host)
-    proved require kept_pairing
-
-    stays_ended = matches.all_old_rows(before.matches, was => was.ending is none)
-    kept_ended = tx.keeps_rule("a match that has ended never changes", stays_ended)
-    proved require kept_ended
-
-    moves_in_turn = games.all_changes(before.games, (id, was, now) => {
-      (earlier, later) = (was else Private(id, Game {}), now else return false)
-      before.matches.get(id) is some(saved)
-        and earlier.read(private_rows.read_as(earlier.owner)) is some(old_game)
-        and later.read(private_rows.read_as(id)) is some(new_game)
-        and match_rules.adds_own_move(saved, old_game, new_game, tx)
-    })
-
-    kept_turns =
-      tx.keeps_rule("a game only grows, by one move of the player whose turn it is", moves_in_turn)
-    proved require kept_turns
-
-    restarts_clock = games.all_changes(
-      before.games,
-      (id, _, _) => matches.get(id)?.changed_at == tx.now,
-    ) and matches.all_changes(before.matches, (_, _, saved) => saved?.changed_at == tx.now)
-    kept_clock = tx.keeps_rule("each move gets its full time", restarts_clock)
-    proved require kept_clock
-
-    // Otherwise a player could put off their deadline forever.
-    restarts_by_move = matches.all_changes(before.matches, (id, was, now) => {
-      was is none or now?.ending is not none or games.get(id) != before.games.get(id)
-    })
-
-    kept_deadline = tx.keeps_rule("only a move restarts the clock", restarts_by_move)
-    proved require kept_deadline
-
-    // Otherwise a route could renew the grace, or cut it short.
-    starts_once =
-      this_run.all_changes(before.this_run, (_, was, now) => was is none and now == tx.now)
-    kept_start = tx.keeps_rule("the server's start is noted once, as it happens", starts_once)
-    proved require kept_start
-
-    plays_out = games.all_changes(before.games, (id, _, now) => {
-      now is some(stored)
-        and stored.read(private_rows.read_as(id)) is some(game)
-        and matches.get(id)?.ending == game.finishes().map(both => Ending.played_out(both))
-    })
-
-    kept_playing = tx.keeps_rule("the last move plays a match out, and no other ends it", plays_out)
-    proved require kept_playing
-
-    ends_fairly = matches.all_changes(before.matches, (id, was, now) => {
-      (some(earlier), some(later)) = (was, now) else return true
-      stored = games.get(id) else Private(id, Game {})
-      stored.read(private_rows.read_as(stored.owner)) is some(game)
-        and match_rules.ends_fairly(earlier, later, game, after.started_at(), tx)
-    })
-
-    kept_endings = tx.keeps_rule("a match only ends in a way that the rules allow", ends_fairly)
-    proved require kept_endings
-
-    only_own_marks = marks.all_changes(
-      before.marks,
-      (key, _, row) => key.0 == tx.user_id and row?.owner == tx.user_id,
-    )
-    kept_marks = tx.keeps_rule("only I can change my pencil marks", only_own_marks)
-    proved require kept_marks
+    match_rules.check(before, after, edit tx)
 
     is_set_by_host = tournaments.all_changes(
       before.tournaments,

@@ -1,9 +1,9 @@
-// These tests break each rule in `State.rules` on purpose. The mutations never do, so nothing else
+// These tests break each rule about matches on purpose. The mutations never do, so nothing else
 // would notice if a rule were weakened or removed.
 import ../share/game { Finishes }
-import ../share/round { Move }
+import ../share/mark { Mark }
 import ../share/sample_games { blacked_out, brightest, game_of, rescued }
-import ../share/terms { Ending }
+import ./state { start_key }
 import ./helpers/broken_rule { first_broken_rule }
 
 const fair_ending = "a match only ends in a way that the rules allow"
