@@ -106,90 +106,23 @@ pub State is saved_state.Stored {
   staff_role = Role.host.rank()  // The lowest rank for an export that takes `Staff`.
 
   // This runs after every change, whichever mutation, job or sign-up made it. If a rule is broken,
-  // nothing is saved. state.tests and tournament_rules.tests break each one on purpose.
+  // nothing is saved. Each rule that has a `proved require` is also proved of every route and job.
   fn rules(before: State, after: State, edit tx: saved_state.Tx) {
-    State { names: _, waiting: _, matches, games: _, marks: _, tournaments, starts, this_run: _ } = after
+    // A new table won't compile until it's listed here, which is the time to give it rules.
+    State {
+      names: _,
+      waiting: _,
+      matches: _,
+      games: _,
+      marks: _,
+      tournaments: _,
+      starts: _,
+      this_run: _,
+    } = after
 
     name_rules.check(before, after, edit tx)
     match_rules.check(before, after, edit tx)
-
-    is_set_by_host = tournaments.all_changes(
-      before.tournaments,
-      (_, was, now) => tournament_rules.keeps_terms(was, now, tx),
-    )
-    kept_terms =
-      tx.keeps_rule("only a host creates a tournament, and its terms stay", is_set_by_host)
-    proved require kept_terms
-
-    meets_once = tournaments.all_changes(before.tournaments, (_, was, now) => {
-      was is not none or (now is some(saved) and tournament_rules.pairs_everyone_once(saved))
-    })
-
-    kept_schedule = tx.keeps_rule("a tournament's schedule is all-play-all", meets_once)
-    proved require kept_schedule
-
-    only_waiting = starts.all_changes(before.starts, (key, _, _) => {
-      tx.role >= Role.host.rank() and progress.of_fixture(before, key.0, key.1) == :waiting
-    })
-
-    kept_decided =
-      tx.keeps_rule("only a host starts a fixture, and only one that's waiting", only_waiting)
-    proved require kept_decided
-
-    starts_in_order = starts.all_changes(
-      before.starts,
-      (key, _, _) => tournament_rules.starts_with_its_heat(before, after, key.0, key.1),
-    )
-    kept_order =
-      tx.keeps_rule("a heat starts together, once every earlier one is decided", starts_in_order)
-    proved require kept_order
-
-    starts_fairly = starts.all_changes(
-      before.starts,
-      (key, _, _) => tournament_rules.starts_fairly(before, after, key.0, key.1, tx),
-    )
-    kept_fixtures =
-      tx.keeps_rule("a fixture gets its own new match, unless someone is absent", starts_fairly)
-    proved require kept_fixtures
-
-    is_fixtures_match = matches.all_changes(before.matches, (id, was, now) => {
-      was is not none
-        or (if now?.fixture is some(key) { starts.get(key) == :paired(id) } else { true })
-    })
-
-    kept_links =
-      tx.keeps_rule("a match only names the fixture that it was started for", is_fixtures_match)
-    proved require kept_links
-
-    withdraws_fairly = tournaments.all_changes(before.tournaments, (_, was, now) => {
-      now is some(saved) and tournament_rules.withdraws_fairly(was, saved, tx)
-    })
-
-    kept_withdrawals =
-      tx.keeps_rule("only I or a host can withdraw me, and that's for good", withdraws_fairly)
-    proved require kept_withdrawals
-
-    stays_over = tournaments.all_changes(before.tournaments, (id, was, _) => {
-      earlier = was else return true
-      progress.stage_of(before, id, earlier) is :running(_)
-    })
-      and starts.all_changes(
-        before.starts,
-        (key, _, _) => tournaments.get(key.0)?.is_stopped == false,
-      )
-
-    kept_over = tx.keeps_rule("a tournament that has ended never changes", stays_over)
-    proved require kept_over
-
-    stops_fairly = tournaments.all_changes(before.tournaments, (id, _, now) => {
-      saved = now else return true
-      not saved.is_stopped
-        or (tx.role >= Role.host.rank() and not progress.has_match_going_on(after, id, saved))
-    })
-
-    kept_stops =
-      tx.keeps_rule("only a host stops a tournament, and no match of it goes on", stops_fairly)
-    proved require kept_stops
+    tournament_rules.check(before, after, edit tx)
 
     // What the rules above are for. No change to any table takes a result away, or alters it.
     if not tx.skips_proof {

@@ -1,4 +1,4 @@
-// As state.tests does for the other rules, these break each rule about tournaments on purpose.
+// These tests break each rule about tournaments on purpose.
 import ../share/fixture { Fixture }
 import ../share/terms { Ending }
 import ./tournament_row { Start }
