@@ -4,11 +4,9 @@ import error
 import server/backend { Password, Session, User }
 import ../share/joining { anyone_may_join }
 import ./account_mail
-import ./names { NameRefusal, fault_in, key_of }
+import ./names { NameRefusal, UserName, fault_in, key_of }
 import ./roles { Role }
 import ./state { database, State }
-
-pub type UserName = state.UserName
 
 pub fn name_of(db: State, user_id: Str) -> Text { db.names.get(user_id) else "" }
 
@@ -17,11 +15,19 @@ pub fn name_of(db: State, user_id: Str) -> Text { db.names.get(user_id) else "" 
 pub fn give_name(edit db: State, user_id: Str, name: UserName) {
   own = db.names.get(user_id)
   if own == name { return }
-  if fault_in(name) is some(fault) { fail at_name_field(fault) }
-
-  is_retyped = own is some(held) and key_of(held) == key_of(name)
-  if db.holders_of(name) > (if is_retyped { 1 } else { 0 }) { fail at_name_field(:taken) }
+  check_is_fit(name)
+  if is_taken(db, name, own) { fail at_name_field(:taken) }
   db.names.put(user_id, name)
+}
+
+fn check_is_fit(name: Str) {
+  if fault_in(name) is some(fault) { fail at_name_field(fault) }
+}
+
+// Whether someone else holds this name. `own` is the name of the person who asks, if they have one.
+fn is_taken(db: State, name: Str, own: UserName?) -> Bool {
+  is_retyped = own is some(held) and key_of(held) == key_of(name)
+  db.holders_of(name) > (if is_retyped { 1 } else { 0 })
 }
 
 fn at_name_field(refusal: NameRefusal) -> CallError {
@@ -55,9 +61,11 @@ export query profile(user: User?, db: State) -> Profile? by anyone {
 export query is_admin(user: User) -> Bool { user.role >= Role.admin.rank() }
 
 // The page calls this twice: the first call mails a code, and the second brings it. Without that, a
-// stranger could take someone's address, and be given their records by staff who go by it. The
-// function that's passed last runs in the transaction that adds the user. It can refuse them or
-// save rows.
+// stranger could take someone's address, and be given their records by staff who go by it.
+//
+// This can't use `give_name`, since it makes that function's two checks at different times. An
+// unfit name is refused before any code is mailed. A taken one is refused only after a right code,
+// so that nobody else learns who is here.
 export mutation join(
   edit session: Session,
   name: UserName,
@@ -69,16 +77,19 @@ export mutation join(
 
   if not anyone_may_join { fail calls.forbidden("You need an invitation to join.") }
   account_mail.check_can_send()
-  if fault_in(name) is some(fault) { fail at_name_field(fault) }
+  check_is_fit(name)
   backend.sign_up_with_code(edit session, email, password, code, database, (draft, user) => {
-    // Only a right code gets this far, so nobody else learns that a name is taken.
-    if draft.state.holders_of(name) > 0 { fail error.conflict(code: "name_taken") }
+    // This runs in the change that adds the user, where the library only takes an `error.Error`.
+    // That can't name a form's field, so a code carries the refusal out.
+    if is_taken(draft.state, name, own: none) { fail error.conflict(code: name_taken) }
     draft.state.names.insert(user.id, name)
   }) catch error.Error(failure) {
-    if failure.client_code() == "name_taken" { fail at_name_field(:taken) }
+    if failure.client_code() == name_taken { fail at_name_field(:taken) }
     fail failure
   }
 }
+
+const name_taken = "name_taken"
 
 export mutation sign_in(edit session: Session, email: Text, password: Password) by anyone {
   safe to repeat

@@ -1,7 +1,10 @@
 // What people may be called, and which names count as the same.
 import unicode
 import server/store
-import ./state { UserName }
+
+// A form shows the message that follows the `where`.
+pub type UserName = Text
+  where not it.is_blank() and it.char_count() <= 100, "Enter a name of up to 100 characters."
 
 // Two names are the same if they have the same key.
 pub fn key_of(name: Str) -> Text { unicode.name_key(unicode.words(name).join(" ")) }

@@ -10,8 +10,8 @@ import server/members
 import server/password_reset
 import ./access
 import ./account
-import ./account { UserName }
 import ./account_mail
+import ./names { UserName }
 import ./roles
 import ./roles { Role }
 import ./state { database, State }

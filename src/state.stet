@@ -10,15 +10,11 @@ import ../share/terms { Ending }
 import ./match_row { Match, MatchIndexes }
 import ./match_rules
 import ./name_rules
-import ./names { NameIndexes, key_of }
+import ./names { NameIndexes, UserName, key_of }
 import ./progress
 import ./roles { Role }
 import ./tournament_row { Start, Tournament }
 import ./tournament_rules
-
-// A form shows the message that follows each `where`.
-pub type UserName = Text
-  where not it.is_blank() and it.char_count() <= 100, "Enter a name of up to 100 characters."
 
 pub type State {
   // By user id. Show these to others, and not email addresses.

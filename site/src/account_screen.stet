@@ -1,6 +1,7 @@
 // A user's own account.
 import editing { Draft }
-import ../../src/account { Naming, UserName }
+import ../../src/account { Naming }
+import ../../src/names { UserName }
 import ./layout { Field, Narrow }
 
 view AccountScreen() at "/account" in Narrow {
