@@ -1,7 +1,8 @@
-// Who may see and do what. Queries and mutations get their rows from these functions, and don't
-// test the user themselves.
+// Who may see and do what. An export that's only for hosts says so by taking `Staff`. For any other
+// test of the user, queries and mutations call these functions.
 import calls
-import server/backend { Tx, User }
+import server/backend { Staff, Tx, User }
+import server/members { Member }
 import server/private_rows { Private }
 import ../share/board { Board, seen_by }
 import ../share/game { Finishes, Game, Seat }
@@ -13,6 +14,25 @@ import ./progress
 import ./roles { Role }
 import ./state { State }
 import ./tournament_row { Tournament }
+
+pub fn is_host(rank: Int) -> Bool { rank >= Role.host.rank() }
+pub fn is_admin(rank: Int) -> Bool { rank >= Role.admin.rank() }
+
+// Hosts and admins can change the accounts of a lower rank, and admins also each other's. Nobody
+// can change their own, so an admin is always left. The library enforces that, going by `top_role`
+// in state.stet, and this only tells the page.
+pub fn may_change(staff: Staff, member: Member) -> Bool {
+  member.role < staff.role
+    or (member.role == staff.role and is_admin(staff.role) and member.id != staff.id)
+}
+
+pub fn check_may_give_roles(staff: Staff) {
+  if not is_admin(staff.role) { fail calls.forbidden("You aren't allowed to do that.") }
+}
+
+pub fn check_may_invite_as(staff: Staff, role: Role) {
+  if role is not :player { check_may_give_roles(staff) }
+}
 
 // Every player may watch every match.
 pub fn any_match(db: State, id: Str) -> Match {
@@ -29,7 +49,7 @@ pub fn own_match(db: State, user: User, id: Str) -> (Match, Seat) {
 
 // A host who is losing mustn't be able to make the match disappear.
 pub fn may_call_off(saved: Match, user_id: Str, rank: Int) -> Bool {
-  rank >= Role.host.rank() and saved.seat_of(user_id) is none
+  is_host(rank) and saved.seat_of(user_id) is none
 }
 
 pub fn match_to_call_off(db: State, tx: Tx, id: Str) -> Match {

@@ -2,11 +2,21 @@
 import calls { CallError, Edit }
 import error
 import server/backend { Password, Session, User }
+import server/members { Member }
 import ../share/joining { anyone_may_join }
+import ./access
 import ./account_mail
 import ./names { NameRefusal, UserName, fault_in, key_of }
-import ./roles { Role }
 import ./state { database, State }
+
+// Only someone who is active can sign in, be paired or be entered in a tournament.
+pub type AccountStatus = active | disabled | invited
+
+pub fn status_of(member: Member) -> AccountStatus {
+  if member.disabled { :disabled } else if member.invited { :invited } else { :active }
+}
+
+pub fn is_active(member: Member) -> Bool { status_of(member) == :active }
 
 pub fn name_of(db: State, user_id: Str) -> Text { db.names.get(user_id) else "" }
 
@@ -55,10 +65,10 @@ pub data Profile { name: Text, is_host: Bool }
 // A visitor gets none.
 export query profile(user: User?, db: State) -> Profile? by anyone {
   known = try user
-  Profile { name: name_of(db, known.id), is_host: known.role >= Role.host.rank() }
+  Profile { name: name_of(db, known.id), is_host: access.is_host(known.role) }
 }
 
-export query is_admin(user: User) -> Bool { user.role >= Role.admin.rank() }
+export query is_admin(user: User) -> Bool { access.is_admin(user.role) }
 
 // The page calls this twice: the first call mails a code, and the second brings it. Without that, a
 // stranger could take someone's address, and be given their records by staff who go by it.

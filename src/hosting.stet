@@ -29,7 +29,7 @@ export query free_players(_: Staff) -> List<FreePlayer> {
   running = progress.running(db).map(id => access.any_tournament(db, id))
   var free = List<FreePlayer>()
   for member in database.members().list().items {
-    if member.disabled or member.invited or db.current_match(member.id) is not none { continue }
+    if not account.is_active(member) or db.current_match(member.id) is not none { continue }
     free.push(FreePlayer {
       id: member.id,
       name: account.name_of(db, member.id),
@@ -89,9 +89,10 @@ fn check_is_free(db: State, tx: Tx, id: Str) {
 pub fn check_can_play(db: State, tx: Tx, id: Str) {
   member = tx.members.get(id) else fail calls.not_found("There's no such player.")
   name = account.name_of(db, id)
-  if member.disabled { fail calls.invalid("{name}'s account is disabled.") }
-  if member.invited {
-    fail calls.invalid("{name} hasn't accepted their invitation yet.")
+  match account.status_of(member) {
+    :active => {}
+    :disabled => fail calls.invalid("{name}'s account is disabled.")
+    :invited => fail calls.invalid("{name} hasn't accepted their invitation yet.")
   }
 }
 

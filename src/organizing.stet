@@ -20,9 +20,8 @@ pub data Candidate { key id: Text, name: Text, email: Text, is_in_line: Bool }
 // Everyone who could be entered.
 export query candidates(_: Staff) -> List<Candidate> {
   db = database.state()
-  able =
-    database.members().list().items.filter(member => not member.disabled and not member.invited)
-  able.map(member => Candidate {
+  active = database.members().list().items.filter(account.is_active)
+  active.map(member => Candidate {
     id: member.id,
     name: account.name_of(db, member.id),
     email: member.name,

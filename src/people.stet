@@ -1,6 +1,4 @@
-// What hosts and admins do to other people's accounts. Each can change those of a lower rank, and
-// admins can also demote or disable each other. Nobody can change their own, so an admin is always
-// left.
+// What hosts and admins do to other people's accounts. access.stet says whose they may change.
 //
 // Nothing here sets a password or an address, since whoever can do that can sign in as anyone, and
 // read what's private to them. People choose their own passwords, by a link that's mailed to them.
@@ -58,8 +56,7 @@ export query list(staff: Staff) -> List<Person> {
     role: roles.with_rank(member.role),
     is_invited: member.invited,
     is_disabled: member.disabled,
-    may_change: member.role < staff.role
-      or (member.role == staff.role and staff.role >= Role.admin.rank() and member.id != staff.id),
+    may_change: access.may_change(staff, member),
   })
 }
 
@@ -75,7 +72,7 @@ data Invitation { name: UserName, email: Text, role: Role }
 
 Invitation is backend.Change {
   fn save(self, staff: Staff, edit db: State, edit tx: Tx) {
-    if @role is not :player { roles.check_at_least(staff.role, :admin) }
+    access.check_may_invite_as(staff, @role)
     member = password_reset.invite(edit tx, @email, members.as_staff(staff), database)
     members.set_role(edit tx, member.id, @role.rank(), members.as_staff(staff), database)
     account.give_name(edit db, member.id, @name)
@@ -96,7 +93,7 @@ export mutation set_role(
   id: Text,
   role: Role,
 ) -> List<Text> {
-  roles.check_at_least(staff.role, :admin)
+  access.check_may_give_roles(staff)
   removes_admin = role != :admin and is_working_admin(tx, id)
   members.set_role(edit tx, id, role.rank(), members.as_staff(staff), database)
   if removes_admin { delete_staff_invitations(staff, edit db, edit tx) } else { [] }
@@ -125,25 +122,33 @@ export mutation set_disabled(
 
   claim if succeeds and is_disabled and unless_playing { db.current_match(id) is none }
 
-  removes_admin = is_disabled and is_working_admin(tx, id)
-  if is_disabled {
-    access.check_may_disable(db, tx, id)
-    if unless_playing and db.current_match(id) is not none {
-      fail calls.invalid("They're in a match.").with_code("playing")
-    }
-
-    members.disable(edit tx, id, members.as_staff(staff), database)
-  } else {
+  if not is_disabled {
     members.enable(edit tx, id, members.as_staff(staff), database)
+    return []
   }
 
+  access.check_may_disable(db, tx, id)
+  if unless_playing { check_is_not_playing(db, id) }
+  disable(staff, edit db, edit tx, id)
+}
+
+// The page knows this refusal by its code, and asks the host whether to go on.
+fn check_is_not_playing(db: State, id: Str) {
+  if db.current_match(id) is not none {
+    fail calls.invalid("They're in a match.").with_code("playing")
+  }
+}
+
+fn disable(staff: Staff, edit db: State, edit tx: Tx, id: Text) -> List<Text> {
+  removes_admin = is_working_admin(tx, id)
+  members.disable(edit tx, id, members.as_staff(staff), database)
   if removes_admin { delete_staff_invitations(staff, edit db, edit tx) } else { [] }
 }
 
 // Whether they're an admin who can sign in.
 fn is_working_admin(tx: Tx, id: Str) -> Bool {
   member = tx.members.get(id) else return false
-  member.role >= Role.admin.rank() and not member.invited and not member.disabled
+  member.role >= Role.admin.rank() and account.is_active(member)
 }
 
 // Any invitation as a host or an admin might lead to the mailbox of the admin who is being removed.
