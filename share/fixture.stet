@@ -16,6 +16,8 @@ pub fn Fixture.entrant(self, seat: Seat) -> Int {
 
 pub fn Fixture.has(self, entrant: Int) -> Bool { @one == entrant or @two == entrant }
 
+pub fn heats_in(schedule: [Fixture]) -> Int { schedule.max_by(it => it.heat)?.heat else 0 }
+
 pub type Forfeit = by_one(Seat) | by_both
 pub type Outcome = won(Seat) | drawn | forfeited(Forfeit)
 pub type Progress = waiting | playing | decided(Outcome)

@@ -1,6 +1,6 @@
 // A tournament as one person is shown it.
 import fields
-import ./fixture { Fixture, Progress }
+import ./fixture { Fixture, Progress, heats_in }
 import ./name_order { name_order }
 import ./terms { Pace }
 
@@ -46,4 +46,4 @@ pub fn TournamentView.winners(self) -> List<Entrant> {
 
 pub fn TournamentView.latest_matches(self) -> List<Text> { @fixtures.filter_map(it => it.match_id) }
 
-pub fn TournamentView.heat_count(self) -> Int { @fixtures.map(it => it.fixture.heat).max() else 0 }
+pub fn TournamentView.heat_count(self) -> Int { heats_in(@fixtures.map(it => it.fixture)) }

@@ -83,13 +83,12 @@ pub fn any_tournament(db: State, id: Str) -> Tournament {
   db.tournaments.get(id) else fail calls.not_found("There's no such tournament.")
 }
 
-pub fn running_tournament(db: State, id: Str) -> Tournament {
+// A tournament that's running, and the heat that it has reached.
+pub fn running_tournament(db: State, id: Str) -> (Tournament, Int) {
   saved = any_tournament(db, id)
-  if progress.stage_of(db, id, saved) is not :running(_) {
-    fail calls.invalid("This tournament is over.")
-  }
-
-  saved
+  :running(heat) =
+    progress.stage_of(db, id, saved) else fail calls.invalid("This tournament is over.")
+  (saved, heat)
 }
 
 // This is the only way for an angle to leave the store.

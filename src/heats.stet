@@ -42,9 +42,7 @@ export mutation start(_: Staff, edit db: State, edit tx: Tx, seen: Seen<Offer>) 
   }
 
   id = seen.value.tournament
-  saved = access.any_tournament(db, id)
-  :running(heat) =
-    progress.stage_of(db, id, saved) else fail calls.invalid("This tournament is over.")
+  (saved, heat) = access.running_tournament(db, id)
   fixtures = due_in(db, tx.members, id, saved, heat)
   if fixtures.is_empty() { fail calls.invalid("Heat {heat} is still being played.") }
   seen.check_unchanged(

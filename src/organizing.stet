@@ -102,7 +102,7 @@ export mutation stop(_: Staff, edit db: State, edit tx: Tx, id: Text, seen_match
   claim db.tournaments.differs_only_at(old db.tournaments, id)
   claim identical(db, State { ..old db, tournaments: db.tournaments, matches: db.matches })
 
-  saved = access.running_tournament(db, id)
+  (saved, _) = access.running_tournament(db, id)
   match_ids = progress.latest_matches(db, id, saved)
   if not match_ids.all(match_id => seen_matches.has(match_id)) {
     fail calls.invalid("A match has started since you were asked, so nothing was stopped.")

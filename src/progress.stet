@@ -54,15 +54,6 @@ pub fn current_heat(db: State, id: Str, saved: Tournament) -> Int? {
   earliest
 }
 
-pub fn stage_of(db: State, id: Str, saved: Tournament) -> Stage {
-  claim (result == :finished)
-    == (not saved.is_stopped
-      and every number in 0..saved.schedule.size { is_decided(db, id, number) })
-
-  if saved.is_stopped { return :stopped }
-  if current_heat(db, id, saved) is some(heat) { :running(heat) } else { :finished }
-}
-
 pub fn has_match_going_on(db: State, id: Str, saved: Tournament) -> Bool {
   any number in 0..saved.schedule.size { of_fixture(db, id, number) == :playing }
 }
@@ -72,19 +63,40 @@ pub spec fn is_quiet_if_stopped(db: State, id: Str) -> Bool {
   not (saved.is_stopped and has_match_going_on(db, id, saved))
 }
 
-// The ids of the tournaments that are running, with the newest first. No heat starts before the
-// earlier ones are decided, so this only has to look up the matches of each one's last heat.
+// Where a tournament stands. This looks up every fixture, so lists use the shortcut below.
+pub fn stage_of(db: State, id: Str, saved: Tournament) -> Stage {
+  claim (result == :finished)
+    == (not saved.is_stopped
+      and every number in 0..saved.schedule.size { is_decided(db, id, number) })
+
+  if saved.is_stopped { return :stopped }
+  if current_heat(db, id, saved) is some(heat) { :running(heat) } else { :finished }
+}
+
+// How a tournament has ended, or none while it's running. No heat starts before the earlier ones
+// are decided, so this shortcut only has to look up the last heat's fixtures.
+fn quick_ending_of(db: State, id: Str, saved: Tournament) -> Stage? {
+  if saved.is_stopped { return :stopped }
+  last = saved.heat_count()
+  is_open = any number, fixture in saved.schedule {
+    fixture.heat == last and not is_decided(db, id, number)
+  }
+
+  if is_open { none } else { :finished }
+}
+
+// The same as `stage_of`, but quick for a tournament that has ended, as most in a list have.
+pub fn quick_stage_of(db: State, id: Str, saved: Tournament) -> Stage {
+  quick_ending_of(db, id, saved) else stage_of(db, id, saved)
+}
+
+// The ids of the tournaments that are running, with the newest first.
 pub fn running(db: State) -> List<Text> {
   var ids = List<Text>()
   for row in db.tournaments.all().reversed() {
     id = row.key()
-    if row.read(saved => not saved.is_stopped and is_last_heat_open(db, id, saved)) { ids.push(id) }
+    if row.read(saved => quick_ending_of(db, id, saved) is none) { ids.push(id) }
   }
 
   ids
-}
-
-fn is_last_heat_open(db: State, id: Str, saved: Tournament) -> Bool {
-  last = saved.heat_count()
-  any number, fixture in saved.schedule { fixture.heat == last and not is_decided(db, id, number) }
 }

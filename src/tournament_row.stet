@@ -1,5 +1,5 @@
 // A saved tournament. Every player may see all of this.
-import ../share/fixture { Fixture, Forfeit }
+import ../share/fixture { Fixture, Forfeit, heats_in }
 import ../share/terms { Pace }
 
 // `entrants` are ids, which the schedule gives by their places in that list.
@@ -18,7 +18,7 @@ pub fn Tournament.players(self, number: Int) -> (Text, Text) {
   (@entrants[@schedule[number].one], @entrants[@schedule[number].two])
 }
 
-pub fn Tournament.heat_count(self) -> Int { @schedule.max_by(it => it.heat)?.heat else 0 }
+pub fn Tournament.heat_count(self) -> Int { heats_in(@schedule) }
 
 pub fn Tournament.is_still_in(self, user_id: Str) -> Bool {
   @entrants.has(user_id) and not @withdrawn.has(user_id)

@@ -14,15 +14,12 @@ pub Listed is fields.Fields
 
 // Those that are running come first, and then the newest.
 export query list(_: User, db: State) -> List<Listed> {
-  running = progress.running(db)
   all = db.tournaments.all().reversed().map(row => {
     (id, saved) = (row.key(), row.value())
-    ended: Stage = if saved.is_stopped { :stopped } else { :finished }
-    stage = if running.has(id) { progress.stage_of(db, id, saved) } else { ended }
     Listed {
       id,
       title: saved.title,
-      stage,
+      stage: progress.quick_stage_of(db, id, saved),
       entrants: saved.entrants.size,
       created_at: saved.created_at,
     }

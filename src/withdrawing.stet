@@ -24,7 +24,7 @@ fn withdraw(edit db: State, id: Str, entrant_id: Str) {
   // Their results stay, and a match that's going on carries on.
   claim identical(db, State { ..old db, tournaments: db.tournaments })
 
-  var saved = access.running_tournament(db, id)
+  var saved = access.running_tournament(db, id).0
   if not saved.entrants.has(entrant_id) { fail calls.not_found("There's no such entrant.") }
   if saved.withdrawn.has(entrant_id) {
     fail calls.invalid("{account.name_of(db, entrant_id)} has already withdrawn.")
