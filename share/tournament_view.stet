@@ -1,6 +1,7 @@
 // A tournament as one person is shown it.
 import fields
 import ./fixture { Fixture, Progress, heats_in }
+import ./game { Seat }
 import ./name_order { name_order }
 import ./terms { Pace }
 
@@ -42,6 +43,25 @@ pub fn TournamentView.in_table_order(self) -> List<Entrant> {
 
 pub fn TournamentView.winners(self) -> List<Entrant> {
   if @stage == :finished { @in_table_order().filter(it => it.rank == 1) } else { [] }
+}
+
+pub fn TournamentView.name_in(self, fixture: Fixture, seat: Seat) -> Text {
+  @entrants[fixture.entrant(seat)].name
+}
+
+// As in "ann vs bo".
+pub fn TournamentView.names_in(self, fixture: Fixture) -> Text {
+  "{@name_in(fixture, :one)} vs {@name_in(fixture, :two)}"
+}
+
+pub fn TournamentView.being_played(self) -> List<Fixture> {
+  @fixtures.filter(it => it.progress == :playing).map(it => it.fixture)
+}
+
+// Whether the person who is shown this is playing one of its matches.
+pub fn TournamentView.am_i_playing(self) -> Bool {
+  place = @entrants.find_where(it => it.is_me) else return false
+  @being_played().any(it => it.has(place))
 }
 
 pub fn TournamentView.latest_matches(self) -> List<Text> { @fixtures.filter_map(it => it.match_id) }

@@ -25,18 +25,21 @@ view Heat(shown: TournamentView, heat: Int) {
 }
 
 view FixtureRow(shown: TournamentView, listed: FixtureView) {
-  live names = Seat.all.map(seat => shown.entrants[listed.fixture.entrant(seat)].name)
   live status = status_of(listed, is_stopped: shown.stage == :stopped)
 
   <li>
     <div class="sides">
       for seat in Seat.all {
-        <span class="name">{@names[Int(seat)]}</span>
+        <span class="name">{shown.name_in(listed.fixture, seat)}</span>
         <Points progress={listed.progress} seat={seat}/>
       }
     </div>
     if listed.match_id is some(id) {
-      <a class="state" href="/matches/{id}" aria-label="{@names.join(" vs ")}: {@status}">
+      <a
+        class="state"
+        href="/matches/{id}"
+        aria-label="{shown.names_in(listed.fixture)}: {@status}"
+      >
         {@status}
       </a>
     } else {

@@ -31,47 +31,41 @@ pub view TournamentActions(shown: TournamentView, heat: Int) {
 
 view HostActions(shown: TournamentView, heat: Int) {
   live offer = Server.heats.next(shown.id)
-  live is_playing = shown.fixtures.any(it => it.progress == :playing)
-  live own_place = shown.entrants.find_where(it => it.is_me)
-  live has_own_match = @own_place is some(place)
-    and shown.fixtures.any(it => it.progress == :playing and it.fixture.has(place))
 
   <div class="card stack host-actions">
     if @offer is some(some(offered)) {
       <StartHeat shown={shown} offer={offered}/>
-    } else if @is_playing {
+    } else if not shown.being_played().is_empty() {
       <p>"Heat {heat} is being played."</p>
     }
-    <div class="row">
-      <WithdrawEntrant shown={shown}/>
-      <button
-        class="ghost small end"
-        disabled={@has_own_match}
-        on.click={
-          // `shown` follows the tournament while the question is open.
-          asked_about = copy shown
-          if await dialog.confirm(
-            "Stop this tournament?",
-            detail: "{calling_off(asked_about)} The tournament will keep its table, and have no winner. It can't be started again.",
-            accept: "Stop it",
-            is_destructive: true,
-          ) {
-            await Server.organizing.stop(asked_about.id, asked_about.latest_matches())
-          }
-        }
-      >
-        "Stop the tournament"
-      </button>
-    </div>
-    if @has_own_match { <p class="muted">{stopping_own_match}</p> }
+    <div class="row"><WithdrawEntrant shown={shown}/><StopButton shown={shown}/></div>
+    if shown.am_i_playing() { <p class="muted">{stopping_own_match}</p> }
   </div>
 }
 
-fn calling_off(shown: TournamentView) -> Text {
-  pairs = shown.fixtures.filter(it => it.progress == :playing).map(it => {
-    "{shown.entrants[it.fixture.one].name} vs {shown.entrants[it.fixture.two].name}"
-  })
+view StopButton(shown: TournamentView) {
+  <button
+    class="ghost small end"
+    disabled={shown.am_i_playing()}
+    on.click={
+      // `shown` follows the tournament while the question is open.
+      asked_about = copy shown
+      if await dialog.confirm(
+        "Stop this tournament?",
+        detail: "{calling_off(asked_about)} The tournament will keep its table, and have no winner. It can't be started again.",
+        accept: "Stop it",
+        is_destructive: true,
+      ) {
+        await Server.organizing.stop(asked_about.id, asked_about.latest_matches())
+      }
+    }
+  >
+    "Stop the tournament"
+  </button>
+}
 
+fn calling_off(shown: TournamentView) -> Text {
+  pairs = shown.being_played().map(it => shown.names_in(it))
   if pairs.is_empty() { return "No match is going on." }
   "{pairs.size.with_noun("match is", "matches are")} going on, and will be called off: {listed(pairs)}."
 }
@@ -99,7 +93,7 @@ view StartHeat(shown: TournamentView, offer: Offer) {
 fn absent_from(offer: Offer, shown: TournamentView) -> List<Text> {
   offer.fixtures.flat_map(due => {
     seats = Seat.all.filter(seat => due.forfeit == :by_one(seat) or due.forfeit == :by_both)
-    seats.map(seat => shown.entrants[shown.fixtures[due.number].fixture.entrant(seat)].name)
+    seats.map(seat => shown.name_in(shown.fixtures[due.number].fixture, seat))
   })
 }
 
