@@ -2,7 +2,8 @@
 import editing { Draft }
 import ../../src/account { Naming }
 import ../../src/names { UserName }
-import ./layout { Field, Narrow }
+import ./field { Field }
+import ./layout { Narrow }
 
 view AccountScreen() at "/account" in Narrow {
   live name = await Server.account.my_name()

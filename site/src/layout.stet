@@ -2,12 +2,10 @@
 import avatar { Avatar }
 import icons { Icon }
 import router
-import tab
 import widgets/dialog
 import widgets/toasts
 import ../../src/account { Profile }
-import ../../src/lobby
-import ../../src/matches
+import ./match_news { MatchNews }
 import ./sign_in { SignInAgain }
 
 // Goes around every screen.
@@ -25,20 +23,8 @@ pub view Layout(children: view()) {
 // The bar along the top, for visitors as well as players.
 pub view Shell(children: view()) in Layout {
   live profile = await Server.account.profile()
-  var began_signed_in = @profile is not none
 
   task live { await Server.follow_changes() }
-
-  // A hidden tab doesn't follow changes, but its title should. This doesn't stop when the profile
-  // goes, since the screen's own queries may not have been refused yet.
-  task keep_title_fresh {
-    run while not tab.visible and @began_signed_in and not Server.session_ended
-
-    loop {
-      await sleep(15s)
-      Server.refresh()
-    }
-  }
 
   <div class="shell">
     <header>
@@ -60,7 +46,7 @@ pub view Shell(children: view()) in Layout {
     <main class="flow">children()</main>
     <dialog.ConfirmDialog/>
     <toasts.ToastList/>
-    if @profile is not none { <PairingNotice/> }
+    <MatchNews is_signed_in={@profile is not none}/>
   </div>
 }
 
@@ -86,38 +72,5 @@ view AccountLinks(profile: Profile) {
   </div>
 }
 
-// Tells a player who is on some other screen that they have a match, there and in the tab's title.
-view PairingNotice() {
-  live status = Server.lobby.my_status()
-  live match_id: Text? = if @status is some(:playing(id)) { id } else { none }
-  live is_elsewhere = router.segments().last() is some(last) and @match_id != last
-
-  task announce {
-    run while @is_elsewhere
-    restart on @match_id
-
-    id = copy (@match_id else return)
-    if await toasts.show_with_button("You have a match to play.", "Go to it", duration: 0s) {
-      router.push("/matches/{id}")
-    }
-  }
-
-  if @match_id is some(id) and router.segments() != ["matches", id] { <MatchTitle id={id}/> }
-}
-
-// This comes after the screen's own title, and so takes its place.
-view MatchTitle(id: Text) {
-  live found = Server.matches.show(id)
-
-  if @found is some(shown) {
-    news = if shown.is_my_turn() { "Your turn" } else { "You have a match" }
-    <title>"{news} · Between the Filters"</title>
-  }
-}
-
 // For a screen that's just a form.
 pub view Narrow(children: view()) in Shell { <div class="stack narrow-screen">children()</div> }
-
-// An input and its label. If what's typed is refused, Stet puts the reason after the label, inside
-// the div.
-pub view Field(label: Str, ...input) {<div><label>{label} <input .../></label></div>}

@@ -6,7 +6,8 @@ import widgets/combobox { MultiSelect, Option }
 import ../../share/fixture { fewest_entrants, most_entrants }
 import ../../share/terms { Pace }
 import ../../src/organizing { Candidate }
-import ./layout { Field, Narrow }
+import ./field { Field }
+import ./layout { Narrow }
 
 view NewTournament() at "/tournaments/new" in Narrow {
   live candidates = await Server.organizing.candidates()

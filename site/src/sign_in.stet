@@ -3,7 +3,7 @@ import calls
 import ../../share/joining { anyone_may_join }
 import ../../src/account
 import ../../src/names { UserName }
-import ./layout { Field }
+import ./field { Field }
 
 pub view SignInForm() {
   var is_joining = false
