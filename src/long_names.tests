@@ -181,7 +181,7 @@ test "a notice of many long names can be read and dismissed on a phone" {
     office = signed_in("admin").open_tab("/people")
     office.resize(390, 800)
     office.click("Disable di@example.com")
-    notice = css("[data-kind=warning]")
+    notice = css(".toasts [data-kind=warning]")
     expect office.bounding_box(notice).y >= 0.0 and not office.overflows_horizontally(notice)
     office.click("Dismiss")
     expect notices(office).is_empty()

@@ -124,7 +124,8 @@ test "the notice comes and goes as I move between screens, and goes when the mat
     for (label, notices) in steps {
       tab.click(label)
       wait(1s)
-      expect tab.count(css("[data-kind=info]", showing: "You have a match to play.")) == notices
+      expect tab.count(css(".toasts [data-kind=info]", showing: "You have a match to play."))
+        == notices
     }
 
     pairing.two.send(Server.playing.decline(pairing.id))

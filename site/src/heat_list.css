@@ -7,5 +7,4 @@ h3, ul, .sitting-out { margin: 0; padding: 0; overflow-wrap: anywhere }
 li { display: flex; align-items: center; gap: 0.75rem; margin: 0; padding-block: 0.5rem }
 li + li { border-top: 1px solid var(--border) }
 .sides { flex: 1; display: grid; grid-template-columns: minmax(0, 1fr) auto; align-items: center; gap: 0.15rem 0.5rem }
-.name { overflow: hidden; text-overflow: ellipsis; white-space: nowrap }
 .state { flex: none; width: 4.75rem; padding-block: 0.75rem; font-size: 0.9rem; text-align: end }

@@ -30,7 +30,7 @@ view FixtureRow(shown: TournamentView, listed: FixtureView) {
   <li>
     <div class="sides">
       for seat in Seat.all {
-        <span class="name">{shown.name_in(listed.fixture, seat)}</span>
+        <span class="name one-line">{shown.name_in(listed.fixture, seat)}</span>
         <Points progress={listed.progress} seat={seat}/>
       }
     </div>

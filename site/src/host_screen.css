@@ -5,14 +5,9 @@
 
 .chair { flex: 6 1 6rem; display: grid; min-width: 0; margin: 0; padding: 0.5rem 0.9rem; border: 1.5px solid var(--side); border-radius: var(--radius) }
 .chair small { color: var(--side) }
-.chair b { overflow: hidden; text-overflow: ellipsis; white-space: nowrap }
 .vacant { border-style: dashed; color: var(--muted-foreground) }
 
 button[aria-pressed=true] { background: var(--primary); color: var(--primary-foreground) }
 
-/* Each row is a card on a phone. Otherwise a name and an address share it with three more columns. */
-.fitted, .entered { --room: 45vw }
-@media (width > 48rem) { .fitted, .entered { --room: min(19vw, 18rem) } }
-
 .named { display: grid }
-.entered { max-width: min(14rem, var(--room)); overflow: hidden; color: var(--primary-text); font-weight: 400; text-overflow: ellipsis; white-space: nowrap }
+.entered { max-width: min(14rem, var(--room)); color: var(--primary-text); font-weight: 400 }

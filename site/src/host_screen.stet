@@ -75,7 +75,7 @@ view PairForm(chosen: [FreePlayer], on.swap, on.paired) {
 view Chair(side: Side, name: Text?) {
   <p class="chair side-{side.name}" class.vacant={name is none}>
     <small>"{side.title} first"</small>
-    <b>{name else "Nobody yet"}</b>
+    <b class="one-line">{name else "Nobody yet"}</b>
   </p>
 }
 
@@ -95,14 +95,14 @@ view FreePlayers(free: List<FreePlayer>, chosen: [FreePlayer], on.toggle: Text) 
       match field {
         "name" => <span class="person">
           <Avatar name={player.name}/>
-          <span class="named">
+          <span class="named room-on-desk">
             <b class="fitted">{player.name}</b>
             for i, title in player.tournaments key i {
-              <small class="entered" title={title}>"In {title}"</small>
+              <small class="entered one-line" title={title}>"In {title}"</small>
             }
           </span>
         </span>
-        "email" => <span class="fitted">{player.email}</span>
+        "email" => <span class="fitted room-on-desk">{player.email}</span>
         "waiting_since" => if player.waiting_since is some(since) {
           <span class="badge primary"><RelativeTime at={since} is_past={true}/></span>
         } else {

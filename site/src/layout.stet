@@ -45,7 +45,7 @@ pub view Shell(children: view()) in Layout {
     </header>
     <main class="flow">children()</main>
     <dialog.ConfirmDialog/>
-    <toasts.ToastList/>
+    <toasts.ToastList class="toasts"/>
     <MatchNews is_signed_in={@profile is not none}/>
   </div>
 }

@@ -29,7 +29,7 @@ view MatchRow(shown: MatchView) {
         if shown.tournament is some(link) { " · {link.title}" }
       </small>
     </div>
-    <span class="badge" class.success={@is_my_win} class.primary={shown.is_my_turn()}>
+    <span class="badge one-line" class.success={@is_my_win} class.primary={shown.is_my_turn()}>
       {wording.headline(shown)}
     </span>
   </li>

@@ -55,11 +55,11 @@ view NewTournament() at "/tournaments/new" in Narrow {
         on.keydown={if event.key is "ArrowDown" | "ArrowUp" { @is_emptied = false }}
         on.change={@chosen = value}
       >
-        view chip(option) { <span class="fitted">{option.label}</span> }
+        view chip(option) { <span class="fitted room-in-form">{option.label}</span> }
 
         // Two names from before there were rules may be the same.
         view row(option) {
-          <span class="fitted">
+          <span class="fitted room-in-form">
             "{option.label} "
             <small class="muted">
               {@candidates.first_where(it => it.id == option.value)?.email else ""}

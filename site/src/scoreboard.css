@@ -22,7 +22,6 @@ hgroup { grid-area: news; text-align: center; overflow-wrap: anywhere }
 .to-move { border-color: var(--side); box-shadow: 0 0 18px -6px var(--side) }
 .player p { display: grid; margin: 0; line-height: 1.25 }
 .who { flex: 1; min-width: 0 }
-.who b { overflow: hidden; text-overflow: ellipsis; white-space: nowrap }
 .who small { color: var(--side) }
 .player .score {
   display: flex;

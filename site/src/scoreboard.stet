@@ -25,7 +25,7 @@ view Player(shown: MatchView, seat: Seat, number: RoundNumber) {
   >
     <Avatar name={shown.name(seat)} class="wide-only"/>
     <p class="who">
-      <b>
+      <b class="one-line">
         if shown.my_seat == seat { "You" } else { "{shown.name(seat)}" }
       </b>
       <small>"{@side.title} in round {number}"</small>

@@ -27,7 +27,7 @@ view Standings() at "/standings" in Shell {
   >
     view cell(standing, field) {
       if field == "name" {
-        <span class="person">
+        <span class="person room-in-standings">
           <Avatar name={standing.name} class="wide-only"/>
           <b class="fitted" title={standing.name}>{standing.name}</b>
           if standing.is_me { <span class="badge primary">"You"</span> }

@@ -19,7 +19,7 @@ pub view RankTable(shown: TournamentView) {
     <data_table.Table table={@table} label="Table" cards={false}>
       view cell(entrant, field) {
         if field == "name" {
-          <span class="entrant">
+          <span class="entrant room-in-ranks">
             <b class="fitted">{entrant.name}</b>
             if entrant.is_me { <span class="badge primary">"You"</span> }
             if entrant.has_withdrawn { <span class="badge">"Withdrawn"</span> }
@@ -56,7 +56,7 @@ pub view ResultGrid(shown: TournamentView) {
         if place_of(shown, field) is some(rival) {
           <GridCell shown={shown} own={own} rival={rival}/>
         } else if @ranked.find_where(it => it.id == entrant.id) is some(row) {
-          <span class="row-name" title={entrant.name}>
+          <span class="row-name one-line" title={entrant.name}>
             <span class="muted">"{row + 1}. "</span>{entrant.name}
           </span>
         }

@@ -32,7 +32,7 @@ pub fn news(tab: BrowserTab) -> Text { tab.texts(css(".scoreboard hgroup > *")).
 
 // The words of each warning toast, without its button.
 pub fn notices(office: BrowserTab) -> List<Text> {
-  office.texts(css("[data-kind=warning]")).map(it => it.replace(" ×", ""))
+  office.texts(css(".toasts [data-kind=warning]")).map(it => it.replace(" ×", ""))
 }
 
 // Opens a stop's confirmation, and returns what it says about matches.
