@@ -19,8 +19,7 @@ import ./helpers/evening { create_by_name }
 import ./helpers/pairing { make_moves, pair_by_name, paired }
 
 // This fails if a user can see or change what's another's, or use what's only for staff. It finds
-// each export by itself, so keep it when you replace the example. If the app is meant to share
-// something, list that here.
+// each export by itself, and the list has those that are meant for everyone.
 test "each route keeps users apart" with scenarios {
   set_time_limit(5m)
   access_test.run(play, set_up_users, [
@@ -44,8 +43,7 @@ test "no request makes the server panic or break a rule" (seed: request_search.S
 }
 
 // The first test lets a `:shared` route send anything. This one plays a scene twice, changing only
-// a secret, and fails if any route then sends an outsider something different. Copy it for each
-// thing that your app hides, such as a private title or a bid.
+// a secret, and fails if any route then sends an outsider something different.
 test "only a host can tell what a member's email address is" with scenarios {
   set_time_limit(5m)
   two_worlds.run(play, worlds => {

@@ -5,7 +5,7 @@ import ./helpers/accounts { joined }  // so that stet eval has it
 // Starts the server on an empty disk, and runs a scene.
 pub fn play(scene: fn()) { play_on([], scene) }
 
-// Put any settings that the server needs here, as in "LIMIT=5".
+// The same, on a disk that has these files.
 pub fn play_on(files: [(Str, [u8])], scene: fn()) {
   settings: [Str] = [
     "ADMIN_EMAIL=admin@example.com",

@@ -3,7 +3,7 @@
 
 pub type Role = player | host | admin
 
-// The gap is for roles that you add later, since a saved rank can't change its meaning.
+// These are saved, so a rank can never change its meaning.
 pub table Role.rank(self) -> Int {
   :player => 0
   :host   => 1

@@ -1,4 +1,7 @@
 // People who join, are invited, sign in and change their names.
+//
+// `Server.FILE.NAME(…)` makes the call that the page would. A client's `send` sends it and returns
+// the result, or fails as it would on the page. `post_call` returns the whole reply.
 import calls { Edit }
 import test_tabs { BrowserTab }
 import server/scenarios {
@@ -10,8 +13,7 @@ import ../people
 import ../reset
 import ../roles { Role }
 
-// `Server.FILE.NAME(…)` makes the call that the page would. A client's `send` sends it and returns
-// the result, or fails as it would on the page. `post_call` returns the whole reply.
+// Returns someone who has made their own account, and is signed in.
 pub fn joined(name: Str) -> TestClient {
   if not anyone_may_join { return invited(name).0 }
   since = checkpoint()
